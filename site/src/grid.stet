@@ -1,0 +1,34 @@
+// The snowfield is a slice of square cells, seen from the side. Row 0 is at the top, and the last
+// row lies on flat bedrock. The two ends are joined, so whatever leaves by one comes in at the
+// other.
+
+pub const columns = 640
+pub const rows = 192
+pub const cell_count = columns * rows
+
+// A column may be counted past either end, and then wraps around. The limit is far beyond any ray
+// or stone, and lets the browser work in small integers.
+pub type Column = Int where -100_000 <= it <= 100_000
+pub type Row = Int where 0 <= it < rows
+
+// A cell's place in a list that has one row after another.
+pub type Cell = Int where 0 <= it < cell_count
+
+pub fn cell_at(column: Column, row: Row) -> Cell { row * columns + column.floor_mod(columns) }
+
+pub fn column_of(cell: Cell) -> Column { cell % columns }
+
+pub fn row_of(cell: Cell) -> Row { cell / columns }
+
+// The next cell in the same row, on the left for -1 and on the right for 1.
+pub fn beside(cell: Cell, side: Side) -> Cell { cell_at(column_of(cell) + side, row_of(cell)) }
+
+pub type Side = Int where -1 <= it <= 1
+
+pub fn above(cell: Cell) -> Cell? { Cell.of(cell - columns) }
+
+pub fn below(cell: Cell) -> Cell? { Cell.of(cell + columns) }
+
+expect cell_at(-1, 2) == cell_at(columns - 1, 2)
+expect beside(cell_at(columns - 1, 7), 1) == cell_at(0, 7)
+expect above(cell_at(5, 0)) is none and below(cell_at(5, rows - 1)) is none

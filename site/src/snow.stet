@@ -1,0 +1,111 @@
+// The snow in each cell, and the count of what has left it as water and as vapor. Other modules can
+// only change these through the methods here, so the rules hold whatever they do.
+import ./grid { Cell, above, below, beside, cell_count, columns }
+
+// A cell that's packed with snow holds this many units.
+pub const full = 10_000
+
+// There's enough snow to fill this many rows.
+pub const depth = 128
+pub const supply = columns * depth * full
+
+// One unit of heat melts one unit of snow, but it takes this many to turn it to vapor. That's why
+// the tips, which stand in the dry wind, outlast the hollows.
+pub const vapor_cost = 8
+
+pub type Amount = Int where 0 <= it <= full
+pub type Total = Int where 0 <= it <= supply
+pub type Heat = Int where 0 <= it <= 1_000_000
+pub type Percent = Int where 0 <= it <= 100
+
+pub type Snowpack {
+  pub readonly cells: List<Amount>,
+  pub readonly water: Total,
+  pub readonly vapor: Total,
+} where cells.size == cell_count
+  // Nothing is made or lost.
+  claim @cells.sum() + @water + @vapor == supply
+  // No snow hangs in the air.
+  claim every cell in 0..cell_count { @cells[cell] == 0 or is_held(@cells, cell) }
+
+// It all begins as vapor, and has to be laid down.
+pub fn Snowpack.new() -> Snowpack {
+  Snowpack { cells: List.filled(cell_count, 0), water: 0, vapor: supply }
+}
+
+pub fn Snowpack.has(self, cell: Cell) -> Bool { @cells[cell] > 0 }
+
+// The heat that it takes to make this much water and vapor.
+pub fn Snowpack.latent_heat(self) -> Int { @water + @vapor * vapor_cost }
+
+// A cell is held up by the bedrock, or by snow in any of the three cells under it.
+fn is_held(cells: [Amount], cell: Cell) -> Bool {
+  require cells.size == cell_count
+
+  under = below(cell) else return true
+  cells[under] > 0 or cells[beside(under, -1)] > 0 or cells[beside(under, 1)] > 0
+}
+
+// Finds snow that has nothing to stand on but this cell.
+fn Snowpack.load_on(self, cell: Cell) -> Cell? {
+  over = try above(cell)
+  (left, right) = (beside(cell, -1), beside(cell, 1))
+  if @has(over) and not @has(left) and not @has(right) { return over }
+  if @has(beside(over, -1)) and not @has(left) and not @has(beside(left, -1)) {
+    return beside(over, -1)
+  }
+
+  if @has(beside(over, 1)) and not @has(right) and not @has(beside(right, 1)) {
+    return beside(over, 1)
+  }
+
+  none
+}
+
+// A neck that's one cell wide passes its heat up to whatever it carries. So a blade wears away
+// from its tip, and is never cut through.
+pub fn Snowpack.tip_over(self, cell: Cell) -> Cell {
+  claim @load_on(result) is none
+  claim if @load_on(cell) is none { result == cell }
+
+  var tip = cell
+  while @load_on(tip) is some(load) { tip = load }
+  tip
+}
+
+// `wind` is the share of the heat that makes vapor, and the rest makes water. Heat that's left
+// over once the cell is empty is lost to the air.
+pub fn Snowpack.warm(edit self, cell: Cell, heat: Heat, wind: Percent) {
+  spec tip = old @tip_over(cell)
+
+  // One cell loses snow, and every unit of it is counted.
+  claim @water >= old @water and @vapor >= old @vapor
+  claim @cells[tip] + @water + @vapor == old (@cells[tip] + @water + @vapor)
+  claim every other in 0..cell_count { other == tip or @cells[other] == (old @cells)[other] }
+
+  // All of that is paid for in heat, and heat isn't wasted while there's snow to take it.
+  claim @latent_heat() <= old @latent_heat() + heat
+  claim @cells[tip] == 0 or @latent_heat() > old @latent_heat() + heat - vapor_cost
+
+  target = @tip_over(cell)
+  drying_heat = heat * wind / 100
+  to_water = min(heat - drying_heat, @cells[target])
+  to_vapor = min(drying_heat / vapor_cost, @cells[target] - to_water)
+  @cells[target] -= to_water + to_vapor
+  @water += to_water
+  @vapor += to_vapor
+}
+
+// Fills a cell up to `level` with fresh snow, if there's something for it to stand on. The snow is
+// made from the water first, and then from the vapor.
+pub fn Snowpack.lay(edit self, cell: Cell, level: Amount) {
+  claim @cells[cell] >= (old @cells)[cell]
+  claim every other in 0..cell_count { other == cell or @cells[other] == (old @cells)[other] }
+
+  if level <= @cells[cell] or not is_held(@cells, cell) { return }
+  from_water = min(level - @cells[cell], @water)
+  from_vapor = min(level - @cells[cell] - from_water, @vapor)
+  @cells[cell] += from_water + from_vapor
+  @water -= from_water
+  @vapor -= from_vapor
+}
