@@ -1,0 +1,82 @@
+// Dust, counted by the grain. Each grain is in the viewer's pouch, in the air or in a cell.
+import shading { Vec2 }
+import ./grid { Cell, cell_count }
+
+pub const supply = 40_000
+
+// A cell can hold this many grains, whether they're loose or frozen into its snow.
+pub const capacity = 16
+
+pub type Grains = Int where 0 <= it <= capacity
+
+// A grain in the air. Its place is in cells, and its velocity in cells for each step.
+pub data Mote { at: Vec2, velocity: Vec2 }
+
+pub type Dust {
+  pub readonly cells: List<Grains>,
+  pub readonly motes: List<Mote>,
+  pub readonly pouch: Size,
+} where cells.size == cell_count
+  // No grain is made or lost.
+  claim @cells.sum() + @motes.size + @pouch == supply
+
+pub fn Dust.new() -> Dust {
+  Dust { cells: List.filled(cell_count, 0), motes: [], pouch: supply }
+}
+
+pub fn Dust.room_in(self, cell: Cell) -> Grains { capacity - @cells[cell] }
+
+// Throws a grain from the pouch into the air, unless the pouch is empty.
+pub fn Dust.throw(edit self, mote: Mote) {
+  claim @pouch == max(old @pouch - 1, 0) and @cells == old @cells
+
+  if @pouch == 0 { return }
+  @pouch -= 1
+  @motes.push(mote)
+}
+
+// `fly` moves a mote, and returns a cell if it has landed. A mote stays in the air if that cell is
+// full.
+pub fn Dust.move_motes(edit self, fly: fn(edit Mote) -> Cell?) {
+  claim @pouch == old @pouch
+
+  for index in reverse 0..@motes.size {
+    invariant @cells.sum() + @motes.size == old (@cells.sum() + @motes.size)
+
+    if fly(edit @motes[index]) is some(cell) and @cells[cell] < capacity {
+      @cells[cell] += 1
+      _ = @motes.swap_remove(index)
+    }
+  }
+}
+
+// Moves up to `most` grains between cells. Those that don't fit stay where they were.
+pub fn Dust.shift(edit self, from: Cell, to: Cell, most: Grains) {
+  spec moved = min(most, min(old @cells[from], old @room_in(to)))
+  claim from == to
+    or @cells[from] == old @cells[from] - moved and @cells[to] == old @cells[to] + moved
+  claim every other in 0..cell_count {
+    other == from or other == to or @cells[other] == (old @cells)[other]
+  }
+
+  grains = min(most, min(@cells[from], @room_in(to)))
+  @cells[from] -= grains
+  @cells[to] += grains
+}
+
+// Puts up to `most` grains straight from the pouch into a cell.
+pub fn Dust.place(edit self, cell: Cell, most: Grains) {
+  claim @cells[cell] == old @cells[cell] + min(most, min(old @pouch, old @room_in(cell)))
+
+  grains = min(Int(most), min(@pouch, @room_in(cell)))
+  @pouch -= grains
+  @cells[cell] += grains
+}
+
+// Puts all of a cell's dust back in the pouch.
+pub fn Dust.gather(edit self, cell: Cell) {
+  claim @cells[cell] == 0 and @pouch == old @pouch + old @cells[cell]
+
+  @pouch += @cells[cell]
+  @cells[cell] = 0
+}
