@@ -29,6 +29,10 @@ pub fn above(cell: Cell) -> Cell? { Cell.of(cell - columns) }
 
 pub fn below(cell: Cell) -> Cell? { Cell.of(cell + columns) }
 
+// The column or row that a coordinate falls in.
+pub fn whole(coordinate: F32) -> Column { coordinate.floor().to_int_clamped(-50_000, 50_000) }
+
+expect whole(-0.5) == -1
 expect cell_at(-1, 2) == cell_at(columns - 1, 2)
 expect beside(cell_at(columns - 1, 7), 1) == cell_at(0, 7)
 expect above(cell_at(5, 0)) is none and below(cell_at(5, rows - 1)) is none
