@@ -1,0 +1,105 @@
+// Follows a sunbeam as it bounces about the field, and shares out its energy.
+import shading { Vec2, sqrt, vec2 }
+import ./cover { Split }
+import ./dice { Dice }
+import ./field { Field }
+import ./grid { Cell, Column, Row, cell_at }
+import ./ray { Level, Ray, Steps }
+import ./snow { Heat }
+
+const most_hits = 5
+
+// One stretch of a beam's path, which ends where it strikes something. `warms` is the snow that
+// takes its heat, which may be under a heap of dust.
+pub data Hit { ray: Ray, steps: Steps, energy: Heat, split: Split, warms: Cell? }
+
+// `escaped` is the energy that's still in the beam after its last hit.
+pub data Journey { hits: List<Hit>, escaped: Heat }
+
+pub fn trace(field: Field, sunbeam: Ray, energy: Heat, edit dice: Dice) -> Journey {
+  // Only the first hit is direct sunlight, and nothing stands between that and the sun.
+  claim result.hits.is_empty() == (sunbeam.cast(field) is none)
+  claim if result.hits.first() is some(direct) {
+    direct.ray == sunbeam
+      and direct.energy == energy
+      and sunbeam.is_stopped(field, direct.steps)
+      and every earlier in 1..direct.steps { not sunbeam.is_stopped(field, earlier) }
+  }
+
+  // A reflection carries just what the hit before it gave back, and all of the energy is accounted
+  // for.
+  claim every k in 1..result.hits.size {
+    result.hits[k].energy == result.hits[k - 1].split.reflected
+  }
+
+  claim result.hits.sum(absorbed) + result.escaped == energy
+
+  var hits = List<Hit>(), ray = sunbeam, carried = energy
+  while hits.size < most_hits and ray.cast(field) is some(steps) {
+    hit = strike(field, ray, steps, carried)
+    hits.push(hit)
+    carried = hit.split.reflected
+    ray = bounce(field, ray, steps, edit dice)
+  }
+
+  Journey { hits, escaped: carried }
+}
+
+fn absorbed(hit: Hit) -> Int { hit.split.into_snow + hit.split.shed }
+
+// Stone and bedrock treat light as a blanket of dust does.
+fn strike(field: Field, ray: Ray, steps: Steps, energy: Heat) -> Hit {
+  claim result.split.reflected + absorbed(result) == energy
+
+  warms = snow_struck(field, ray, steps)
+  thickness = if warms is some(cell) { field.cover_on(cell) } else { cover.blanket }
+  Hit { ray, steps, energy, split: cover.split(energy, thickness), warms }
+}
+
+fn snow_struck(field: Field, ray: Ray, steps: Steps) -> Cell? {
+  cell = field.under_dust(cell_at(ray.column_after(steps), try Row.of(ray.row_after(steps))))
+  if field.snow.has(cell) and not field.stones.covers(cell) { cell } else { none }
+}
+
+// Snow is matte, so the light leaves in any direction, though most often straight out from the
+// surface.
+fn bounce(field: Field, ray: Ray, steps: Steps, edit dice: Dice) -> Ray {
+  back = max(steps - 1, 0)
+  (column, row) = (ray.column_after(back), ray.row_after(back))
+  outward = facing(field, ray.column_after(steps), ray.row_after(steps))
+    else vec2(F32(column - ray.column_after(steps)), F32(row - ray.row_after(steps)))
+  sideways = dice.around(1)
+  Ray.new(
+    column,
+    Level(row),
+    outward.rotate(vec2(sqrt(1 - sideways * sideways), sideways)),
+    dice.roll(),
+  )
+}
+
+// The way that the surface faces, which is away from the matter around a cell. A lone speck faces
+// no way.
+fn facing(field: Field, column: Column, row: Column) -> Vec2? {
+  var x: F32 = 0, y: F32 = 0
+  for down in -1..=1 {
+    for across in -1..=1 {
+      weight = fullness(field, column + across, row + down)
+      x -= F32(across) * weight
+      y -= F32(down) * weight
+    }
+  }
+
+  vec2(x, y).normalize()
+}
+
+fn fullness(field: Field, column: Column, y: Column) -> F32 {
+  row = Row.of(y) else return if y < 0 { 0 } else { 1 }
+  cell = cell_at(column, row)
+  if field.snow.has(cell) {
+    F32(field.snow.cells[cell]) / F32(snow.full)
+  } else if field.casts_shade(cell) {
+    1
+  } else {
+    0
+  }
+}
