@@ -45,7 +45,7 @@ pub fn trace(field: Field, sunbeam: Ray, energy: Heat, edit dice: Dice) -> Journ
   Journey { hits, escaped: carried }
 }
 
-fn absorbed(hit: Hit) -> Int { hit.split.into_snow + hit.split.shed }
+pub fn absorbed(hit: Hit) -> Int { hit.split.into_snow + hit.split.shed }
 
 // Stone and bedrock treat light as a blanket of dust does.
 fn strike(field: Field, ray: Ray, steps: Steps, energy: Heat) -> Hit {

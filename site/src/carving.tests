@@ -1,0 +1,84 @@
+import shading { fract, vec2 }
+import ./grid { rows }
+import ./helpers { depth_at, level_field }
+import ./slab { Pose }
+import ./sun { SunPath }
+
+// Each day is carved in 100 coarse steps.
+fn carve(edit field: Field, path: SunPath, days: Int) {
+  var dice = Dice(1)
+  for step in 0..days * 100 {
+    _ = shine(edit field, path.sun_at(fract(F32(step) / 100)), edit dice, haste: 14)
+  }
+}
+
+// How many separate blades cross a row.
+fn blades_at(field: Field, row: Row) -> Int {
+  List
+    .filled_by(columns, x => cell_at(x, row))
+    .count(cell => field.snow.has(cell) and not field.snow.has(grid.beside(cell, -1)))
+}
+
+fn relief(field: Field) -> F64 {
+  depths = List.filled_by(columns, column => depth_at(field, column)).sorted()
+  depths[columns * 95 / 100] - depths[columns * 5 / 100]
+}
+
+// Above 0 if the snow in each row tends to lie to the right of the snow below it.
+fn tilt(field: Field) -> Int {
+  var total = 0
+  for row in 0..rows - 8 {
+    for x in 0..columns {
+      if not field.snow.has(cell_at(x, row)) { continue }
+      if field.snow.has(cell_at(x - 3, row + 8)) { total += 1 }
+      if field.snow.has(cell_at(x + 3, row + 8)) { total -= 1 }
+    }
+  }
+
+  total
+}
+
+const overhead = SunPath { lean: 0, breadth: 0.1 }
+
+test "level snow grows a forest of blades, which is lower under a broad sun" {
+  set_time_limit(120s)
+  var narrow = level_field(70), broad = level_field(70)
+  carve(edit narrow, overhead, 5)
+  carve(edit broad, SunPath { lean: 0, breadth: 1 }, 5)
+  expect relief(narrow) > 40 and blades_at(narrow, 110) > 18
+  expect relief(broad) < relief(narrow) * 0.7
+}
+
+test "blades lean toward the noon sun" {
+  set_time_limit(120s)
+  side: F32 = each(-1, 1)
+  var field = level_field(70)
+  carve(edit field, SunPath { lean: side * 0.8, breadth: 0.1 }, 4)
+  expect F32(tilt(field)) * side > 300
+}
+
+test "a slab is left on a pedestal, thick dust on a mound, and thin dust in a pit" {
+  set_time_limit(120s)
+  var field = level_field(70)
+  field.stones.put(0, Pose { center: vec2(100, 65) })
+  for x in 0..20 {
+    field.dust.place(cell_at(300 + x, 69), 16)
+    field.dust.place(cell_at(300 + x, 68), 16)
+
+    // Nothing moves dust in this test, so a thin film is kept by having a grain in each cell.
+    for row in 70..110 { field.dust.place(cell_at(500 + x, row), 1) }
+  }
+
+  carve(edit field, overhead, 1)
+  clean = List.filled_by(80, x => depth_at(field, 170 + x).to_int_clamped()).sum() / 80
+  expect depth_at(field, 100) == 122 and depth_at(field, 310) == 122
+  expect clean < 116
+  expect depth_at(field, 510) < F64(clean - 6)
+}
+
+test "nothing melts at night" {
+  var field = level_field(70), dice = Dice(1)
+  before = field.snow.latent_heat()
+  expect shine(edit field, overhead.sun_at(0.9), edit dice).is_empty()
+  expect field.snow.latent_heat() == before
+}
