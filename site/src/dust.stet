@@ -35,15 +35,15 @@ pub fn Dust.throw(edit self, mote: Mote) {
   @motes.push(mote)
 }
 
-// `fly` moves a mote, and returns a cell if it has landed. A mote stays in the air if that cell is
-// full.
-pub fn Dust.move_motes(edit self, fly: fn(edit Mote) -> Cell?) {
+// `fly` is given each mote and its index. It moves the mote, and returns a cell if it has landed. A
+// mote stays in the air if that cell is full.
+pub fn Dust.move_motes(edit self, fly: fn(Int, edit Mote) -> Cell?) {
   claim @pouch == old @pouch
 
   for index in reverse 0..@motes.size {
     invariant @cells.sum() + @motes.size == old (@cells.sum() + @motes.size)
 
-    if fly(edit @motes[index]) is some(cell) and @cells[cell] < capacity {
+    if fly(index, edit @motes[index]) is some(cell) and @cells[cell] < capacity {
       @cells[cell] += 1
       _ = @motes.swap_remove(index)
     }

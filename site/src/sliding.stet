@@ -1,0 +1,78 @@
+// Dust drifts down through the air, and then slides down slopes until it gathers in the pits.
+import shading { vec2 }
+import ./dice { Dice }
+import ./dust { Grains, Mote }
+import ./field { Field }
+import ./grid { Cell, Row, below, beside, cell_at, cell_count, rows, whole }
+
+// A mote never falls more than a cell in a step, so it can't pass through anything.
+const top_speed: F32 = 0.95
+
+// Dust stays on a slope that drops by no more than this many grains' depth from one column to the
+// next.
+const repose = dust.capacity + 3
+
+pub fn step(edit field: Field, edit dice: Dice) {
+  fly_motes(edit field, edit dice)
+
+  // Going from the bottom up keeps a grain from moving twice in one step.
+  for cell in reverse 0..cell_count {
+    if field.dust.cells[cell] > 0 and not field.is_solid(cell) {
+      slide(edit field, cell, edit dice)
+    }
+  }
+}
+
+fn fly_motes(edit field: Field, edit dice: Dice) {
+  landings = field.dust.motes.map(mote => landing(field, mote))
+  field.dust.move_motes((index, edit mote) => {
+    mote.velocity =
+      vec2(mote.velocity.x * 0.93 + dice.around(0.02), min(mote.velocity.y + 0.035, top_speed))
+    if landings[index] is none { mote.at += mote.velocity }
+    landings[index]
+  })
+}
+
+// Where a mote comes to rest, if it has met something. That's the first cell with room, going up
+// from it.
+fn landing(field: Field, mote: Mote) -> Cell? {
+  (column, y) = (whole(mote.at.x), whole(mote.at.y))
+  row = try Row.of(min(y, rows - 1))
+  var cell = cell_at(column, row)
+  if y < rows and not field.casts_shade(cell) { return none }
+  while not has_room(field, cell) { cell = grid.above(cell) else break }
+  cell
+}
+
+fn has_room(field: Field, cell: Cell) -> Bool {
+  not field.is_solid(cell) and field.dust.room_in(cell) > 0
+}
+
+fn slide(edit field: Field, cell: Cell, edit dice: Dice) {
+  if below(cell) is some(under) and has_room(field, under) {
+    field.dust.shift(cell, under, dust.capacity)
+    return
+  }
+
+  // A few grains cling to a steep wall for a while, and stain it.
+  grains = field.dust.cells[cell]
+  if not dice.chance(if grains > 2 { 0.4 } else { 0.004 }) { return }
+  next = beside(cell, if dice.chance(0.5) { -1 } else { 1 })
+  if field.is_solid(next) { return }
+  excess = grains - field.dust.cells[next] + room_under(field, next) - repose
+  if excess > 0 {
+    field.dust.shift(cell, next, Grains(min((excess + 1) / 2, dust.capacity)))
+  }
+}
+
+// How many grains would fit in the two cells under this one.
+fn room_under(field: Field, cell: Cell) -> Int {
+  var room = 0, lowest = cell
+  for _ in 0..2 {
+    lowest = below(lowest) else break
+    if field.is_solid(lowest) { break }
+    room += field.dust.room_in(lowest)
+  }
+
+  room
+}
