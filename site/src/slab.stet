@@ -7,7 +7,9 @@ const corner_count = 10
 
 // The corners go clockwise around the slab's own center, and `angle` turns it clockwise.
 pub data Shape { corners: [Vec2; corner_count], half_size: Vec2, seed: F32 }
-pub data Pose { center: Vec2, angle: F32 = 0 }
+
+// `speed` is how far the slab sank in the last step.
+pub data Pose { center: Vec2, angle: F32 = 0, speed: F32 = 0 }
 
 // Every third stone is a boulder, and the rest are long and flat.
 pub fn Shape.new(number: u8) -> Shape {
@@ -85,5 +87,6 @@ pub fn Pose.moved(self, by: Vec2, turn: F32 = 0) -> Pose {
   Pose {
     center: vec2(modulo(@center.x + by.x, F32(columns)), @center.y + by.y),
     angle: @angle + turn,
+    speed: max(by.y, 0),
   }
 }

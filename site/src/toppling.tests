@@ -1,0 +1,48 @@
+import ./grid { rows }
+import ./helpers { add_block, level_field }
+
+fn settle(edit field: Field, held: StoneId? = none) {
+  var dice = Dice(1)
+  for _ in 0..900 { step(edit field, held, edit dice) }
+}
+
+fn pose_of(field: Field, id: StoneId) -> Pose {
+  field.stones.all[id].pose else panic("It's in the pile.")
+}
+
+test "a slab comes to rest on level snow, whether it's let go above it or inside it" {
+  var field = level_field(100)
+  field.stones.put(0, Pose { center: vec2(100, each(-80, 140, 250)), angle: 0.4 })
+  settle(edit field)
+  pose = pose_of(field, 0)
+  expect 93 < pose.center.y < 96.5 and pose.angle.abs() < 0.12 and pose.speed == 0
+}
+
+test "a slab balances on a pedestal under its middle, and falls off one under its end" {
+  var field = Field {}
+  add_block(edit field, 95, 105, 100)
+  add_block(edit field, 285, 293, 100)
+  field.stones.put(0, Pose { center: vec2(100, 90) })
+  field.stones.put(2, Pose { center: vec2(300, 90) })
+  settle(edit field)
+  expect pose_of(field, 0).center.y < 100
+  expect pose_of(field, 2).center.y > 160 and pose_of(field, 2).center.x > 300
+}
+
+test "stones that are let go in one place end up apart, and above the bedrock" {
+  var field = Field {}
+  for id in 0..5 { field.stones.put(id, Pose { center: vec2(3, 170) }) }
+  settle(edit field)
+  for id in 0..5 {
+    expect 120 < pose_of(field, id).center.y < F32(rows) and pose_of(field, id).speed == 0
+  }
+
+  expect field.stones.covering.count(set => set.count_ones() > 1) < 15
+}
+
+test "a stone that's held doesn't fall" {
+  var field = Field {}
+  field.stones.put(3, Pose { center: vec2(50, 20) })
+  settle(edit field, held: 3)
+  expect pose_of(field, 3).center == vec2(50, 20)
+}
