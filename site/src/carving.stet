@@ -3,7 +3,7 @@
 import shading { saturate }
 import ./dice { Dice }
 import ./field { Field }
-import ./grid { Cell, Row, cell_at, column_of, columns, row_of, whole }
+import ./grid { Cell, cell_at, column_of, columns, row_of, whole }
 import ./light { Journey }
 import ./ray { Ray }
 import ./snow { Heat, Percent, Snowpack }
@@ -49,8 +49,8 @@ fn send_beam(edit field: Field, sunbeam: Ray, energy: Heat, edit dice: Dice) -> 
 }
 
 // How far the air is felt on each side of a cell. It sets the spacing of the blades.
-const wind_reach: F32 = 22
-const wind_samples = 16
+const wind_reach: F32 = 18
+const wind_samples = 12
 
 // How exposed a cell is, going by how much snow there is to either side of it.
 fn wind_at(pack: Snowpack, cell: Cell, edit dice: Dice) -> Percent {
@@ -58,9 +58,8 @@ fn wind_at(pack: Snowpack, cell: Cell, edit dice: Dice) -> Percent {
   for k in 0..wind_samples {
     across = ((F32(k) + dice.roll()) / F32(wind_samples) * 2 - 1) * wind_reach
     column = column_of(cell) + whole(across + 0.5)
-    row = Row((row_of(cell) + k * 4 % 9 - 4).clamp(0, grid.rows - 1))
-    if pack.has(cell_at(column, row)) { sheltering += 1 / F32(wind_samples) }
+    if pack.has(cell_at(column, row_of(cell))) { sheltering += 1 / F32(wind_samples) }
   }
 
-  (saturate((0.85 - sheltering) / 0.65) * 100).to_int_clamped(0, 100)
+  (saturate((1 - sheltering) / 0.65) * 100).to_int_clamped(0, 100)
 }

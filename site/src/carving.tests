@@ -1,5 +1,5 @@
 import shading { fract, vec2 }
-import ./grid { rows }
+import ./grid { Row, rows }
 import ./helpers { depth_at, level_field }
 import ./slab { Pose }
 import ./sun { SunPath }

@@ -6,7 +6,7 @@ import shading { Vec2, clamp, cos, mix, saturate, sin, vec2 }
 pub const daylight: F32 = 0.8
 
 // The arch stands on the middle of the bedrock, and is up to this many cells high.
-const radius: F32 = 262
+const radius: F32 = 240
 const steepest_lean: F32 = 0.55
 
 // `lean` runs from -1 to 1, and tips the arch to the left or the right. `breadth` runs from 0 to 1:

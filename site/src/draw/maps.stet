@@ -1,0 +1,117 @@
+// Small textures that describe the field to the shaders. They're made again for each frame.
+import gpu
+import graphics { Frame, Sampler, Texture }
+import shading { Camera2d, Rgba, Vec2, exp, fract, rgba, saturate, smoothstep, transparent, vec2 }
+import ../field { Field }
+import ../grid { cell_count, columns, rows }
+import ../snow
+import ./sky { Sky }
+
+pub const size = vec2(F32(columns), F32(rows))
+pub const whole_field = Camera2d { top_left: vec2(0, 0), size }
+pub const wrapping = Sampler { smooth: true, repeats: true, srgb: false, mipmaps: false }
+
+// The outline of the snow is drawn where the smoothed cells are this full.
+pub const outline: F32 = 0.3
+
+// `cells` has snow in red, dust in green, and in blue whatever casts shade.
+// `shadows` says how far down each sunbeam gets.
+// `blurs` has a narrow and a wide blur of the snow, and then the same of the sunlight that it
+// catches.
+pub data Maps { cells: Texture, shadows: Texture, blurs: Texture }
+
+pub fn Maps.new(edit frame: Frame, field: Field, sky: Sky) -> Maps {
+  packed = gpu.Buffer.of(pack(field))
+  raw = map_of(edit frame, at => unpack(packed, at))
+  cells = map_of(edit frame, at => smooth(raw, at))
+  shadows = frame.render_to_texture(columns * 2, 1, transparent, sampler: wrapping, (edit pass) => {
+    pass.fill_with_alpha(
+      :replace,
+      pixel => rgba(beam_depth(cells, sky, pixel.uv.x * size.x), 0, 0, 1),
+    )
+  })
+
+  caught = map_of(edit frame, at => catch_light(cells, shadows, sky, at))
+  across = map_of(edit frame, at => blur(caught, at, vec2(1, 0)))
+  Maps { cells, shadows, blurs: map_of(edit frame, at => blur(across, at, vec2(0, 1))) }
+}
+
+inline fn map_of(edit frame: Frame, texel: pure fn(Vec2) -> Rgba) -> Texture {
+  frame.render_to_texture(columns, rows, transparent, sampler: wrapping, (edit pass) => {
+    pass.fill_with_alpha(:replace, pixel => texel(pixel.uv * size))
+  })
+}
+
+// A map wraps around from side to side, and its top and bottom rows go on for ever.
+pub fn read(map: Texture, at: Vec2) -> Rgba {
+  map.sample(vec2(at.x, shading.clamp(at.y, 0.5, size.y - 0.5)) / size)
+}
+
+// Each cell becomes a byte each of snow, dust and stone.
+fn pack(field: Field) -> List<u32> {
+  var packed = List.filled(cell_count, u32(0))
+  for cell, amount in field.snow.cells {
+    packed[cell] = u32(amount * 255 / snow.full)
+      | (u32(field.dust.cells[cell] * 15) << 8)
+      | (u32(min(field.stones.covering[cell], 1) * 255) << 16)
+  }
+
+  packed
+}
+
+fn unpack(packed: gpu.Buffer<u32>, at: Vec2) -> Rgba {
+  index = at.y.to_int_clamped(0, rows - 1) * columns + at.x.to_int_clamped(0, columns - 1)
+  cell = Rgba.from_bytes(packed.items().get(index) else 0)
+  rgba(cell.r, cell.g, max(max(cell.r, cell.b), smoothstep(0.4, 0.55, cell.g)), 1)
+}
+
+fn smooth(raw: Texture, at: Vec2) -> Rgba {
+  mean = (
+    read(raw, at + vec2(0.5, 0.5)) + read(raw, at + vec2(-0.5, 0.5))
+      + read(raw, at + vec2(0.5, -0.5)) + read(raw, at - 0.5)
+  ) / 4
+  Rgba { ..mean, g: shading.mix(mean.g, read(raw, at).g, 0.4) }
+}
+
+// How far down the sunbeam gets that comes in at the top of this column.
+fn beam_depth(cells: Texture, sky: Sky, column: F32) -> F32 {
+  slope = sky.heading.x / sky.heading.y
+  var depth: F32 = 0, light: F32 = 1
+  for k in 0..rows * 2 {
+    y = F32(k) / 2
+    light = min(
+      light,
+      smoothstep(outline + 0.1, outline - 0.1, read(cells, vec2(column + y * slope, y)).b),
+    )
+    if light == 0 { break }
+    depth += light / 2
+  }
+
+  depth
+}
+
+// How far a place is below the point where its sunbeam was stopped. It's negative in the sun.
+pub fn shadow_depth(shadows: Texture, sky: Sky, at: Vec2) -> F32 {
+  column = at.x - at.y * sky.heading.x / sky.heading.y
+  at.y - shadows.sample(vec2(column / size.x, 0.5)).r
+}
+
+fn catch_light(cells: Texture, shadows: Texture, sky: Sky, at: Vec2) -> Rgba {
+  fill = read(cells, at).r
+  depth = shadow_depth(shadows, sky, at)
+  light = fill * smoothstep(-1, 0.5, depth) * exp(-max(depth, 0) / 3)
+  rgba(fill, fill, light, light)
+}
+
+// Red and blue are blurred over a few cells, and green and alpha over a few tens.
+fn blur(map: Texture, at: Vec2, along: Vec2) -> Rgba {
+  var sum = transparent, total: F32 = 0
+  for k in -10..=10 {
+    weight = exp(-F32(k * k) / 36)
+    (near, far) = (read(map, at + along * (F32(k) * 0.6)), read(map, at + along * (F32(k) * 2)))
+    sum += rgba(near.r, far.g, near.b, far.a) * weight
+    total += weight
+  }
+
+  sum / total
+}

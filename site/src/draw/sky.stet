@@ -1,0 +1,61 @@
+// The light at one moment, by which everything is colored, and the sky that it comes from.
+import shading { Camera2d, Rgb, Vec2, exp, floor, noise, rgb, saturate, sin, smoothstep, vec2 }
+import ../framing
+import ../sun { Sun }
+import ./patterns { speck_near }
+
+// `pixel` is the size of one pixel, in cells. `night` and `twilight` run from 0 to 1.
+pub data Sky {
+  time: F32,
+  camera: Camera2d,
+  pixel: F32,
+  sun_at: Vec2,
+  heading: Vec2,
+  sunlight: Rgb,
+  skylight: Rgb,
+  night: F32,
+  twilight: F32,
+}
+
+pub fn Sky.new(sun: Sun, time: F32, camera: Camera2d, pixel: F32) -> Sky {
+  night = smoothstep(0.2, -0.6, sun.height)
+  twilight = smoothstep(0.6, 0.1, sun.height) * (1 - night)
+  gold = rgb(2.0, 0.62, 0.08).mix(rgb(1.9, 0.98, 0.17), smoothstep(0.3, 1, sun.height))
+  Sky {
+    time,
+    camera,
+    pixel,
+    sun_at: framing.origin + sun.place,
+    heading: sun.heading(),
+    sunlight: gold * smoothstep(0, 0.3, sun.height),
+    skylight: rgb(1, 1, 1).mix(rgb(0.8, 0.66, 0.8), twilight).mix(rgb(0.16, 0.26, 0.46), night),
+    night,
+    twilight,
+  }
+}
+
+// 1 inside a shape and 0 outside it, with an edge that's one pixel wide.
+pub fn Sky.coverage(self, distance: F32) -> F32 { saturate(0.5 - distance / @pixel) }
+
+// The air alone. At this height it's dark overhead, even at noon.
+pub fn Sky.air(self, at: Vec2) -> Rgb {
+  low = exp((min(at.y, 90) - 90) / 62)
+  day = rgb(0.002, 0.016, 0.095).mix(rgb(0.07, 0.27, 0.68), low)
+  from_sun = (at - @sun_at).length()
+  afterglow = rgb(1.5, 0.55, 0.08) * (@twilight * low * (0.25 + 1.3 * exp(-from_sun / 130)))
+  day * @skylight * (1 - @night * 0.6) * (1 - @twilight * low * 0.7)
+    + afterglow
+    + rgb(0.05, 0.14, 0.25) * (exp(-from_sun / 45) * (1 - @night))
+}
+
+pub fn Sky.color_at(self, at: Vec2) -> Rgb {
+  from_sun = (at - @sun_at).length()
+  disc = smoothstep(6.2, 5.4, from_sun) * 7 + exp(-from_sun / 6.5) * 2.2
+  @air(at) + rgb(2, 1.2, 0.35) * (disc * (1 - @night)) + rgb(0.8, 0.9, 1.2) * (@stars(at) * @night)
+}
+
+fn Sky.stars(self, at: Vec2) -> F32 {
+  star = speck_near(at / 7)
+  twinkle = 1.6 + 0.6 * sin(@time * 3 + star.brightness * 900)
+  star.brightness.powi(9) * twinkle * smoothstep(0.08, 0, star.distance)
+}

@@ -1,0 +1,23 @@
+// The part of the world that the window shows. Places are in cells, with y running down.
+import shading { Camera2d, Vec2, vec2 }
+import ./grid { columns, rows }
+
+// The middle of the bedrock, on which the sun's arch stands.
+pub const origin = vec2(F32(columns / 2), F32(rows))
+
+const least_size = vec2(230, 310)
+
+// A tall window shows more sky, and more of the foreground, where the controls are.
+pub fn camera(aspect: F32) -> Camera2d {
+  height = max(least_size.y, least_size.x / aspect)
+  foreground = 48 + (height - least_size.y) * 0.4
+  Camera2d {
+    top_left: origin + vec2(-height * aspect / 2, foreground - height),
+    size: vec2(height * aspect, height),
+  }
+}
+
+// The place for a point that runs from (0, 0) to (1, 1) across the window.
+pub fn place_of(camera: Camera2d, uv: Vec2) -> Vec2 { camera.top_left + uv * camera.size }
+
+pub fn uv_of(camera: Camera2d, place: Vec2) -> Vec2 { (place - camera.top_left) / camera.size }

@@ -1,0 +1,47 @@
+// Helpers for the tests that open the page and look at its picture.
+import shading { Vec2, vec2 }
+import test_tabs { BrowserTab, TestColor, css, open_blank_tab, wait }
+import ./framing
+
+// In a window of this size, a pixel is one cell.
+const window = vec2(560, 310)
+
+// Drawing in software is slow, so it's only turned on by `look`.
+pub fn open_page() -> BrowserTab {
+  tab = open_blank_tab()
+  tab.add_gpu()
+  tab.resize(560, 310)
+  tab.visit("/")
+  tab.set_gpu_drawing(false)
+  wait(50ms)
+  tab
+}
+
+pub fn look(tab: BrowserTab) {
+  tab.set_gpu_drawing(true)
+  wait(50ms)
+  tab.set_gpu_drawing(false)
+}
+
+pub fn run_for(tab: BrowserTab, time: Duration) {
+  tab.set_frame_rate(15)
+  wait(time)
+  tab.set_frame_rate(60)
+}
+
+fn pixel_of(place: Vec2) -> Vec2 {
+  framing.uv_of(framing.camera(window.x / window.y), place) * window
+}
+
+pub fn color_at(tab: BrowserTab, place: Vec2) -> TestColor {
+  pixel = pixel_of(place)
+  tab.color_at(css("canvas"), F64(pixel.x), F64(pixel.y))
+}
+
+pub fn brightness(color: TestColor) -> Int { Int(color.r) + color.g + color.b }
+
+pub fn is_blue(color: TestColor) -> Bool { Int(color.b) > Int(color.r) + 40 and color.b > color.g }
+
+pub fn is_gold(color: TestColor) -> Bool {
+  color.r > 190 and color.g > 130 and Int(color.r) > Int(color.b) + 35
+}
