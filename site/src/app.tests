@@ -1,8 +1,9 @@
 import shading { vec2 }
-import test_tabs { css, open_tab, wait }
+import test_tabs { BrowserTab, css, open_tab, wait }
 import ./framing
 import ./grid { cell_at, rows }
-import ./looking { brightness, color_at, is_blue, is_gold, look, open_page }
+import ./opening
+import ./looking { brightness, color_at, is_blue, is_brown, is_gold, look, open_page }
 
 with test_tabs
 
@@ -24,6 +25,29 @@ test "the sun is in the sky, and the snow is blue with a gold skin where the sun
   tops = List.filled_by(40, k => vec2(F32(120 + k * 10), surface_at(world, 120 + k * 10)))
   expect tops.count(top => is_gold(color_at(tab, top + 0.5))) > 20
   expect tops.count(top => is_gold(color_at(tab, top + vec2(0, 45)))) == 0
+}
+
+test "the first screen has stones on pedestals and a heap of dust, with mountains behind" {
+  set_time_limit(120s)
+  tab = open_page()
+  look(tab)
+  world = World.new(1)
+  for id in 0..3 {
+    pose = world.field.stones.all[id].pose else panic("The stone is in the pile.")
+    expect is_brown(color_at(tab, pose.center - vec2(0, 3)))
+    expect is_blue(color_at(tab, pose.center + vec2(0, 16)))
+  }
+
+  heap = vec2(F32(opening.heap_column), surface_at(world, opening.heap_column))
+  expect is_brown(color_at(tab, heap - vec2(0, 2)))
+
+  // The open sky changes smoothly from side to side, and the mountains don't.
+  expect roughness(tab, -40) < 60 and roughness(tab, 54) > 150
+}
+
+fn roughness(tab: BrowserTab, y: F32) -> Int {
+  shades = List.filled_by(25, k => brightness(color_at(tab, vec2(150 + F32(k) * 3.5, y))))
+  List.filled_by(24, k => (shades[k + 1] - shades[k]).abs()).sum()
 }
 
 test "a browser with no GPU is told so" {

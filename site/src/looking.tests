@@ -45,3 +45,6 @@ pub fn is_blue(color: TestColor) -> Bool { Int(color.b) > Int(color.r) + 40 and 
 pub fn is_gold(color: TestColor) -> Bool {
   color.r > 190 and color.g > 130 and Int(color.r) > Int(color.b) + 35
 }
+
+// Stone and dust.
+pub fn is_brown(color: TestColor) -> Bool { color.r > color.g > color.b and color.g < 150 }

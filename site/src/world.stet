@@ -1,10 +1,9 @@
 // The snowfield through its days. Nothing here uses the GPU, so it goes on if that's lost.
 import ./carving
 import ./dice { Dice }
-import ./drifts
 import ./field { Field }
-import ./grid { rows }
 import ./light { Journey }
+import ./opening
 import ./sliding
 import ./sun { Sun, SunPath }
 import ./toppling
@@ -21,17 +20,10 @@ pub type World {
   dice: Dice,
 }
 
-// It opens on old snow, in which the sun has already made a start.
 pub fn World.new(seed: u32) -> World {
-  var world = World { field: Field {}, dice: Dice(seed) }
-  surface = drifts.surface(seed, 12)
-  for row in reverse 0..rows { drifts.fill_row(edit world.field.snow, row, surface) }
-  for k in 0..200 {
-    sun = world.path.sun_at(F32(k % 20) / 25)
-    _ = carving.shine(edit world.field, sun, edit world.dice, haste: 10)
-  }
-
-  world
+  var dice = Dice(seed)
+  field = opening.old_snow(seed, edit dice)
+  World { field, dice }
 }
 
 pub fn World.day(self) -> Int { @steps / steps_per_day + 1 }

@@ -1,0 +1,67 @@
+// What lies behind the field: mountains, and other fields of blades at their feet.
+import shading { Rgb, Vec2, exp, floor, fract, noise, rgb, saturate, smoothstep, vec2 }
+import ./patterns { hash, rough }
+import ./sky { Sky }
+
+pub fn color_at(sky: Sky, at: Vec2) -> Rgb {
+  var color = sky.color_at(at)
+  if at.y < -10 { return color }
+
+  color = over_mountains(color, sky, at, 78, 62, 0.42)
+  color = over_mountains(color, sky, at, 116, 58, 0.1)
+  for rank in 0..3 { color = over_blades(color, sky, at, F32(rank)) }
+  color
+}
+
+// Noise that's folded into sharp crests, from 0 to 1.
+fn crests(at: Vec2) -> F32 {
+  var sum: F32 = 0, weight: F32 = 0.54, place = at
+  for _ in 0..5 {
+    sum += (1 - (noise(place) * 2 - 1).abs()) * weight
+    place = place.rotate(vec2(2.05, 0.35)) + 7
+    weight *= 0.47
+  }
+
+  sum
+}
+
+// A range stands `height` cells above `foot`, and `haze` is how much the air hides it.
+fn over_mountains(behind: Rgb, sky: Sky, at: Vec2, foot: F32, height: F32, haze: F32) -> Rgb {
+  skyline = foot - crests(vec2(at.x / 120, foot + 0.3)).powi(2) * height
+  coverage = sky.coverage(skyline - at.y)
+  if coverage == 0 { return behind }
+
+  // Ridges wander down from the summits, and the side of each that faces the sun catches it.
+  below = at.y - skyline
+  place = vec2(at.x / 120 + (rough(at / 22) - 0.5) * below / 150, foot + 0.3 + below / 330)
+  slope = (crests(place - vec2(0.012, 0)) - crests(place + vec2(0.012, 0))) * 30
+  sunward = smoothstep(0, 0.25, slope * shading.clamp((sky.sun_at.x - at.x) / 60, -1, 1))
+  snowy = smoothstep(0.42, 0.5, rough(at / vec2(7, 11)) + 0.2 - below / 90)
+  shade = rgb(0.006, 0.022, 0.085).mix(rgb(0.03, 0.11, 0.32), snowy)
+    * (1 + shading.clamp(slope, -1, 1) * 0.3)
+  lit = shade * sky.skylight + (sky.sunlight * 0.05 + rgb(0.02, 0.06, 0.1) * sky.sunlight.g) * (
+    sunward * (0.15 + snowy) * exp(-below / 40)
+  )
+  mist = rgb(0.008, 0.04, 0.15) * sky.skylight
+  behind.mix(lit.mix(mist, smoothstep(10, 70, below)).mix(sky.air(at) * 0.7, haze), coverage)
+}
+
+// Each rank is nearer than the one before, so it's lower, larger and darker.
+fn over_blades(behind: Rgb, sky: Sky, at: Vec2, rank: F32) -> Rgb {
+  foot = 146 + rank * 20 + (noise(vec2(at.x / 90, rank * 5)) - 0.5) * 20
+  (spacing, height) = (5 + rank * 3.5, 17 + rank * 10)
+  along = (at.x - (foot - at.y) * 0.16) / spacing
+  wandering = along + noise(vec2(along * 0.7, rank * 9)) * 0.9
+  (blade, across) = (floor(wandering), fract(wandering) * 2 - 1)
+  tip = height * (0.45 + hash(vec2(blade, rank)) * 0.55)
+  up = (foot - at.y) / tip
+  coverage = sky.coverage((across.abs() - (1 - up)) * spacing / 2)
+  if coverage == 0 { return behind }
+
+  sunward = smoothstep(-0.1, 0.1, across * -sky.heading.x * 4)
+  mist = rgb(0.005, 0.028, 0.12) * (1 - rank * 0.2)
+  ice = rgb(0.016, 0.09, 0.3).mix(rgb(0.04, 0.17, 0.42), sunward)
+  lit = mist.mix(ice, smoothstep(-0.5, 1.1, up)) * sky.skylight
+    + sky.sunlight * (sunward * saturate(up).powi(3) * 0.07)
+  behind.mix(lit, coverage)
+}

@@ -1,0 +1,68 @@
+// The field that the viewer first sees. The sun has already been at it for a day or two, so that
+// there's an example of everything.
+import shading { vec2 }
+import ./carving
+import ./dice { Dice }
+import ./drifts
+import ./dust
+import ./field { Field }
+import ./grid { Column, cell_at, rows, whole }
+import ./slab { Pose }
+import ./sliding
+import ./sun
+import ./toppling
+
+// The columns where the first stones lie, and where there's a heap of dust and a film of it.
+pub const stone_columns: [Column; 3] = [262, 462, 118]
+pub const heap_column = 372
+pub const film_column = 196
+
+pub fn old_snow(seed: u32, edit dice: Dice) -> Field {
+  var field = Field {}, surface = drifts.surface(seed, 9)
+  for column in stone_columns { level_off(edit surface, column) }
+  level_off(edit surface, heap_column)
+  for row in reverse 0..rows { drifts.fill_row(edit field.snow, row, surface) }
+
+  for id in 0..stone_columns.size {
+    column = stone_columns[id]
+    height = field.stones.all[id].shape.half_size.y
+    field.stones.put(id, Pose {
+      center: vec2(F32(column), surface[column] - height - 1),
+      speed: 0.1,
+    })
+  }
+
+  for across in -20..=20 {
+    spread_dust(edit field, heap_column + across, surface, (17 - across.abs()) * 9)
+    spread_dust(edit field, film_column + across, surface, 2)
+  }
+
+  weather(edit field, edit dice)
+  field
+}
+
+// Flattens the cups around a column, as shelter from the sun would have.
+fn level_off(edit surface: List<F32>, middle: Column) {
+  level = surface[middle - 20..middle + 20].min() else return
+  for across in -26..=26 {
+    nearness = shading.smoothstep(26, 14, F32(across.abs()))
+    surface[middle + across] = shading.mix(surface[middle + across], level + 1, nearness)
+  }
+}
+
+fn spread_dust(edit field: Field, column: Column, surface: [F32], grains: Int) {
+  for layer in 0..grains.ceil_div(dust.capacity) {
+    cell = cell_at(column, whole(surface[column]) - 1 - layer)
+    field.dust.place(cell, min(grains - layer * dust.capacity, dust.capacity))
+  }
+}
+
+// This does in a few coarse steps what would take most of a minute to watch.
+fn weather(edit field: Field, edit dice: Dice) {
+  for k in 0..200 {
+    hour = F32(k % 20) / 20 * sun.daylight
+    _ = carving.shine(edit field, sun.usual_path.sun_at(hour), edit dice, haste: 12)
+    sliding.step(edit field, edit dice)
+    toppling.step(edit field, none, edit dice)
+  }
+}
