@@ -1,9 +1,10 @@
-import shading { vec2 }
+import shading { Vec2, vec2 }
 import test_tabs { BrowserTab, css, open_tab, wait }
 import ./framing
-import ./grid { cell_at, rows }
-import ./opening
+import ./grid { cell_at, rows, whole }
 import ./looking { brightness, color_at, is_blue, is_brown, is_gold, look, open_page }
+import ./opening
+import ./ray { Ray }
 
 with test_tabs
 
@@ -12,7 +13,7 @@ fn surface_at(world: World, column: Int) -> F32 {
   F32(List.filled_by(rows, row => world.field.snow.has(cell_at(column, row))).find(true) else rows)
 }
 
-test "the sun is in the sky, and the snow is blue with a gold skin where the sun strikes it" {
+test "the sun is in the sky, and the snow is gold where the sun strikes it and blue in the shade" {
   set_time_limit(120s)
   tab = open_page()
   look(tab)
@@ -22,9 +23,23 @@ test "the sun is in the sky, and the snow is blue with a gold skin where the sun
   expect is_blue(color_at(tab, sun_at + vec2(120, -20)))
   expect is_blue(color_at(tab, vec2(320, 150)))
 
-  tops = List.filled_by(40, k => vec2(F32(120 + k * 10), surface_at(world, 120 + k * 10)))
-  expect tops.count(top => is_gold(color_at(tab, top + 0.5))) > 20
-  expect tops.count(top => is_gold(color_at(tab, top + vec2(0, 45)))) == 0
+  // The picture works out its own shadows, which have to agree with the rays that do the carving.
+  var sunny = List<Vec2>(), shaded = List<Vec2>()
+  for column in 170..370 by 3 {
+    top = vec2(F32(column), surface_at(world, column)) + 0.5
+    if is_in_sun(world, top, 1) { sunny.push(top) }
+    if not is_in_sun(world, top, 14) { shaded.push(top) }
+  }
+
+  expect sunny.size > 20 and sunny.count(top => is_gold(color_at(tab, top))) > sunny.size * 8 / 10
+  expect shaded.size > 8 and shaded.all(top => is_blue(color_at(tab, top)))
+}
+
+// Whether the sunbeam that's aimed at a place gets to within `slack` rows of it.
+fn is_in_sun(world: World, at: Vec2, slack: F32) -> Bool {
+  heading = world.sun().heading()
+  ray = Ray.new(whole(at.x - (at.y + 0.5) * heading.x / heading.y), -1, heading, 0.5)
+  ray.cast(world.field) is some(steps) and F32(ray.row_after(steps)) + 0.5 >= at.y - slack
 }
 
 test "the first screen has stones on pedestals and a heap of dust, with mountains behind" {
@@ -32,7 +47,7 @@ test "the first screen has stones on pedestals and a heap of dust, with mountain
   tab = open_page()
   look(tab)
   world = World.new(1)
-  for id in 0..3 {
+  for id in 0..2 {
     pose = world.field.stones.all[id].pose else panic("The stone is in the pile.")
     expect is_brown(color_at(tab, pose.center - vec2(0, 3)))
     expect is_blue(color_at(tab, pose.center + vec2(0, 16)))
@@ -42,11 +57,26 @@ test "the first screen has stones on pedestals and a heap of dust, with mountain
   expect is_brown(color_at(tab, heap - vec2(0, 2)))
 
   // The open sky changes smoothly from side to side, and the mountains don't.
-  expect roughness(tab, -40) < 60 and roughness(tab, 54) > 150
+  expect roughness(tab, -40) < 60 and roughness(tab, 40) > 150
+}
+
+test "the meltwater mirrors the field, so it's bright under the snow and dark under the mountains" {
+  set_time_limit(120s)
+  tab = open_page()
+  look(tab)
+  world = World.new(1)
+  var under_snow = List<Int>(), under_air = List<Int>()
+  for column in 260..380 by 2 {
+    shade = brightness(color_at(tab, vec2(F32(column), F32(rows + 32))))
+    if surface_at(world, column) < 88 { under_snow.push(shade) }
+    if surface_at(world, column) > 104 { under_air.push(shade) }
+  }
+
+  expect under_snow.sum() / under_snow.size > under_air.sum() / under_air.size + 80
 }
 
 fn roughness(tab: BrowserTab, y: F32) -> Int {
-  shades = List.filled_by(25, k => brightness(color_at(tab, vec2(150 + F32(k) * 3.5, y))))
+  shades = List.filled_by(25, k => brightness(color_at(tab, vec2(60 + F32(k) * 3.5, y))))
   List.filled_by(24, k => (shades[k + 1] - shades[k]).abs()).sum()
 }
 

@@ -49,7 +49,7 @@ fn send_beam(edit field: Field, sunbeam: Ray, energy: Heat, edit dice: Dice) -> 
 }
 
 // How far the air is felt on each side of a cell. It sets the spacing of the blades.
-const wind_reach: F32 = 18
+const wind_reach: F32 = 16
 const wind_samples = 12
 
 // How exposed a cell is, going by how much snow there is to either side of it.

@@ -4,7 +4,7 @@ import shading { noise, random, sin, vec2 }
 import ./grid { Row, cell_at, columns, rows }
 import ./snow { Snowpack }
 
-const cups_across: F32 = 24
+const cups_across: F32 = 29
 
 // How far down the surface is in each column: long swells, which are dimpled by cups up to
 // `cup_depth` deep. The cups are where the blades begin.

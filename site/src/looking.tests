@@ -40,7 +40,8 @@ pub fn color_at(tab: BrowserTab, place: Vec2) -> TestColor {
 
 pub fn brightness(color: TestColor) -> Int { Int(color.r) + color.g + color.b }
 
-pub fn is_blue(color: TestColor) -> Bool { Int(color.b) > Int(color.r) + 40 and color.b > color.g }
+// Anything from deep ice to the pale crust.
+pub fn is_blue(color: TestColor) -> Bool { color.b > color.g > color.r }
 
 pub fn is_gold(color: TestColor) -> Bool {
   color.r > 190 and color.g > 130 and Int(color.r) > Int(color.b) + 35

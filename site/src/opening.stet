@@ -1,4 +1,4 @@
-// The field that the viewer first sees. The sun has already been at it for a day or two, so that
+// The field that the viewer first sees. The sun has already been at it for a few days, so that
 // there's an example of everything.
 import shading { vec2 }
 import ./carving
@@ -13,9 +13,9 @@ import ./sun
 import ./toppling
 
 // The columns where the first stones lie, and where there's a heap of dust and a film of it.
-pub const stone_columns: [Column; 3] = [262, 462, 118]
-pub const heap_column = 372
-pub const film_column = 196
+pub const stone_columns: [Column; 2] = [246, 478]
+pub const heap_column = 396
+pub const film_column = 150
 
 pub fn old_snow(seed: u32, edit dice: Dice) -> Field {
   var field = Field {}, surface = drifts.surface(seed, 9)
@@ -33,7 +33,7 @@ pub fn old_snow(seed: u32, edit dice: Dice) -> Field {
   }
 
   for across in -20..=20 {
-    spread_dust(edit field, heap_column + across, surface, (17 - across.abs()) * 9)
+    spread_dust(edit field, heap_column + across, surface, (13 - across.abs()) * 9)
     spread_dust(edit field, film_column + across, surface, 2)
   }
 
@@ -44,8 +44,8 @@ pub fn old_snow(seed: u32, edit dice: Dice) -> Field {
 // Flattens the cups around a column, as shelter from the sun would have.
 fn level_off(edit surface: List<F32>, middle: Column) {
   level = surface[middle - 20..middle + 20].min() else return
-  for across in -26..=26 {
-    nearness = shading.smoothstep(26, 14, F32(across.abs()))
+  for across in -22..=22 {
+    nearness = shading.smoothstep(22, 11, F32(across.abs()))
     surface[middle + across] = shading.mix(surface[middle + across], level + 1, nearness)
   }
 }
@@ -57,11 +57,11 @@ fn spread_dust(edit field: Field, column: Column, surface: [F32], grains: Int) {
   }
 }
 
-// This does in a few coarse steps what would take most of a minute to watch.
+// This does in a few coarse steps what would take over a minute to watch.
 fn weather(edit field: Field, edit dice: Dice) {
   for k in 0..200 {
     hour = F32(k % 20) / 20 * sun.daylight
-    _ = carving.shine(edit field, sun.usual_path.sun_at(hour), edit dice, haste: 12)
+    _ = carving.shine(edit field, sun.usual_path.sun_at(hour), edit dice, haste: 24)
     sliding.step(edit field, edit dice)
     toppling.step(edit field, none, edit dice)
   }

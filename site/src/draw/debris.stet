@@ -4,7 +4,7 @@ import ../dust { Mote }
 import ../grid { columns }
 import ../slab { Pose, Shape }
 import ../stones { Stones }
-import ./maps { Maps, read, shadow_depth }
+import ./maps { Maps, read }
 import ./patterns { facet_at, rough }
 import ./sky { Sky }
 
@@ -22,7 +22,7 @@ pub fn dust_at(maps: Maps, sky: Sky, at: Vec2) -> Rgba? {
   grain = noise(at * 1.9) * 0.6 + noise(at * 4.3) * 0.4
   coverage =
     smoothstep(-0.12, 0.12, amount.sqrt() * 1.25 + 0.02 - grain) * smoothstep(0, 0.03, amount)
-  sun = smoothstep(4, 0, shadow_depth(maps.shadows, sky, at))
+  sun = smoothstep(4, 0, maps.shadow_depth(sky, at))
   color = ochre.mix(umber, smoothstep(0.1, 1, amount) * (1.15 - grain * 0.7) * (1 - sun * 0.45))
   (color * (sky.skylight * 0.9 + sky.sunlight * (sun * 0.4))).with_alpha(coverage)
 }
@@ -51,14 +51,14 @@ pub fn placed(stones: Stones) -> List<Placed> {
 }
 
 pub fn Placed.quad(self) -> Quad {
-  Quad.rectangle(@pose.center, @shape.half_size * 2 + 4, @pose.angle)
+  Quad.rectangle(@pose.center, @shape.half_size * 2 + 5, @pose.angle)
 }
 
 // A stone is drawn a little larger than it is, so that it beds into the snow.
 pub fn Placed.color_at(self, maps: Maps, sky: Sky, at: Vec2) -> Rgba? {
   local = @pose.to_local(at)
   on_stone = local + @shape.seed * 200
-  distance = @shape.distance(local) - 0.8 + noise(on_stone * 0.45) * 0.7
+  distance = @shape.distance(local) - 1.2 + noise(on_stone * 0.45) * 0.7
   if distance > sky.pixel { return none }
 
   facet = facet_at(on_stone / vec2(8, 3.6))
@@ -69,7 +69,7 @@ pub fn Placed.color_at(self, maps: Maps, sky: Sky, at: Vec2) -> Rgba? {
     * (0.6 + smoothstep(0, 0.1, facet.border) * 0.4)
 
   // The underside is lit by the snow.
-  in_sun = smoothstep(@shape.half_size.y * 1.6, 0, shadow_depth(maps.shadows, sky, at))
+  in_sun = smoothstep(@shape.half_size.y * 1.6, 0, maps.shadow_depth(sky, at))
   sun = sky.sunlight * (
     saturate(facing.dot(-sky.heading) + 0.15) * in_sun * (1.3 + smoothstep(-1.2, 0, distance) * 2.5)
   )

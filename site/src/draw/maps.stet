@@ -8,6 +8,7 @@ import ../snow
 import ./sky { Sky }
 
 pub const size = vec2(F32(columns), F32(rows))
+pub const ground = F32(rows)
 pub const whole_field = Camera2d { top_left: vec2(0, 0), size }
 pub const wrapping = Sampler { smooth: true, repeats: true, srgb: false, mipmaps: false }
 
@@ -25,10 +26,7 @@ pub fn Maps.new(edit frame: Frame, field: Field, sky: Sky) -> Maps {
   raw = map_of(edit frame, at => unpack(packed, at))
   cells = map_of(edit frame, at => smooth(raw, at))
   shadows = frame.render_to_texture(columns * 2, 1, transparent, sampler: wrapping, (edit pass) => {
-    pass.fill_with_alpha(
-      :replace,
-      pixel => rgba(beam_depth(cells, sky, pixel.uv.x * size.x), 0, 0, 1),
-    )
+    pass.fill_with_alpha(:replace, pixel => follow_beam(cells, sky, pixel.uv.x * size.x))
   })
 
   caught = map_of(edit frame, at => catch_light(cells, shadows, sky, at))
@@ -73,33 +71,46 @@ fn smooth(raw: Texture, at: Vec2) -> Rgba {
   Rgba { ..mean, g: shading.mix(mean.g, read(raw, at).g, 0.4) }
 }
 
-// How far down the sunbeam gets that comes in at the top of this column.
-fn beam_depth(cells: Texture, sky: Sky, column: F32) -> F32 {
+// Follows the sunbeam that comes in at the top of a column. Red is how far down it gets, and green
+// is 1 if it ends in snow, which lets some of it through.
+fn follow_beam(cells: Texture, sky: Sky, column: F32) -> Rgba {
   slope = sky.heading.x / sky.heading.y
-  var depth: F32 = 0, light: F32 = 1
+  var depth: F32 = 0, light: F32 = 1, clearness: F32 = 0
   for k in 0..rows * 2 {
     y = F32(k) / 2
-    light = min(
-      light,
-      smoothstep(outline + 0.1, outline - 0.1, read(cells, vec2(column + y * slope, y)).b),
-    )
+    cell = read(cells, vec2(column + y * slope, y))
+    remaining = min(light, smoothstep(outline + 0.1, outline - 0.1, cell.b))
+    clearness += (light - remaining) * saturate(cell.r / max(cell.b, 0.01))
+    light = remaining
     if light == 0 { break }
     depth += light / 2
   }
 
-  depth
+  rgba(depth, clearness, 0, 1)
+}
+
+fn beam_through(shadows: Texture, sky: Sky, at: Vec2) -> Rgba {
+  shadows.sample(vec2((at.x - at.y * sky.heading.x / sky.heading.y) / size.x, 0.5))
 }
 
 // How far a place is below the point where its sunbeam was stopped. It's negative in the sun.
-pub fn shadow_depth(shadows: Texture, sky: Sky, at: Vec2) -> F32 {
-  column = at.x - at.y * sky.heading.x / sky.heading.y
-  at.y - shadows.sample(vec2(column / size.x, 0.5)).r
+pub fn Maps.shadow_depth(self, sky: Sky, at: Vec2) -> F32 {
+  at.y - beam_through(@shadows, sky, at).r
+}
+
+// How much of a sunbeam has soaked through to a place in the snow, if it fades over `reach` cells.
+pub fn Maps.sun_in_snow(self, sky: Sky, at: Vec2, reach: F32) -> F32 {
+  soak(@shadows, sky, at, reach)
+}
+
+fn soak(shadows: Texture, sky: Sky, at: Vec2, reach: F32) -> F32 {
+  beam = beam_through(shadows, sky, at)
+  beam.g * exp(-max(at.y - beam.r, 0) / reach)
 }
 
 fn catch_light(cells: Texture, shadows: Texture, sky: Sky, at: Vec2) -> Rgba {
   fill = read(cells, at).r
-  depth = shadow_depth(shadows, sky, at)
-  light = fill * smoothstep(-1, 0.5, depth) * exp(-max(depth, 0) / 3)
+  light = fill * soak(shadows, sky, at, 3)
   rgba(fill, fill, light, light)
 }
 

@@ -5,12 +5,15 @@ import graphics { Frame, RenderPass }
 import shading { Rgb, black, exp, transparent }
 import ../field { Field }
 import ../framing
+import ../snow
 import ../world { World }
 import ./debris
+import ./film
 import ./ice
-import ./maps { Maps }
+import ./maps { Maps, ground }
 import ./scenery
 import ./sky { Sky }
+import ./tarn
 
 pub fn draw(world: World, canvas: HTMLCanvasElement, time: F32) {
   var frame = Frame.new(canvas)
@@ -23,10 +26,18 @@ pub fn draw(world: World, canvas: HTMLCanvasElement, time: F32) {
     draw_field(edit pass, world.field, maps, sky)
   })
 
-  frame.render_to_screen(
-    black,
-    (edit pass) => pass.fill(pixel => develop(pixel.sample(scene, pixel.uv).rgb())),
-  )
+  glow = film.glow_of(edit frame, scene)
+  meltwater = F32(world.field.snow.water) / F32(snow.supply)
+  frame.render_to_screen(black, (edit pass) => pass.fill(pixel => {
+    at = framing.place_of(camera, pixel.uv)
+    light = if at.y > ground {
+      tarn.color_at(scene, sky, meltwater, at)
+    } else {
+      scene.sample(pixel.uv).rgb()
+    }
+
+    film.develop(light + glow.sample(pixel.uv).rgb(), pixel.uv)
+  }))
 }
 
 fn draw_field(edit pass: RenderPass, field: Field, maps: Maps, sky: Sky) {
@@ -51,6 +62,3 @@ fn draw_field(edit pass: RenderPass, field: Field, maps: Maps, sky: Sky) {
     (pixel, _) => debris.mote_color(sky, pixel.uv),
   )
 }
-
-// Bright colors fade gently to white, as they do on film.
-fn develop(light: Rgb) -> Rgb { light.map(amount => 1 - exp(-amount * 1.25)) }

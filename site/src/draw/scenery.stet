@@ -7,8 +7,8 @@ pub fn color_at(sky: Sky, at: Vec2) -> Rgb {
   var color = sky.color_at(at)
   if at.y < -10 { return color }
 
-  color = over_mountains(color, sky, at, 78, 62, 0.42)
-  color = over_mountains(color, sky, at, 116, 58, 0.1)
+  color = over_mountains(color, sky, at, 74, 76, 0.3)
+  color = over_mountains(color, sky, at, 128, 52, 0.02)
   for rank in 0..3 { color = over_blades(color, sky, at, F32(rank)) }
   color
 }
@@ -27,23 +27,25 @@ fn crests(at: Vec2) -> F32 {
 
 // A range stands `height` cells above `foot`, and `haze` is how much the air hides it.
 fn over_mountains(behind: Rgb, sky: Sky, at: Vec2, foot: F32, height: F32, haze: F32) -> Rgb {
-  skyline = foot - crests(vec2(at.x / 120, foot + 0.3)).powi(2) * height
+  skyline = foot - crests(vec2(at.x / 190, foot + 0.4)).powi(2) * height
   coverage = sky.coverage(skyline - at.y)
   if coverage == 0 { return behind }
 
   // Ridges wander down from the summits, and the side of each that faces the sun catches it.
   below = at.y - skyline
-  place = vec2(at.x / 120 + (rough(at / 22) - 0.5) * below / 150, foot + 0.3 + below / 330)
+  place = vec2(at.x / 190 + (rough(at / 14) - 0.5) * below / 260, foot + 0.4 + below / 420)
   slope = (crests(place - vec2(0.012, 0)) - crests(place + vec2(0.012, 0))) * 30
   sunward = smoothstep(0, 0.25, slope * shading.clamp((sky.sun_at.x - at.x) / 60, -1, 1))
-  snowy = smoothstep(0.42, 0.5, rough(at / vec2(7, 11)) + 0.2 - below / 90)
-  shade = rgb(0.006, 0.022, 0.085).mix(rgb(0.03, 0.11, 0.32), snowy)
-    * (1 + shading.clamp(slope, -1, 1) * 0.3)
-  lit = shade * sky.skylight + (sky.sunlight * 0.05 + rgb(0.02, 0.06, 0.1) * sky.sunlight.g) * (
-    sunward * (0.15 + snowy) * exp(-below / 40)
+  snowy = smoothstep(0.36, 0.5, rough(place * vec2(30, 22)) + 0.24 - below / 75)
+  shade = rgb(0.005, 0.022, 0.09).mix(rgb(0.016, 0.065, 0.22), snowy)
+  alpenglow = rgb(0.03, 0.1, 0.17).mix(rgb(0.7, 0.3, 0.03), sky.twilight) * saturate(sky.sunlight.r)
+  lit = shade * sky.skylight
+    + alpenglow * (sunward * (0.15 + snowy) * exp(-below / 20) * (0.4 + haze * 3))
+  mist = rgb(0.004, 0.022, 0.095) * sky.skylight
+  behind.mix(
+    lit.mix(rgb(0.03, 0.12, 0.33) * sky.skylight, haze).mix(mist, smoothstep(4, 52, below)),
+    coverage,
   )
-  mist = rgb(0.008, 0.04, 0.15) * sky.skylight
-  behind.mix(lit.mix(mist, smoothstep(10, 70, below)).mix(sky.air(at) * 0.7, haze), coverage)
 }
 
 // Each rank is nearer than the one before, so it's lower, larger and darker.
@@ -59,8 +61,8 @@ fn over_blades(behind: Rgb, sky: Sky, at: Vec2, rank: F32) -> Rgb {
   if coverage == 0 { return behind }
 
   sunward = smoothstep(-0.1, 0.1, across * -sky.heading.x * 4)
-  mist = rgb(0.005, 0.028, 0.12) * (1 - rank * 0.2)
-  ice = rgb(0.016, 0.09, 0.3).mix(rgb(0.04, 0.17, 0.42), sunward)
+  mist = rgb(0.004, 0.022, 0.095) * (1 - rank * 0.2)
+  ice = rgb(0.01, 0.06, 0.22).mix(rgb(0.025, 0.12, 0.33), sunward)
   lit = mist.mix(ice, smoothstep(-0.5, 1.1, up)) * sky.skylight
     + sky.sunlight * (sunward * saturate(up).powi(3) * 0.07)
   behind.mix(lit, coverage)

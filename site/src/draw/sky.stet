@@ -19,7 +19,7 @@ pub data Sky {
 
 pub fn Sky.new(sun: Sun, time: F32, camera: Camera2d, pixel: F32) -> Sky {
   night = smoothstep(0.2, -0.6, sun.height)
-  twilight = smoothstep(0.6, 0.1, sun.height) * (1 - night)
+  twilight = smoothstep(0.7, 0.25, sun.height) * (1 - night)
   gold = rgb(2.0, 0.62, 0.08).mix(rgb(1.9, 0.98, 0.17), smoothstep(0.3, 1, sun.height))
   Sky {
     time,
@@ -28,7 +28,7 @@ pub fn Sky.new(sun: Sun, time: F32, camera: Camera2d, pixel: F32) -> Sky {
     sun_at: framing.origin + sun.place,
     heading: sun.heading(),
     sunlight: gold * smoothstep(0, 0.3, sun.height),
-    skylight: rgb(1, 1, 1).mix(rgb(0.8, 0.66, 0.8), twilight).mix(rgb(0.16, 0.26, 0.46), night),
+    skylight: rgb(1, 1, 1).mix(rgb(0.66, 0.66, 0.8), twilight).mix(rgb(0.16, 0.26, 0.46), night),
     night,
     twilight,
   }
@@ -42,10 +42,10 @@ pub fn Sky.air(self, at: Vec2) -> Rgb {
   low = exp((min(at.y, 90) - 90) / 62)
   day = rgb(0.002, 0.016, 0.095).mix(rgb(0.07, 0.27, 0.68), low)
   from_sun = (at - @sun_at).length()
-  afterglow = rgb(1.5, 0.55, 0.08) * (@twilight * low * (0.25 + 1.3 * exp(-from_sun / 130)))
-  day * @skylight * (1 - @night * 0.6) * (1 - @twilight * low * 0.7)
-    + afterglow
+  blue = day * @skylight * (1 - @night * 0.6)
     + rgb(0.05, 0.14, 0.25) * (exp(-from_sun / 45) * (1 - @night))
+  afterglow = @twilight * smoothstep(0.1, 0.95, low) * (0.45 + 0.9 * exp(-from_sun / 150))
+  blue.mix(rgb(1.6, 0.66, 0.1), saturate(afterglow * afterglow))
 }
 
 pub fn Sky.color_at(self, at: Vec2) -> Rgb {
