@@ -36,7 +36,7 @@ task play {
     if @has_gpu != true { continue }
 
     while unspent >= step_seconds {
-      world.step()
+      world.step(1)
       unspent -= step_seconds
     }
 

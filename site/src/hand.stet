@@ -1,0 +1,92 @@
+// What the viewer does to the field with the pointer.
+import shading { Vec2, vec2 }
+import ./dice { Dice }
+import ./dust { Mote }
+import ./field { Field }
+import ./framing
+import ./grid { Row, cell_at, whole }
+import ./slab { Pose }
+import ./stones { StoneId }
+import ./sun { SunPath }
+
+pub type Tool = dust | stone | brush
+
+// `at` is a place in the world.
+pub data Pointer { at: Vec2, is_pressed: Bool }
+
+// What a press has taken hold of, which lasts until it's let go. `offset` goes from the pointer to
+// the stone's center.
+pub type Grip = open | pouring | brushing | stone(id: StoneId, offset: Vec2) | noon | nothing
+
+pub const brush_radius: F32 = 9
+pub const noon_radius: F32 = 14
+const grains_per_step = 7
+
+// `at` is where the pointer was last seen.
+pub type Hand { pub readonly grip: Grip = :open, pub readonly at: Vec2? = none }
+
+pub fn Hand.new() -> Hand { Hand {} }
+
+pub fn Hand.held_stone(self) -> StoneId? { if @grip is :stone(id, _) { id } else { none } }
+
+pub fn Hand.follow(edit self, pointer: Pointer?, tool: Tool, field: Field, path: SunPath) {
+  @at = pointer?.at
+  if pointer is some(seen) and seen.is_pressed {
+    if @grip is :open { @grip = take_hold(seen.at, tool, field, path) }
+  } else {
+    @grip = :open
+  }
+}
+
+// Any tool can drag the sun's noon, and any but the brush can move a stone.
+fn take_hold(at: Vec2, tool: Tool, field: Field, path: SunPath) -> Grip {
+  if (at - framing.origin - path.noon()).length() < noon_radius { return :noon }
+  if tool is :brush { return :brushing }
+  if field.stones.near(at, 1) is some(id) and field.stones.all[id].pose is some(pose) {
+    return :stone(id, -pose.to_local(at).rotate(shading.direction(pose.angle)))
+  }
+
+  if tool is :dust { return :pouring }
+  if field.stones.next_in_pile() is some(id) { :stone(id, Vec2.zero()) } else { :nothing }
+}
+
+// One step of whatever the hand is doing.
+pub fn Hand.work(self, edit field: Field, edit path: SunPath, edit dice: Dice) {
+  at = @at else return
+  match @grip {
+    :pouring => pour(edit field, at, edit dice)
+    :brushing => brush(edit field, at)
+    :stone(id, offset) => carry(edit field, id, at + offset)
+    :noon => path = SunPath.through(at - framing.origin)
+    :open | :nothing => {}
+  }
+}
+
+fn pour(edit field: Field, at: Vec2, edit dice: Dice) {
+  for _ in 0..grains_per_step {
+    field.dust.throw(Mote {
+      at: at + vec2(dice.around(2.5), dice.around(2)),
+      velocity: vec2(dice.around(0.3) + dice.around(0.3), dice.roll() * 0.5),
+    })
+  }
+}
+
+// The brush takes back any stone that it touches, and any dust that isn't frozen in.
+fn brush(edit field: Field, at: Vec2) {
+  if field.stones.near(at, brush_radius / 2) is some(id) { field.stones.put(id, none) }
+  for y in whole(at.y - brush_radius)..=whole(at.y + brush_radius) {
+    row = Row.of(y) else continue
+    for column in whole(at.x - brush_radius)..=whole(at.x + brush_radius) {
+      cell = cell_at(column, row)
+      is_near = (vec2(F32(column), F32(row)) + 0.5 - at).length() < brush_radius
+      if is_near and not field.snow.has(cell) { field.dust.gather(cell) }
+    }
+  }
+}
+
+// A stone that's carried swings level, and can't be pushed below the bedrock or out of sight.
+fn carry(edit field: Field, id: StoneId, to: Vec2) {
+  angle = field.stones.all[id].pose?.angle else 0
+  center = vec2(to.x, shading.clamp(to.y, -250, F32(grid.rows - 5)))
+  field.stones.put(id, Pose { center, angle: angle * 0.85 }.moved(Vec2.zero()))
+}
