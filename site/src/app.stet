@@ -1,57 +1,48 @@
-// The page: it steps the world 60 times a second, and draws it on each frame.
+// The page: a picture that fills the window, with the controls over it.
 import browser
-import gpu
-import graphics
-import ./draw/picture
-import ./world { World }
-
-const step_seconds = 1.0 / 60.0
-
-var screen: HTMLCanvasElement? = none
-var has_gpu: Bool? = none
-
-// A browser may take its GPU away, as after a long sleep, and then have none for a while.
-task find_gpu {
-  loop {
-    @has_gpu = await gpu.start()
-    if @has_gpu == true {
-      await gpu.lost()
-      @has_gpu = none
-    }
-
-    await sleep(2s)
-  }
-}
-
-task play {
-  var world = World.new(1)
-  var last_frame = await Window.next_frame(), unspent = step_seconds / 4.0
-  loop {
-    now = await Window.next_frame()
-
-    // Steps are all the same length. A hidden tab gets no frames, so the gap is limited.
-    unspent = min(unspent + (now - last_frame) / 1000.0, 4.25 * step_seconds)
-    last_frame = now
-    canvas = @screen else continue
-    if @has_gpu != true { continue }
-
-    while unspent >= step_seconds {
-      world.step(1)
-      unspent -= step_seconds
-    }
-
-    graphics.resize_to_display(canvas, most_pixels: 2_500_000)
-    picture.draw(world, canvas, F32(now / 1000.0))
-  }
-}
+import shading { vec2 }
+import widgets/tooltips
+import ./controls { Dock, Heading, Ledger }
+import ./session
 
 view Page() {
-  <main>
-    <canvas
-      role="img"
-      aria-label="A snowfield in profile, which the sun is carving into blades."
-      on.mount={@screen = element}
-    ></canvas>
-    if @has_gpu == false { <p>"This page needs WebGPU."</p> }
+  <main class="dark">
+    <Picture/>
+    <header><Heading/><Ledger/></header>
+    if session.has_gpu == false { <p class="alert">"This page needs WebGPU."</p> }
+    <Dock/>
+    <tooltips.Tooltips/>
   </main>
+}
+
+view Picture() {
+  // Only the finger or button that pressed first is followed.
+  var pressed: Int? = none
+
+  fn follow(event: PointerEvent) {
+    if @pressed is some(id) and id != event.id { return }
+    uv = vec2(F32(event.x / max(event.width, 1.0)), F32(event.y / max(event.height, 1.0)))
+    session.order(:point(uv, @pressed is not none))
+  }
+
+  fn press(event: PointerEvent) {
+    if @pressed is none and event.button == 0 { @pressed = event.id }
+    follow(event)
+  }
+
+  fn release(event: PointerEvent) {
+    if @pressed == event.id { @pressed = none }
+    follow(event)
+  }
+
+  <canvas
+    role="img"
+    aria-label="A snowfield in profile, which the sun is carving into blades, pits and pedestals."
+    on.mount={session.draw_on(element)}
+    on.pointerdown={press(event)}
+    on.pointermove={follow(event)}
+    on.pointerup={release(event)}
+    on.pointercancel={release(event)}
+    on.pointerleave={if @pressed is none { session.order(:leave) }}
+  ></canvas>
 }

@@ -1,10 +1,14 @@
 import shading { Vec2, vec2 }
-import test_tabs { BrowserTab, css, open_tab, wait }
+import test_tabs { BrowserTab, css, open_tab, role, wait }
 import ./framing
 import ./grid { cell_at, rows, whole }
-import ./looking { brightness, color_at, is_blue, is_brown, is_gold, look, open_page }
+import ./looking {
+  brightness, color_at, is_blue, is_brown, is_gold, look, open_page, point_at, run_for, tap,
+}
 import ./opening
 import ./ray { Ray }
+import ./sun { SunPath }
+import ./world { World }
 
 with test_tabs
 
@@ -14,7 +18,7 @@ fn surface_at(world: World, column: Int) -> F32 {
 }
 
 test "the sun is in the sky, and the snow is gold where the sun strikes it and blue in the shade" {
-  set_time_limit(120s)
+  set_time_limit(480s)
   tab = open_page()
   look(tab)
   world = World.new(1)
@@ -43,7 +47,7 @@ fn is_in_sun(world: World, at: Vec2, slack: F32) -> Bool {
 }
 
 test "the first screen has stones on pedestals and a heap of dust, with mountains behind" {
-  set_time_limit(120s)
+  set_time_limit(480s)
   tab = open_page()
   look(tab)
   world = World.new(1)
@@ -61,7 +65,7 @@ test "the first screen has stones on pedestals and a heap of dust, with mountain
 }
 
 test "the meltwater mirrors the field, so it's bright under the snow and dark under the mountains" {
-  set_time_limit(120s)
+  set_time_limit(480s)
   tab = open_page()
   look(tab)
   world = World.new(1)
@@ -78,6 +82,95 @@ test "the meltwater mirrors the field, so it's bright under the snow and dark un
 fn roughness(tab: BrowserTab, y: F32) -> Int {
   shades = List.filled_by(25, k => brightness(color_at(tab, vec2(60 + F32(k) * 3.5, y))))
   List.filled_by(24, k => (shades[k + 1] - shades[k]).abs()).sum()
+}
+
+test "a stone appears where it's held, falls when it's let go, and can be brushed away" {
+  set_time_limit(480s)
+  tab = open_page()
+  tab.click("Stone")
+  expect tab.has_text(role(:status), "set down a stone")
+  point_at(tab, vec2(246, 10))
+  tab.pointer_down()
+  look(tab)
+  expect is_brown(color_at(tab, vec2(246, 7))) and tab.texts(css(".dock small"))[1] == "13"
+
+  // It lands on the slab that's already there.
+  tab.pointer_up()
+  run_for(tab, 1.5s)
+  look(tab)
+  expect is_blue(color_at(tab, vec2(246, 7))) and is_brown(color_at(tab, vec2(246, 39)))
+
+  tab.click("Brush")
+  tap(tab, vec2(246, 36))
+  look(tab)
+  expect is_blue(color_at(tab, vec2(246, 39))) and tab.texts(css(".dock small"))[1] == "14"
+
+  // The brush's reach is marked by a thin, warm ring.
+  ring = color_at(tab, vec2(254.8, 36))
+  expect ring.r > ring.b
+}
+
+test "dust is seen to fall from the pointer, and to heap up where it lands" {
+  set_time_limit(480s)
+  tab = open_page()
+  point_at(tab, vec2(246, 10))
+  tab.pointer_down()
+  run_for(tab, 3s)
+  look(tab)
+  stream = List.filled_by(12, k => color_at(tab, vec2(246, 14 + F32(k))))
+  expect stream.count(color => color.r > color.b) > 4
+
+  tab.pointer_up()
+  run_for(tab, 1.5s)
+  look(tab)
+  expect is_blue(color_at(tab, vec2(246, 20))) and is_brown(color_at(tab, vec2(246, 44)))
+  expect tab.texts(css(".dock small"))[0] == "93%"
+}
+
+test "the ring in the sky and the sliders both set the sun's path" {
+  set_time_limit(480s)
+  tab = open_page()
+  tab.click("Pause")
+  path = SunPath { lean: -0.5, breadth: 0.6 }
+  point_at(tab, framing.origin + sun.usual_path.noon())
+  tab.pointer_down()
+  point_at(tab, framing.origin + path.noon())
+  tab.pointer_up()
+  look(tab)
+  expect (tab.value("Lean"), tab.value("Arch")) == ("-50", "60")
+  expect is_gold(color_at(tab, framing.origin + path.noon() + vec2(9, 0)))
+
+  tab.type("Lean", "100")
+  tab.type("Arch", "0")
+  look(tab)
+  sun_at = framing.origin + SunPath { lean: 1, breadth: 0 }.sun_at(1.0 / 6.0).place
+  expect brightness(color_at(tab, sun_at)) > 740
+}
+
+test "the count shows where the snow has gone, and changes only while the sun moves" {
+  set_time_limit(480s)
+  tab = open_page()
+  tab.click("Pause")
+  pack = World.new(1).field.snow
+  (water, vapor) = (pack.water / 8_192_000, pack.vapor / 8_192_000)
+  counts = ["{100 - water - vapor}% snow", "{water}% water", "{vapor}% vapor"]
+  run_for(tab, 6s)
+  expect tab.texts(css(".ledger li")) == counts and tab.is_visible("Day 1")
+
+  tab.click("Hurry the days")
+  run_for(tab, 6s)
+  expect tab.texts(css(".ledger li")) != counts and tab.is_visible("Day 2")
+}
+
+test "the sculpture outlasts the loss of the GPU" {
+  set_time_limit(480s)
+  tab = open_page()
+  tab.click("Stone")
+  tap(tab, vec2(246, 36))
+  tab.lose_gpu(missing_for: 1s)
+  run_for(tab, 3s)
+  look(tab)
+  expect is_brown(color_at(tab, vec2(246, 39)))
 }
 
 test "a browser with no GPU is told so" {

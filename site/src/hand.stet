@@ -27,7 +27,9 @@ pub type Hand { pub readonly grip: Grip = :open, pub readonly at: Vec2? = none }
 
 pub fn Hand.new() -> Hand { Hand {} }
 
-pub fn Hand.held_stone(self) -> StoneId? { if @grip is :stone(id, _) { id } else { none } }
+pub fn Hand.held_stone(self) -> StoneId? {
+  if @grip is :stone(id, _) { id } else { none }
+}
 
 pub fn Hand.follow(edit self, pointer: Pointer?, tool: Tool, field: Field, path: SunPath) {
   @at = pointer?.at

@@ -38,6 +38,18 @@ pub fn color_at(tab: BrowserTab, place: Vec2) -> TestColor {
   tab.color_at(css("canvas"), F64(pixel.x), F64(pixel.y))
 }
 
+pub fn point_at(tab: BrowserTab, place: Vec2) {
+  pixel = pixel_of(place)
+  tab.point_at(css("canvas"), F64(pixel.x), F64(pixel.y))
+}
+
+pub fn tap(tab: BrowserTab, place: Vec2) {
+  point_at(tab, place)
+  tab.pointer_down()
+  tab.pointer_up()
+  wait(50ms)
+}
+
 pub fn brightness(color: TestColor) -> Int { Int(color.r) + color.g + color.b }
 
 // Anything from deep ice to the pale crust.

@@ -1,7 +1,5 @@
 import shading { Vec2, vec2 }
-import ./dust
 import ./framing
-import ./grid { cell_at, rows }
 import ./snow
 import ./stones
 

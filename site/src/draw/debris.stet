@@ -8,8 +8,8 @@ import ./maps { Maps, read }
 import ./patterns { facet_at, rough }
 import ./sky { Sky }
 
-const ochre = rgb(0.5, 0.17, 0.025)
-const umber = rgb(0.075, 0.026, 0.012)
+const ochre = rgb(0.34, 0.115, 0.02)
+const umber = rgb(0.06, 0.022, 0.012)
 
 // A little dust is a scatter of rusty specks, and a lot is a solid, dark heap.
 pub fn dust_at(maps: Maps, sky: Sky, at: Vec2) -> Rgba? {
@@ -27,7 +27,7 @@ pub fn dust_at(maps: Maps, sky: Sky, at: Vec2) -> Rgba? {
   (color * (sky.skylight * 0.9 + sky.sunlight * (sun * 0.4))).with_alpha(coverage)
 }
 
-pub fn mote_quad(mote: Mote) -> Quad { Quad.stroke(mote.at - mote.velocity, mote.at + 0.01, 0.42) }
+pub fn mote_quad(mote: Mote) -> Quad { Quad.stroke(mote.at - mote.velocity * 0.6, mote.at + 0.01, 0.36) }
 
 pub fn mote_color(sky: Sky, uv: Vec2) -> Rgba {
   (ochre * (sky.skylight + sky.sunlight + 0.5)).with_alpha(

@@ -2,28 +2,30 @@
 import browser
 import gpu
 import graphics { Frame, RenderPass }
-import shading { Rgb, black, exp, transparent }
+import shading { Camera2d, Rgb, black, exp, transparent }
 import ../field { Field }
 import ../framing
+import ../hand { Tool }
 import ../snow
 import ../world { World }
 import ./debris
 import ./film
+import ./guides
 import ./ice
 import ./maps { Maps, ground }
 import ./scenery
 import ./sky { Sky }
 import ./tarn
 
-pub fn draw(world: World, canvas: HTMLCanvasElement, time: F32) {
+pub fn draw(world: World, canvas: HTMLCanvasElement, camera: Camera2d, tool: Tool, time: F32) {
   var frame = Frame.new(canvas)
-  camera = framing.camera(F32(frame.width) / F32(frame.height))
   sky = Sky.new(world.sun(), time, camera, camera.size.y / F32(frame.height))
   maps = Maps.new(edit frame, world.field, sky)
   scene = frame.render_to_texture(frame.width, frame.height, transparent, (edit pass) => {
     pass.camera = camera
     pass.fill(pixel => scenery.color_at(sky, pixel.position_2d()))
     draw_field(edit pass, world.field, maps, sky)
+    guides.draw(edit pass, world, tool, sky)
   })
 
   glow = film.glow_of(edit frame, scene)

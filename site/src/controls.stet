@@ -1,0 +1,114 @@
+// The count of the snow, and the buttons and sliders along the bottom.
+import icons { Icon }
+import ./hand { Tool }
+import ./session
+
+table hint(tool: Tool) -> Str {
+  :dust  => "Sweep dust on thinly to dig pits, or hold still to heap it up and raise a cone."
+  :stone => "Press to set down a stone, or drag one. Its shade will leave it on a pedestal."
+  :brush => "Brush over dust and stones to take them back."
+}
+
+pub view Heading() {
+  <hgroup>
+    <h1>"Sculpting Ice With Shade"</h1>
+    <p role="status">{hint(session.tool)}</p>
+  </hgroup>
+}
+
+pub view Ledger() {
+  <section class="ledger" aria-label="Where the snow has gone">
+    <h2>"Day {session.readout.day}"</h2>
+    <div class="shares" aria-hidden="true">
+      <span class="snow" style.width="{session.readout.snow}%"></span>
+      <span class="water" style.width="{session.readout.water}%"></span>
+      <span class="vapor" style.width="{session.readout.vapor}%"></span>
+    </div>
+    <ul>
+      <li class="snow">"{session.readout.snow}% snow"</li>
+      <li class="water">"{session.readout.water}% water"</li>
+      <li class="vapor">"{session.readout.vapor}% vapor"</li>
+    </ul>
+  </section>
+}
+
+pub view Dock() {
+  <div class="dock">
+    <div role="group" aria-label="Tool">
+      <ToolButton tool={:dust} label="Dust" icon={icons.grip} left="{session.readout.dust_left}%"/>
+      <ToolButton
+        tool={:stone}
+        label="Stone"
+        icon={icons.stone}
+        left="{session.readout.stones_left}"
+      />
+      <ToolButton tool={:brush} label="Brush" icon={icons.brush_cleaning} left=""/>
+    </div>
+    <SunSliders/>
+    <div role="group" aria-label="Time">
+      <Toggle
+        label="Pause"
+        icon={icons.pause}
+        is_on={session.is_paused}
+        on.press={session.toggle_pause()}
+      />
+      <Toggle
+        label="Hurry the days"
+        icon={icons.fast_forward}
+        is_on={session.is_fast}
+        on.press={session.toggle_speed()}
+      />
+    </div>
+  </div>
+}
+
+view ToolButton(tool: Tool, label: Str, icon: icons.Drawing, left: Str) {
+  <button
+    class="ghost"
+    aria-label={label}
+    aria-pressed={session.tool == tool}
+    on.click={session.choose(tool)}
+  >
+    <Icon name={icon}/>
+    {label}
+    if not left.is_empty() { <small>{left}</small> }
+  </button>
+}
+
+view SunSliders() {
+  <div role="group" aria-label="The sun's path" class="sun">
+    <Icon name={icons.sun}/>
+    <label data-tip="Blades lean toward the noon sun. You can also drag the ring in the sky.">
+      "Lean"
+      <input
+        type="range"
+        min="-100"
+        max="100"
+        value={session.readout.lean}
+        on.input={session.order(:lean(F32(value) / 100))}
+      />
+    </label>
+    <label data-tip="A narrow arch cuts tall blades, and a broad one undercuts stones.">
+      "Arch"
+      <input
+        type="range"
+        min="0"
+        max="100"
+        value={session.readout.breadth}
+        on.input={session.order(:breadth(F32(value) / 100))}
+      />
+    </label>
+  </div>
+}
+
+view Toggle(label: Str, icon: icons.Drawing, is_on: Bool, on.press) {
+  <button
+    class="ghost icon"
+    aria-label={label}
+    data-tip={label}
+    aria-pressed={is_on}
+    on.click={on.press()}
+  >
+    <Icon name={icon}/>
+  </button>
+}

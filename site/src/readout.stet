@@ -1,0 +1,35 @@
+// The figures that the page shows.
+import ./dust
+import ./snow
+import ./world { World }
+
+// The three shares are percentages of all the snow, which add up to 100. `lean` and `breadth` are
+// the sun's path, in hundredths.
+pub data Readout {
+  day: Int = 1,
+  snow: Int = 100,
+  water: Int = 0,
+  vapor: Int = 0,
+  dust_left: Int = 100,
+  stones_left: Int = 0,
+  lean: Int = 0,
+  breadth: Int = 0,
+}
+
+pub fn Readout.of(world: World) -> Readout {
+  claim result.snow + result.water + result.vapor == 100
+  claim result.snow >= 0 and result.water >= 0 and result.vapor >= 0
+
+  water = world.field.snow.water * 100 / snow.supply
+  vapor = world.field.snow.vapor * 100 / snow.supply
+  Readout {
+    day: world.day(),
+    snow: 100 - water - vapor,
+    water,
+    vapor,
+    dust_left: (world.field.dust.pouch * 100).ceil_div(dust.supply),
+    stones_left: world.field.stones.in_pile(),
+    lean: (world.path.lean * 100).round().to_int_clamped(),
+    breadth: (world.path.breadth * 100).round().to_int_clamped(),
+  }
+}
