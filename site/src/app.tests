@@ -8,6 +8,7 @@ import ./looking {
 import ./opening
 import ./ray { Ray }
 import ./sun { SunPath }
+import ./traces { Kind, Trace }
 import ./world { World }
 
 with test_tabs
@@ -29,10 +30,14 @@ test "the sun is in the sky, and the snow is gold where the sun strikes it and b
 
   // The picture works out its own shadows, which have to agree with the rays that do the carving.
   var sunny = List<Vec2>(), shaded = List<Vec2>()
-  for column in 170..370 by 3 {
+  for column in 200..370 by 2 {
     top = vec2(F32(column), surface_at(world, column)) + 0.5
     if is_in_sun(world, top, 1) { sunny.push(top) }
-    if not is_in_sun(world, top, 14) { shaded.push(top) }
+
+    // A shadow's edge is soft in the picture, so these are places that are well inside one.
+    if [-2, 0, 2].all(aside => not is_in_sun(world, top + vec2(F32(aside), 0), 14)) {
+      shaded.push(top)
+    }
   }
 
   expect sunny.size > 20 and sunny.count(top => is_gold(color_at(tab, top))) > sunny.size * 8 / 10
@@ -87,6 +92,7 @@ fn roughness(tab: BrowserTab, y: F32) -> Int {
 test "a stone appears where it's held, falls when it's let go, and can be brushed away" {
   set_time_limit(480s)
   tab = open_page()
+  tab.click("Pause")
   tab.click("Stone")
   expect tab.has_text(role(:status), "set down a stone")
   point_at(tab, vec2(246, 10))
@@ -124,7 +130,7 @@ test "dust is seen to fall from the pointer, and to heap up where it lands" {
   run_for(tab, 1.5s)
   look(tab)
   expect is_blue(color_at(tab, vec2(246, 20))) and is_brown(color_at(tab, vec2(246, 44)))
-  expect tab.texts(css(".dock small"))[0] == "93%"
+  expect tab.texts(css(".dock small"))[0] == "89%"
 }
 
 test "the ring in the sky and the sliders both set the sun's path" {
@@ -160,6 +166,63 @@ test "the count shows where the snow has gone, and changes only while the sun mo
   tab.click("Hurry the days")
   run_for(tab, 6s)
   expect tab.texts(css(".ledger li")) != counts and tab.is_visible("Day 2")
+}
+
+test "glints, wisps and drips are seen where the world has them, and fade once the sun stops" {
+  set_time_limit(480s)
+  var world = World.new(1)
+  for _ in 0..122 { world.step(1) }
+  places = Kind.all.map(
+    kind => world.traces.all.filter(trace => trace.kind == kind).filter_map(brightest_place)
+  )
+
+  tab = open_page()
+  wait(1950ms)
+  look(tab)
+  tab.click("Pause")
+  with_traces = places.map(group => group.map(at => brightness(color_at(tab, at))))
+  run_for(tab, 3s)
+  look(tab)
+  for kind, group in places {
+    dimmed =
+      List.filled_by(group.size, k => with_traces[kind][k] - brightness(color_at(tab, group[k])))
+    expect group.size > 4 and dimmed.count(change => change > 12) > group.size / 2
+  }
+}
+
+// Where a young trace shows best, if that's in the middle of the window.
+fn brightest_place(trace: Trace) -> Vec2? {
+  if not (14 < trace.age < 36 and 60 < trace.from.x < 580 and trace.start == 0) { return none }
+  now = trace.from.mix(trace.to, trace.age / F32(traces.lifetime))
+  match trace.kind {
+    :glint => trace.from
+      + (trace.to - trace.from).normalize_or_zero() * (trace.age * traces.glint_speed - 5)
+    :wisp => now
+    :drip => now - vec2(0, 1.5)
+  }
+}
+
+test "a storm hides the sun, fills the air with flakes and brings the snow back" {
+  set_time_limit(480s)
+  tab = open_page()
+  look(tab)
+  expect white_pixels(tab) == 0
+  tab.click("Bring fresh snow")
+  run_for(tab, 4s)
+  look(tab)
+  expect tab.has_text(role(:status), "A storm")
+  expect white_pixels(tab) > 1
+  sun_at = framing.origin + sun.usual_path.sun_at(1.0 / 3.0).place
+  expect brightness(color_at(tab, sun_at)) < 600
+
+  run_for(tab, 10.3s)
+  expect tab.texts(css(".ledger li")) == ["100% snow", "0% water", "0% vapor"]
+  expect not tab.has_text(role(:status), "A storm")
+}
+
+// How many pixels are close to white, along a line in the open sky.
+fn white_pixels(tab: BrowserTab) -> Int {
+  List.filled_by(150, k => color_at(tab, vec2(50 + F32(k), -55))).count(color => color.r > 150)
 }
 
 test "the sculpture outlasts the loss of the GPU" {

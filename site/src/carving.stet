@@ -12,7 +12,7 @@ import ./sun { Sun }
 const beam_count = 200
 
 // The energy in a beam from an overhead sun.
-const beam_energy: F32 = 2000
+const beam_energy: F32 = 2800
 
 // One step's sunshine, in beams that are evenly spaced across the sky. A `haste` above 1 does the
 // work of that many steps, more coarsely.
@@ -53,7 +53,7 @@ const wind_reach: F32 = 16
 const wind_samples = 12
 
 // How exposed a cell is, going by how much snow there is to either side of it.
-fn wind_at(pack: Snowpack, cell: Cell, edit dice: Dice) -> Percent {
+pub fn wind_at(pack: Snowpack, cell: Cell, edit dice: Dice) -> Percent {
   var sheltering: F32 = 0
   for k in 0..wind_samples {
     across = ((F32(k) + dice.roll()) / F32(wind_samples) * 2 - 1) * wind_reach

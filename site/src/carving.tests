@@ -8,7 +8,7 @@ import ./sun { SunPath }
 fn carve(edit field: Field, path: SunPath, days: Int) {
   var dice = Dice(1)
   for step in 0..days * 100 {
-    _ = shine(edit field, path.sun_at(fract(F32(step) / 100)), edit dice, haste: 14)
+    _ = shine(edit field, path.sun_at(fract(F32(step) / 100)), edit dice, haste: 10)
   }
 }
 

@@ -12,7 +12,13 @@ table hint(tool: Tool) -> Str {
 pub view Heading() {
   <hgroup>
     <h1>"Sculpting Ice With Shade"</h1>
-    <p role="status">{hint(session.tool)}</p>
+    <p role="status">
+      if session.readout.is_snowing {
+        "A storm is bringing the water and vapor back as fresh snow."
+      } else {
+        {hint(session.tool)}
+      }
+    </p>
   </hgroup>
 }
 
@@ -57,6 +63,12 @@ pub view Dock() {
         icon={icons.fast_forward}
         is_on={session.is_fast}
         on.press={session.toggle_speed()}
+      />
+      <Toggle
+        label="Bring fresh snow"
+        icon={icons.cloud_snow}
+        is_on={session.readout.is_snowing}
+        on.press={session.call_storm()}
       />
     </div>
   </div>

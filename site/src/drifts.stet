@@ -2,7 +2,7 @@
 import math { pi, tau }
 import shading { noise, random, sin, vec2 }
 import ./grid { Row, cell_at, columns, rows }
-import ./snow { Snowpack }
+import ./snow { Amount, Snowpack }
 
 const cups_across: F32 = 29
 
@@ -20,10 +20,14 @@ pub fn surface(seed: u32, cup_depth: F32) -> List<F32> {
   })
 }
 
-// Fills a row with snow, wherever it's below the surface.
-pub fn fill_row(edit pack: Snowpack, row: Row, surface: [F32]) {
-  for column in 0..columns {
-    level = (F32(row) + 1 - surface[column]) * F32(snow.full)
-    pack.lay(cell_at(column, row), level.to_int_clamped(0, snow.full))
+// How much snow a cell in this row holds, if the surface is at `top`.
+pub fn level(row: Row, top: F32) -> Amount {
+  ((F32(row) + 1 - top) * F32(snow.full)).to_int_clamped(0, snow.full)
+}
+
+// Lays all of the snow that's below a surface at once.
+pub fn fill(edit pack: Snowpack, surface: [F32]) {
+  for row in reverse 0..rows {
+    for column in 0..columns { pack.lay(cell_at(column, row), level(row, surface[column])) }
   }
 }

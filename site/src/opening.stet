@@ -1,14 +1,16 @@
 // The field that the viewer first sees. The sun has already been at it for a few days, so that
 // there's an example of everything.
-import shading { vec2 }
+import math { tau }
+import shading { sin, vec2 }
 import ./carving
 import ./dice { Dice }
 import ./drifts
 import ./dust
 import ./field { Field }
-import ./grid { Column, cell_at, rows, whole }
+import ./grid { Column, cell_at, columns, rows, whole }
 import ./slab { Pose }
 import ./sliding
+import ./snow
 import ./sun
 import ./toppling
 
@@ -21,7 +23,7 @@ pub fn old_snow(seed: u32, edit dice: Dice) -> Field {
   var field = Field {}, surface = drifts.surface(seed, 9)
   for column in stone_columns { level_off(edit surface, column) }
   level_off(edit surface, heap_column)
-  for row in reverse 0..rows { drifts.fill_row(edit field.snow, row, surface) }
+  drifts.fill(edit field.snow, surface)
 
   for id in 0..stone_columns.size {
     column = stone_columns[id]
@@ -37,6 +39,7 @@ pub fn old_snow(seed: u32, edit dice: Dice) -> Field {
     spread_dust(edit field, film_column + across, surface, 2)
   }
 
+  for depth in [62, 96] { bury_dust(edit field, depth) }
   weather(edit field, edit dice)
   field
 }
@@ -57,11 +60,20 @@ fn spread_dust(edit field: Field, column: Column, surface: [F32], grains: Int) {
   }
 }
 
+// A band that an old summer left, which will darken the pits when they get down to it.
+fn bury_dust(edit field: Field, depth: Int) {
+  for column in 0..columns {
+    turn = F32(column) / F32(columns) * tau + F32(depth)
+    row = rows - snow.depth + depth + whole(sin(turn * 2) * 4 + sin(turn * 7) * 1.5)
+    field.dust.place(cell_at(column, row), whole(2 + sin(turn * 3) * 1.9))
+  }
+}
+
 // This does in a few coarse steps what would take over a minute to watch.
 fn weather(edit field: Field, edit dice: Dice) {
   for k in 0..200 {
     hour = F32(k % 20) / 20 * sun.daylight
-    _ = carving.shine(edit field, sun.usual_path.sun_at(hour), edit dice, haste: 24)
+    _ = carving.shine(edit field, sun.usual_path.sun_at(hour), edit dice, haste: 17)
     sliding.step(edit field, edit dice)
     toppling.step(edit field, none, edit dice)
   }

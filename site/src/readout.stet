@@ -14,6 +14,7 @@ pub data Readout {
   stones_left: Int = 0,
   lean: Int = 0,
   breadth: Int = 0,
+  is_snowing: Bool = false,
 }
 
 pub fn Readout.of(world: World) -> Readout {
@@ -28,6 +29,7 @@ pub fn Readout.of(world: World) -> Readout {
     water,
     vapor,
     dust_left: (world.field.dust.pouch * 100).ceil_div(dust.supply),
+    is_snowing: world.is_snowing(),
     stones_left: world.field.stones.in_pile(),
     lean: (world.path.lean * 100).round().to_int_clamped(),
     breadth: (world.path.breadth * 100).round().to_int_clamped(),

@@ -14,7 +14,7 @@ const fast_pace = 4
 
 // The world belongs to the loop, so the controls leave orders for it. `uv` runs from (0, 0) to
 // (1, 1) across the window.
-pub type Order = point(uv: Vec2, is_pressed: Bool) | leave | lean(F32) | breadth(F32)
+pub type Order = point(uv: Vec2, is_pressed: Bool) | leave | lean(F32) | breadth(F32) | storm
 
 pub var has_gpu: Bool? = none
 pub var tool = Tool.dust
@@ -35,6 +35,11 @@ pub fn choose(chosen: Tool) { @tool = chosen }
 pub fn toggle_pause() { @is_paused = not @is_paused }
 
 pub fn toggle_speed() { (@is_fast, @is_paused) = (not @is_fast, false) }
+
+pub fn call_storm() {
+  order(:storm)
+  @is_paused = false
+}
 
 // A browser may take its GPU away, as after a long sleep, and then have none for a while.
 task find_gpu {
@@ -79,6 +84,7 @@ fn obey(edit world: World, next: Order, camera: Camera2d) {
   match next {
     :point(uv, is_pressed) =>
       world.point(Pointer { at: framing.place_of(camera, uv), is_pressed }, @tool)
+    :storm => world.call_storm()
     :leave => world.point(none, @tool)
     :lean(lean) => world.path.lean = lean
     :breadth(breadth) => world.path.breadth = breadth

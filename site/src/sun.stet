@@ -13,7 +13,7 @@ const steepest_lean: F32 = 0.55
 // a narrow arch cuts thin blades, and a broad one scoops out bowls.
 pub data SunPath { lean: F32, breadth: F32 }
 
-pub const usual_path = SunPath { lean: 0.3, breadth: 0.3 }
+pub const usual_path = SunPath { lean: 0.42, breadth: 0.3 }
 
 // `place` is measured from the arch's foot. `height` is 1 at noon, 0 at dawn and -1 at midnight.
 pub data Sun { place: Vec2, height: F32 }

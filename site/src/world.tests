@@ -80,3 +80,13 @@ test "dragging the noon mark changes the sun's path, and pours nothing" {
   drag(edit world, :dust, framing.origin + world.path.noon(), vec2(0, 100))
   expect world.path == SunPath { lean: -1, breadth: 1 } and world.field.dust.pouch == pouch
 }
+
+test "left alone, the field wears down until a storm comes, and then it's whole again" {
+  set_time_limit(240s)
+  var world = World.new(1)
+  while not world.is_snowing() and world.day() < 30 { world.step(8) }
+  expect 7 < world.day() < 20
+  while world.is_snowing() { world.step(1) }
+  expect world.field.snow.water + world.field.snow.vapor < snow.supply / 50
+  for id in 0..2 { expect center_of(world, id).y < 75 }
+}

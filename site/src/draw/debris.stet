@@ -27,7 +27,9 @@ pub fn dust_at(maps: Maps, sky: Sky, at: Vec2) -> Rgba? {
   (color * (sky.skylight * 0.9 + sky.sunlight * (sun * 0.4))).with_alpha(coverage)
 }
 
-pub fn mote_quad(mote: Mote) -> Quad { Quad.stroke(mote.at - mote.velocity * 0.6, mote.at + 0.01, 0.36) }
+pub fn mote_quad(mote: Mote) -> Quad {
+  Quad.stroke(mote.at - mote.velocity * 0.6, mote.at + 0.01, 0.36)
+}
 
 pub fn mote_color(sky: Sky, uv: Vec2) -> Rgba {
   (ochre * (sky.skylight + sky.sunlight + 0.5)).with_alpha(

@@ -45,7 +45,9 @@ fn facing_at(maps: Maps, at: Vec2) -> Vec2 {
 // When one side of a blade is in the sun, the light reaches in as far as its ridge.
 fn flank_light(maps: Maps, sky: Sky, at: Vec2, facing: Vec2) -> F32 {
   sunward = smoothstep(0, 0.2, facing.dot(-sky.heading))
-  sunward * read(maps.blurs, at + facing * vec2(2.5, 0)).b * (0.5 + facing.x.abs() * 4.5)
+  surface = at + facing * (0.5 + saturate(read(maps.blurs, at).r - 0.5) * 10)
+  is_lit = smoothstep(0.1, 0.6, maps.sun_in_snow(sky, surface, 6))
+  sunward * is_lit * read(maps.blurs, at + facing * vec2(2.5, 0)).b * (0.5 + facing.x.abs() * 4.5)
 }
 
 // Sunbeams go on into the ice, spreading as they fade, so that the shadows of stones show there

@@ -15,16 +15,20 @@ import ./ice
 import ./maps { Maps, ground }
 import ./scenery
 import ./sky { Sky }
+import ./sparks
 import ./tarn
+import ./weather
 
 pub fn draw(world: World, canvas: HTMLCanvasElement, camera: Camera2d, tool: Tool, time: F32) {
   var frame = Frame.new(canvas)
-  sky = Sky.new(world.sun(), time, camera, camera.size.y / F32(frame.height))
+  sky = Sky.new(world, time, camera, camera.size.y / F32(frame.height))
   maps = Maps.new(edit frame, world.field, sky)
   scene = frame.render_to_texture(frame.width, frame.height, transparent, (edit pass) => {
     pass.camera = camera
     pass.fill(pixel => scenery.color_at(sky, pixel.position_2d()))
     draw_field(edit pass, world.field, maps, sky)
+    sparks.draw(edit pass, world.traces.all, maps, sky)
+    weather.draw_flakes(edit pass, sky)
     guides.draw(edit pass, world, tool, sky)
   })
 

@@ -2,15 +2,18 @@
 import shading { Rgb, Vec2, exp, floor, fract, noise, rgb, saturate, smoothstep, vec2 }
 import ./patterns { hash, rough }
 import ./sky { Sky }
+import ./weather
 
 pub fn color_at(sky: Sky, at: Vec2) -> Rgb {
-  var color = sky.color_at(at)
+  var color = weather.over_clouds(sky.color_at(at), sky, at)
   if at.y < -10 { return color }
 
   color = over_mountains(color, sky, at, 74, 76, 0.3)
   color = over_mountains(color, sky, at, 128, 52, 0.02)
   for rank in 0..3 { color = over_blades(color, sky, at, F32(rank)) }
-  color
+
+  // Falling snow hides the distance.
+  color.mix(rgb(0.06, 0.12, 0.28) * sky.skylight, sky.overcast * 0.6 * smoothstep(-10, 40, at.y))
 }
 
 // Noise that's folded into sharp crests, from 0 to 1.

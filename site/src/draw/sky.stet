@@ -1,10 +1,11 @@
 // The light at one moment, by which everything is colored, and the sky that it comes from.
 import shading { Camera2d, Rgb, Vec2, exp, floor, noise, rgb, saturate, sin, smoothstep, vec2 }
 import ../framing
-import ../sun { Sun }
+import ../snow
+import ../world { World }
 import ./patterns { speck_near }
 
-// `pixel` is the size of one pixel, in cells. `night` and `twilight` run from 0 to 1.
+// `pixel` is the size of one pixel, in cells. `night` and the fields after it run from 0 to 1.
 pub data Sky {
   time: F32,
   camera: Camera2d,
@@ -15,11 +16,14 @@ pub data Sky {
   skylight: Rgb,
   night: F32,
   twilight: F32,
+  humidity: F32,
+  overcast: F32,
 }
 
-pub fn Sky.new(sun: Sun, time: F32, camera: Camera2d, pixel: F32) -> Sky {
+pub fn Sky.new(world: World, time: F32, camera: Camera2d, pixel: F32) -> Sky {
+  (sun, overcast) = (world.sun(), world.overcast())
   night = smoothstep(0.2, -0.6, sun.height)
-  twilight = smoothstep(0.7, 0.25, sun.height) * (1 - night)
+  twilight = smoothstep(0.7, 0.25, sun.height) * (1 - night) * (1 - overcast)
   gold = rgb(2.0, 0.62, 0.08).mix(rgb(1.9, 0.98, 0.17), smoothstep(0.3, 1, sun.height))
   Sky {
     time,
@@ -27,10 +31,12 @@ pub fn Sky.new(sun: Sun, time: F32, camera: Camera2d, pixel: F32) -> Sky {
     pixel,
     sun_at: framing.origin + sun.place,
     heading: sun.heading(),
-    sunlight: gold * smoothstep(0, 0.3, sun.height),
+    sunlight: gold * (smoothstep(0, 0.3, sun.height) * (1 - overcast)),
     skylight: rgb(1, 1, 1).mix(rgb(0.66, 0.66, 0.8), twilight).mix(rgb(0.16, 0.26, 0.46), night),
     night,
     twilight,
+    humidity: saturate(F32(world.field.snow.vapor) / F32(snow.supply) * 3.3),
+    overcast,
   }
 }
 
@@ -51,7 +57,9 @@ pub fn Sky.air(self, at: Vec2) -> Rgb {
 pub fn Sky.color_at(self, at: Vec2) -> Rgb {
   from_sun = (at - @sun_at).length()
   disc = smoothstep(6.2, 5.4, from_sun) * 7 + exp(-from_sun / 6.5) * 2.2
-  @air(at) + rgb(2, 1.2, 0.35) * (disc * (1 - @night)) + rgb(0.8, 0.9, 1.2) * (@stars(at) * @night)
+  @air(at)
+    + rgb(2, 1.2, 0.35) * (disc * (1 - @night) * (1 - @overcast))
+    + rgb(0.8, 0.9, 1.2) * (@stars(at) * @night)
 }
 
 fn Sky.stars(self, at: Vec2) -> F32 {

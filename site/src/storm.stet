@@ -1,0 +1,48 @@
+// A storm brings the water and vapor back as fresh snow, which drifts in from the bottom up and
+// buries the old sculpture. Loose dust rides up on the drifts, as the stones do.
+import shading { mix, smoothstep }
+import ./drifts
+import ./dust
+import ./field { Field }
+import ./grid { Cell, Column, above, cell_at, columns, rows, whole }
+
+pub const duration = 840
+
+pub type Storm { surface: List<F32>, age: Int = 0 }
+
+pub fn Storm.new(seed: u32) -> Storm { Storm { surface: drifts.surface(seed, 6) } }
+
+pub fn Storm.is_over(self) -> Bool { @age >= duration }
+
+// How thick the cloud is, from 0 to 1.
+pub fn Storm.overcast(self) -> F32 {
+  progress = F32(@age) / F32(duration)
+  smoothstep(0, 0.15, progress) * smoothstep(1, 0.85, progress)
+}
+
+pub fn Storm.step(edit self, edit field: Field) {
+  @age += 1
+  for column in 0..columns {
+    (before, now) = (@drift_top(column, @age - 1), @drift_top(column, @age))
+    for y in reverse whole(now)..=whole(before) {
+      row = grid.Row.of(y) else continue
+      cell = cell_at(column, row)
+      if not field.snow.has(cell) { lift_dust(edit field, cell) }
+      field.snow.lay(cell, drifts.level(row, now))
+    }
+  }
+}
+
+fn Storm.drift_top(self, column: Column, age: Int) -> F32 {
+  mix(F32(rows), @surface[column], smoothstep(0.08, 0.92, F32(age) / F32(duration)))
+}
+
+// Raises the heap that stands in a cell by one row, starting with its top.
+fn lift_dust(edit field: Field, base: Cell) {
+  var top = base
+  while field.dust.cells[top] > 0 and not field.snow.has(top) { top = above(top) else return }
+  while top != base {
+    field.dust.shift(top + columns, top, dust.capacity)
+    top += columns
+  }
+}
