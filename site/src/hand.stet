@@ -1,5 +1,5 @@
 // What the viewer does to the field with the pointer.
-import shading { Vec2, vec2 }
+import shading { Vec2, clamp, direction, vec2 }
 import ./dice { Dice }
 import ./dust { Mote }
 import ./field { Field }
@@ -45,7 +45,7 @@ fn take_hold(at: Vec2, tool: Tool, field: Field, path: SunPath) -> Grip {
   if (at - framing.origin - path.noon()).length() < noon_radius { return :noon }
   if tool is :brush { return :brushing }
   if field.stones.near(at, 1) is some(id) and field.stones.all[id].pose is some(pose) {
-    return :stone(id, -pose.to_local(at).rotate(shading.direction(pose.angle)))
+    return :stone(id, -pose.to_local(at).rotate(direction(pose.angle)))
   }
 
   if tool is :dust { return :pouring }
@@ -86,9 +86,10 @@ fn brush(edit field: Field, at: Vec2) {
   }
 }
 
-// A stone that's carried swings level, and can't be pushed below the bedrock or out of sight.
+// A stone that's carried swings level, and stays within the grid, where it casts its shade.
 fn carry(edit field: Field, id: StoneId, to: Vec2) {
-  angle = field.stones.all[id].pose?.angle else 0
-  center = vec2(to.x, shading.clamp(to.y, -250, F32(grid.rows - 5)))
-  field.stones.put(id, Pose { center, angle: angle * 0.85 }.moved(Vec2.zero()))
+  angle = (field.stones.all[id].pose?.angle else 0) * 0.85
+  margin = field.stones.all[id].shape.reach(angle).y + 1
+  center = vec2(to.x, clamp(to.y, margin, F32(grid.rows) - margin))
+  field.stones.put(id, Pose { center, angle }.moved(Vec2.zero()))
 }

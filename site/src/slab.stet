@@ -57,10 +57,15 @@ fn add_line(edit points: List<Vec2>, from: Vec2, to: Vec2) {
   for k in 0..count { points.push(from.mix(to, F32(k) / F32(count))) }
 }
 
+// Half the size of an upright box that holds the slab when it's turned by this angle.
+pub fn Shape.reach(self, angle: F32) -> Vec2 {
+  turn = direction(angle).abs()
+  vec2(@half_size.dot(turn), @half_size.dot(vec2(turn.y, turn.x)))
+}
+
 // The cells whose centers the slab covers.
 pub fn Shape.footprint(self, pose: Pose) -> List<Cell> {
-  turn = direction(pose.angle).abs()
-  reach = vec2(@half_size.dot(turn), @half_size.dot(vec2(turn.y, turn.x)))
+  reach = @reach(pose.angle)
   (low, high) = (pose.center - reach, pose.center + reach)
   var cells = List<Cell>()
   for y in grid.whole(low.y)..=grid.whole(high.y) {

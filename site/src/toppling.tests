@@ -12,7 +12,7 @@ fn pose_of(field: Field, id: StoneId) -> Pose {
 
 test "a slab comes to rest on level snow, whether it's let go above it or inside it" {
   var field = level_field(100)
-  field.stones.put(0, Pose { center: vec2(100, each(-80, 140, 250)), angle: 0.4 })
+  field.stones.put(0, Pose { center: vec2(100, each(20, 140, 250)), angle: 0.4 })
   settle(edit field)
   pose = pose_of(field, 0)
   expect 93 < pose.center.y < 96.5 and pose.angle.abs() < 0.12 and pose.speed == 0
@@ -38,6 +38,15 @@ test "stones that are let go in one place end up apart, and above the bedrock" {
   }
 
   expect field.stones.covering.count(set => set.count_ones() > 1) < 15
+}
+
+test "a stone that's pushed above the grid goes back in the pile" {
+  var field = Field {}
+  add_block(edit field, 0, 200, 64)
+  for id in 0..stones.count { field.stones.put(id, Pose { center: vec2(100, 60) }) }
+  settle(edit field)
+  expect 0 < field.stones.in_pile() < stones.count - 3
+  expect field.stones.all.all(stone => stone.pose is none or stone.pose is some(pose) and pose.center.y > 4)
 }
 
 test "a stone that's held doesn't fall" {

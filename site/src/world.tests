@@ -1,5 +1,7 @@
+import random
 import shading { Vec2, vec2 }
 import ./framing
+import ./grid { columns, rows }
 import ./snow
 import ./stones
 
@@ -63,12 +65,8 @@ test "a stone can be picked up and set down somewhere else" {
 test "once the pile is empty, the stone tool does nothing" {
   var world = World.new(1)
   for k in 0..20 {
-    drag(
-      edit world,
-      :stone,
-      vec2(F32(k) * 32, F32(k % 2) * -25),
-      vec2(F32(k) * 32, F32(k % 2) * -25),
-    )
+    at = vec2(F32(k) * 32, 12 + F32(k % 2) * 22)
+    drag(edit world, :stone, at, at)
   }
 
   expect world.field.stones.in_pile() == 0
@@ -89,4 +87,57 @@ test "left alone, the field wears down until a storm comes, and then it's whole 
   while world.is_snowing() { world.step(1) }
   expect world.field.snow.water + world.field.snow.vapor < snow.supply / 50
   for id in 0..2 { expect center_of(world, id).y < 75 }
+}
+
+type Across = Int where -200 <= it <= 900
+type Down = Int where -300 <= it <= 400
+type Tenths = Int where 0 <= it <= 10
+type Move = press(Tool, Across, Down) | let_go | leave | aim(Tenths, Tenths) | storm | wait(Pace)
+
+fn play(edit world: World, move: Move) {
+  match move {
+    :press(tool, x, y) => world.point(Pointer { at: vec2(F32(x), F32(y)), is_pressed: true }, tool)
+    :let_go => world.point(Pointer { at: vec2(0, 0), is_pressed: false }, :dust)
+    :leave => world.point(none, :dust)
+    :aim(lean, breadth) => world.path = SunPath {
+      lean: F32(lean) / 5 - 1,
+      breadth: F32(breadth) / 10,
+    }
+    :storm => world.call_storm()
+    :wait(pace) => for _ in 0..30 { world.step(pace) }
+  }
+
+  world.step(1)
+}
+
+fn expect_all_in_sight(world: World) {
+  for id, stone in world.field.stones.all {
+    pose = stone.pose else continue
+    expect 0 <= pose.center.x <= F32(columns) and 0 < pose.center.y < F32(rows)
+    expect world.field.stones.covering.count(set => set & stones.only(id) != 0) > 150
+  }
+
+  expect world.field.dust.motes.all(mote => mote.at.is_finite() and mote.at.y < F32(rows + 220))
+}
+
+test "whatever the viewer does, no stone or grain goes out of reach" {
+  set_time_limit(240s)
+  var world = World.new(1), rng = random.new(each(0..4))
+  for _ in 0..300 {
+    tool = rng.choice([Tool.dust, :dust, :stone, :stone, :stone, :brush]) else :dust
+    play(edit world, match rng.below(40) {
+      0 => :storm
+      1..=2 => :aim(rng.below(11), rng.below(11))
+      3 => :leave
+      4..=14 => :let_go
+      15..=24 => :wait(rng.below(9))
+      else => :press(tool, rng.between(-200, 900), rng.between(-300, 400))
+    })
+
+    expect_all_in_sight(world)
+  }
+
+  world.point(none, :dust)
+  rest(edit world, 900)
+  expect world.field.dust.motes.is_empty()
 }
