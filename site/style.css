@@ -1,5 +1,5 @@
 @import "stet/look";
-@palette { color: #2f6fd0; gray: cool }
+@palette { color: #ffd27a; gray: cool }
 
 :root { --gold: #ffd27a; --pale: #e4f0ff; --faint: #b4cdee; --radius: 0.7rem }
 html, body { margin: 0; height: 100%; overflow: hidden; background: #0d2552 }
@@ -29,7 +29,7 @@ header hgroup p { margin: 0.2rem 0 0; max-width: 19rem; font-size: 0.85rem; colo
 .dock {
   position: fixed; inset: auto 0 0.6rem; box-sizing: border-box; width: fit-content; max-width: calc(100% - 1rem);
   display: flex; flex-wrap: wrap; justify-content: center; gap: 0.2rem 1.2rem; margin: auto; padding: 0.3rem 0.5rem;
-  border: 1px solid #9cc4ff26; border-radius: 1rem; background: #071433c4;
+  border: 1px solid #9cc4ff26; border-radius: 1rem; background: #071433e0;
 }
 .dock [role=group] { display: flex; align-items: center; gap: 0.2rem }
 .dock button { color: var(--pale) }
@@ -38,7 +38,7 @@ header hgroup p { margin: 0.2rem 0 0; max-width: 19rem; font-size: 0.85rem; colo
 .dock .sun { gap: 0.7rem }
 .sun > svg { color: var(--gold) }
 .sun label { display: flex; align-items: center; gap: 0.45rem; font-size: 0.85rem }
-.dock .sun input { width: 5.5rem; accent-color: var(--gold); --primary: var(--gold); --primary-text: var(--gold) }
+.sun input { width: 5.5rem }
 
 @media (max-width: 36rem) {
   header { flex-direction: column; padding: 0.8rem 1rem }

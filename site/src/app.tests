@@ -241,3 +241,16 @@ test "a browser with no GPU is told so" {
   wait(100ms)
   expect tab.is_visible("This page needs WebGPU.")
 }
+
+test "the keys work the controls" {
+  tab = open_tab("/")
+  for (key, label) in [("2", "Stone"), ("3", "Brush"), ("1", "Dust"), ("f", "Hurry the days"), ("p", "Pause"), ("s", "Bring fresh snow")] {
+    expect tab.attribute(label, "aria-pressed") == "false"
+    tab.press(key)
+    wait(100ms)
+    expect tab.attribute(label, "aria-pressed") == "true"
+  }
+
+  // A storm can't come while time is stopped.
+  expect tab.attribute("Pause", "aria-pressed") == "false"
+}

@@ -1,24 +1,27 @@
 // The count of the snow, and the buttons and sliders along the bottom.
 import icons { Icon }
 import ./hand { Tool }
+import ./readout { Readout }
 import ./session
 
-table hint(tool: Tool) -> Str {
-  :dust  => "Sweep dust on thinly to dig pits, or hold still to heap it up and raise a cone."
-  :stone => "Press to set down a stone, or drag one. Its shade will leave it on a pedestal."
-  :brush => "Brush over dust and stones to take them back."
+fn hint(tool: Tool, readout: Readout) -> Str {
+  if readout.is_snowing {
+    return "A storm is bringing the water and vapor back as fresh snow."
+  }
+
+  match tool {
+    :dust if readout.dust_left == 0 => "The pouch is empty. Brush up some dust to use it again."
+    :dust => "Sweep dust on thinly to dig pits, or hold still to heap it up and raise a cone."
+    :stone if readout.stones_left == 0 => "Every stone is on the field. Drag one to move it."
+    :stone => "Press to set down a stone, or drag one. Its shade will leave it on a pedestal."
+    :brush => "Brush over dust and stones to take them back."
+  }
 }
 
 pub view Heading() {
   <hgroup>
     <h1>"Sculpting Ice With Shade"</h1>
-    <p role="status">
-      if session.readout.is_snowing {
-        "A storm is bringing the water and vapor back as fresh snow."
-      } else {
-        {hint(session.tool)}
-      }
-    </p>
+    <p role="status">{hint(session.tool, session.readout)}</p>
   </hgroup>
 }
 
@@ -41,31 +44,41 @@ pub view Ledger() {
 pub view Dock() {
   <div class="dock">
     <div role="group" aria-label="Tool">
-      <ToolButton tool={:dust} label="Dust" icon={icons.grip} left="{session.readout.dust_left}%"/>
+      <ToolButton
+        tool={:dust}
+        label="Dust"
+        keys="1"
+        icon={icons.grip}
+        left="{session.readout.dust_left}%"
+      />
       <ToolButton
         tool={:stone}
         label="Stone"
+        keys="2"
         icon={icons.stone}
         left="{session.readout.stones_left}"
       />
-      <ToolButton tool={:brush} label="Brush" icon={icons.brush_cleaning} left=""/>
+      <ToolButton tool={:brush} label="Brush" keys="3" icon={icons.brush_cleaning} left=""/>
     </div>
     <SunSliders/>
     <div role="group" aria-label="Time">
       <Toggle
         label="Pause"
+        keys="P"
         icon={icons.pause}
         is_on={session.is_paused}
         on.press={session.toggle_pause()}
       />
       <Toggle
         label="Hurry the days"
+        keys="F"
         icon={icons.fast_forward}
         is_on={session.is_fast}
         on.press={session.toggle_speed()}
       />
       <Toggle
         label="Bring fresh snow"
+        keys="S"
         icon={icons.cloud_snow}
         is_on={session.readout.is_snowing}
         on.press={session.call_storm()}
@@ -74,10 +87,12 @@ pub view Dock() {
   </div>
 }
 
-view ToolButton(tool: Tool, label: Str, icon: icons.Drawing, left: Str) {
+view ToolButton(tool: Tool, label: Str, keys: Str, icon: icons.Drawing, left: Str) {
   <button
     class="ghost"
     aria-label={label}
+    data-tip={label}
+    data-tip-keys={keys}
     aria-pressed={session.tool == tool}
     on.click={session.choose(tool)}
   >
@@ -113,11 +128,12 @@ view SunSliders() {
   </div>
 }
 
-view Toggle(label: Str, icon: icons.Drawing, is_on: Bool, on.press) {
+view Toggle(label: Str, keys: Str, icon: icons.Drawing, is_on: Bool, on.press) {
   <button
     class="ghost icon"
     aria-label={label}
     data-tip={label}
+    data-tip-keys={keys}
     aria-pressed={is_on}
     on.click={on.press()}
   >
