@@ -30,7 +30,10 @@ fn run(chosen: Action) {
 view Page() {
   var listener = shortcuts.Listener()
 
-  <main class="dark" on.keydown={if @listener.press(event, commands) is some(chosen) { run(chosen) }}>
+  <main
+    class="dark"
+    on.keydown={if @listener.press(event, commands) is some(chosen) { run(chosen) }}
+  >
     <Picture/>
     <header><Heading/><Ledger/></header>
     if session.has_gpu == false { <p class="alert">"This page needs WebGPU."</p> }

@@ -244,7 +244,10 @@ test "a browser with no GPU is told so" {
 
 test "the keys work the controls" {
   tab = open_tab("/")
-  for (key, label) in [("2", "Stone"), ("3", "Brush"), ("1", "Dust"), ("f", "Hurry the days"), ("p", "Pause"), ("s", "Bring fresh snow")] {
+  for (key, label) in [
+    ("2", "Stone"), ("3", "Brush"), ("1", "Dust"), ("f", "Hurry the days"), ("p", "Pause"),
+    ("s", "Bring fresh snow"),
+  ] {
     expect tab.attribute(label, "aria-pressed") == "false"
     tab.press(key)
     wait(100ms)

@@ -13,13 +13,16 @@ pub data Field { snow: Snowpack = Snowpack(), dust: Dust = Dust(), stones: Stone
 pub fn Field.is_solid(self, cell: Cell) -> Bool { @snow.has(cell) or @stones.covers(cell) }
 
 pub fn Field.casts_shade(self, cell: Cell) -> Bool {
-  claim if @snow.cells[cell] > 0 or @stones.covering[cell] != 0 { result }
+  claim if @snow.cells[cell] > 0 or @stones.covering[cell] != 0 or @dust.cells[cell] >= 8 { result }
 
   @is_solid(cell) or @dust.cells[cell] >= opaque_grains
 }
 
 // The cell that a heap of dust lies on, or the cell itself if it's solid.
 pub fn Field.under_dust(self, cell: Cell) -> Cell {
+  claim result % grid.columns == cell % grid.columns and result >= cell
+  claim if @is_solid(cell) { result == cell }
+
   var lowest = cell
   while not @is_solid(lowest) and @dust.cells[lowest] > 0 { lowest = below(lowest) else break }
   lowest

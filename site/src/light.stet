@@ -32,10 +32,15 @@ pub fn trace(field: Field, sunbeam: Ray, energy: Heat, edit dice: Dice) -> Journ
     result.hits[k].energy == result.hits[k - 1].split.reflected
   }
 
+  claim every hit in result.hits { hit.split.reflected + absorbed(hit) == hit.energy }
   claim result.hits.sum(absorbed) + result.escaped == energy
+
+  // A hit's heat goes nowhere but to the place that it struck.
+  claim every hit in result.hits { warms_only_where_it_strikes(field, hit) }
 
   var hits = List<Hit>(), ray = sunbeam, carried = energy
   while hits.size < most_hits and ray.cast(field) is some(steps) {
+    invariant every hit in hits { warms_only_where_it_strikes(field, hit) }
     hit = strike(field, ray, steps, carried)
     hits.push(hit)
     carried = hit.split.reflected
@@ -45,11 +50,25 @@ pub fn trace(field: Field, sunbeam: Ray, energy: Heat, edit dice: Dice) -> Journ
   Journey { hits, escaped: carried }
 }
 
+// The snow that's warmed is in the cell that was struck, or straight below it if that's loose dust.
+spec fn warms_only_where_it_strikes(field: Field, hit: Hit) -> Bool {
+  (column, row) = (hit.ray.column_after(hit.steps), hit.ray.row_after(hit.steps))
+  if hit.warms is some(cell) {
+    0 <= row < grid.rows
+      and grid.column_of(cell) == column.floor_mod(grid.columns)
+      and grid.row_of(cell) >= row
+      and (grid.row_of(cell) == row or not field.is_solid(cell_at(column, row)))
+  } else {
+    true
+  }
+}
+
 pub fn absorbed(hit: Hit) -> Int { hit.split.into_snow + hit.split.shed }
 
 // Stone and bedrock treat light as a blanket of dust does.
 fn strike(field: Field, ray: Ray, steps: Steps, energy: Heat) -> Hit {
   claim result.split.reflected + absorbed(result) == energy
+  claim warms_only_where_it_strikes(field, result)
 
   warms = snow_struck(field, ray, steps)
   thickness = if warms is some(cell) { field.cover_on(cell) } else { cover.blanket }

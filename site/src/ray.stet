@@ -82,3 +82,17 @@ pub proof fn is_straight_and_unbroken(ray: Ray, steps: Steps) {
   spec height = (ray.row_after(steps) - ray.row).abs()
   claim (width * (parts - ray.slant) - height * ray.slant).abs() < parts
 }
+
+// Seen from the snow's side: when the sun is overhead, nothing under a stone or other snow is
+// struck.
+pub proof fn a_roof_keeps_off_an_overhead_sun(field: Field, ray: Ray, roof: grid.Row) {
+  require ray.row == -1 and ray.is_downward and ray.slant == 0
+
+  spec cell = cell_at(ray.column, roof)
+
+  require field.snow.cells[cell] > 0 or field.stones.covering[cell] != 0
+
+  claim ray.cast(field) is some(steps) and ray.row_after(steps) <= roof
+
+  prove ray.is_stopped(field, roof + 1)
+}

@@ -29,7 +29,8 @@ pub fn step(edit field: Field, held: StoneId?, edit dice: Dice) {
     if held == id or (pose.speed == 0 and not dice.chance(0.1)) { continue }
     next = next_pose(field, id, pose) else Pose { ..pose, speed: 0 }
 
-    // Above the grid a stone would cast no shade, so one that's stacked that high goes back in the pile.
+    // Above the grid a stone would cast no shade, so one that's stacked that high goes back in the
+    // pile.
     if next.center.y < field.stones.all[id].shape.reach(next.angle).y {
       field.stones.put(id, none)
     } else if next != pose {

@@ -46,7 +46,9 @@ test "a stone that's pushed above the grid goes back in the pile" {
   for id in 0..stones.count { field.stones.put(id, Pose { center: vec2(100, 60) }) }
   settle(edit field)
   expect 0 < field.stones.in_pile() < stones.count - 3
-  expect field.stones.all.all(stone => stone.pose is none or stone.pose is some(pose) and pose.center.y > 4)
+  expect field.stones.all.all(
+    stone => stone.pose is none or stone.pose is some(pose) and pose.center.y > 4
+  )
 }
 
 test "a stone that's held doesn't fall" {
