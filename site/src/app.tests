@@ -1,7 +1,7 @@
 import shading { Vec2, vec2 }
 import test_tabs { BrowserTab, css, open_tab, role, wait }
 import ./framing
-import ./grid { cell_at, rows, whole }
+import ./grid { cell_at, column_of, row_of, rows, whole }
 import ./looking {
   brightness, color_at, is_blue, is_brown, is_gold, look, open_page, point_at, run_for, tap,
 }
@@ -64,6 +64,15 @@ test "the first screen has stones on pedestals and a heap of dust, with mountain
 
   heap = vec2(F32(opening.heap_column), surface_at(world, opening.heap_column))
   expect is_brown(color_at(tab, heap - vec2(0, 2)))
+
+  // A band of old dust shows as specks in the ice.
+  buried = List
+    .filled_by(20 * grid.columns, k => cell_at(0, 150) + k)
+    .filter(cell => world.field.dust.cells[cell] == 3)
+  specks = buried
+    .filter(cell => 100 < column_of(cell) < 540)
+    .map(cell => vec2(F32(column_of(cell)), F32(row_of(cell))) + 0.5)
+  expect specks[..40].count(at => color_at(tab, at).r > color_at(tab, at - vec2(0, 6)).r + 20) > 8
 
   // The open sky changes smoothly from side to side, and the mountains don't.
   expect roughness(tab, -40) < 60 and roughness(tab, 40) > 150
@@ -202,16 +211,33 @@ fn brightest_place(trace: Trace) -> Vec2? {
   }
 }
 
+test "at night the sky is dark and has stars in it, and the snow has no gold" {
+  set_time_limit(480s)
+  tab = open_page()
+  tab.click("Hurry the days")
+  run_for(tab, 4.3s)
+  look(tab)
+  sky = List
+    .filled_by(300, k => brightness(color_at(tab, vec2(50 + F32(k % 100), -45.5 + F32(k / 100)))))
+    .sorted()
+  expect sky[150] < 130 and sky[299] > sky[150] + 60
+  expect List
+    .filled_by(60, k => color_at(tab, vec2(280 + F32(k), 80)))
+    .all(color => not is_gold(color))
+}
+
 test "a storm hides the sun, fills the air with flakes and brings the snow back" {
   set_time_limit(480s)
   tab = open_page()
   look(tab)
   expect white_pixels(tab) == 0
+  clear_sky = color_at(tab, vec2(120, -40))
   tab.click("Bring fresh snow")
   run_for(tab, 4s)
   look(tab)
   expect tab.has_text(role(:status), "A storm")
   expect white_pixels(tab) > 1
+  expect Int(color_at(tab, vec2(120, -40)).r) > Int(clear_sky.r) + 25
   sun_at = framing.origin + sun.usual_path.sun_at(1.0 / 3.0).place
   expect brightness(color_at(tab, sun_at)) < 600
 
