@@ -41,6 +41,7 @@ pub fn trace(field: Field, sunbeam: Ray, energy: Heat, edit dice: Dice) -> Journ
   var hits = List<Hit>(), ray = sunbeam, carried = energy
   while hits.size < most_hits and ray.cast(field) is some(steps) {
     invariant every hit in hits { warms_only_where_it_strikes(field, hit) }
+
     hit = strike(field, ray, steps, carried)
     hits.push(hit)
     carried = hit.split.reflected

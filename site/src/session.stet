@@ -2,7 +2,7 @@
 import browser
 import gpu
 import graphics
-import shading { Camera2d, Vec2, vec2 }
+import shading { Camera2d, Vec2 }
 import ./draw/picture
 import ./framing
 import ./hand { Pointer, Tool }

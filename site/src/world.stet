@@ -1,4 +1,4 @@
-// The snowfield through its days. Nothing here uses the GPU, so it goes on if that's lost.
+// The snowfield through its days. Nothing here uses the GPU, so it outlasts the loss of one.
 import ./carving
 import ./dice { Dice }
 import ./field { Field }

@@ -1,5 +1,5 @@
 // Dust and stones.
-import shading { Quad, Rgb, Rgba, Vec2, direction, noise, rgb, saturate, smoothstep, vec2 }
+import shading { Quad, Rgba, Vec2, direction, noise, rgb, saturate, smoothstep, vec2 }
 import ../dust { Mote }
 import ../grid { columns }
 import ../slab { Pose, Shape }
@@ -17,7 +17,7 @@ pub fn dust_at(maps: Maps, sky: Sky, at: Vec2) -> Rgba? {
 
   // Dust lies in the cell above the snow, and reading from there lets it stain the surface.
   amount = max(cell.g, min(read(maps.cells, at - vec2(0, 1)).g, 0.25) * cell.r)
-  if amount < 0.002 { return none }
+  if amount < 0.002 or at.y < 0 { return none }
 
   grain = noise(at * 1.9) * 0.6 + noise(at * 4.3) * 0.4
   coverage =

@@ -1,16 +1,16 @@
 // Small textures that describe the field to the shaders. They're made again for each frame.
 import gpu
 import graphics { Frame, Sampler, Texture }
-import shading { Camera2d, Rgba, Vec2, exp, fract, rgba, saturate, smoothstep, transparent, vec2 }
+import shading { Rgba, Vec2, clamp, exp, mix, rgba, saturate, smoothstep, transparent, vec2 }
+import ../dust
 import ../field { Field }
 import ../grid { cell_count, columns, rows }
 import ../snow
 import ./sky { Sky }
 
-pub const size = vec2(F32(columns), F32(rows))
+const size = vec2(F32(columns), F32(rows))
 pub const ground = F32(rows)
-pub const whole_field = Camera2d { top_left: vec2(0, 0), size }
-pub const wrapping = Sampler { smooth: true, repeats: true, srgb: false, mipmaps: false }
+const wrapping = Sampler { smooth: true, repeats: true, srgb: false, mipmaps: false }
 
 // The outline of the snow is drawn where the smoothed cells are this full.
 pub const outline: F32 = 0.3
@@ -42,7 +42,7 @@ inline fn map_of(edit frame: Frame, texel: pure fn(Vec2) -> Rgba) -> Texture {
 
 // A map wraps around from side to side, and its top and bottom rows go on for ever.
 pub fn read(map: Texture, at: Vec2) -> Rgba {
-  map.sample(vec2(at.x, shading.clamp(at.y, 0.5, size.y - 0.5)) / size)
+  map.sample(vec2(at.x, clamp(at.y, 0.5, size.y - 0.5)) / size)
 }
 
 // Each cell becomes a byte each of snow, dust and stone.
@@ -50,7 +50,7 @@ fn pack(field: Field) -> List<u32> {
   var packed = List.filled(cell_count, u32(0))
   for cell, amount in field.snow.cells {
     packed[cell] = u32(amount * 255 / snow.full)
-      | (u32(field.dust.cells[cell] * 15) << 8)
+      | (u32(field.dust.cells[cell] * (255 / dust.capacity)) << 8)
       | (u32(min(field.stones.covering[cell], 1) * 255) << 16)
   }
 
@@ -63,12 +63,13 @@ fn unpack(packed: gpu.Buffer<u32>, at: Vec2) -> Rgba {
   rgba(cell.r, cell.g, max(max(cell.r, cell.b), smoothstep(0.4, 0.55, cell.g)), 1)
 }
 
+// Each read falls where four cells meet, so this takes in nine. Dust is kept a little sharper.
 fn smooth(raw: Texture, at: Vec2) -> Rgba {
   mean = (
     read(raw, at + vec2(0.5, 0.5)) + read(raw, at + vec2(-0.5, 0.5))
       + read(raw, at + vec2(0.5, -0.5)) + read(raw, at - 0.5)
   ) / 4
-  Rgba { ..mean, g: shading.mix(mean.g, read(raw, at).g, 0.4) }
+  Rgba { ..mean, g: mix(mean.g, read(raw, at).g, 0.4) }
 }
 
 // Follows the sunbeam that comes in at the top of a column. Red is how far down it gets, and green

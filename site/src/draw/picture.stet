@@ -2,7 +2,7 @@
 import browser
 import gpu
 import graphics { Frame, RenderPass }
-import shading { Camera2d, Rgb, black, exp, transparent }
+import shading { Camera2d, black, transparent }
 import ../field { Field }
 import ../framing
 import ../hand { Tool }

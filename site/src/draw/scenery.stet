@@ -4,12 +4,18 @@ import ./patterns { hash, rough }
 import ./sky { Sky }
 import ./weather
 
+// A range stands up to `height` cells above `foot`, and `haze` is how much the air hides it.
+data Range { foot: F32, height: F32, haze: F32 }
+
+const far_range = Range { foot: 74, height: 76, haze: 0.3 }
+const near_range = Range { foot: 128, height: 52, haze: 0.02 }
+
 pub fn color_at(sky: Sky, at: Vec2) -> Rgb {
   var color = weather.over_clouds(sky.color_at(at), sky, at)
   if at.y < -10 { return color }
 
-  color = over_mountains(color, sky, at, 74, 76, 0.3)
-  color = over_mountains(color, sky, at, 128, 52, 0.02)
+  color = over_mountains(color, sky, at, far_range)
+  color = over_mountains(color, sky, at, near_range)
   for rank in 0..3 { color = over_blades(color, sky, at, F32(rank)) }
 
   // Falling snow hides the distance.
@@ -28,8 +34,8 @@ fn crests(at: Vec2) -> F32 {
   sum
 }
 
-// A range stands `height` cells above `foot`, and `haze` is how much the air hides it.
-fn over_mountains(behind: Rgb, sky: Sky, at: Vec2, foot: F32, height: F32, haze: F32) -> Rgb {
+fn over_mountains(behind: Rgb, sky: Sky, at: Vec2, range: Range) -> Rgb {
+  Range { foot, height, haze } = range
   skyline = foot - crests(vec2(at.x / 190, foot + 0.4)).powi(2) * height
   coverage = sky.coverage(skyline - at.y)
   if coverage == 0 { return behind }

@@ -1,5 +1,5 @@
 // The light at one moment, by which everything is colored, and the sky that it comes from.
-import shading { Camera2d, Rgb, Vec2, exp, floor, noise, rgb, saturate, sin, smoothstep, vec2 }
+import shading { Camera2d, Rgb, Vec2, exp, rgb, saturate, sin, smoothstep }
 import ../framing
 import ../snow
 import ../world { World }
@@ -44,7 +44,7 @@ pub fn Sky.new(world: World, time: F32, camera: Camera2d, pixel: F32) -> Sky {
 pub fn Sky.coverage(self, distance: F32) -> F32 { saturate(0.5 - distance / @pixel) }
 
 // The air alone. At this height it's dark overhead, even at noon.
-pub fn Sky.air(self, at: Vec2) -> Rgb {
+fn Sky.air(self, at: Vec2) -> Rgb {
   low = exp((min(at.y, 90) - 90) / 62)
   day = rgb(0.002, 0.016, 0.095).mix(rgb(0.07, 0.27, 0.68), low)
   from_sun = (at - @sun_at).length()

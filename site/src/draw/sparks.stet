@@ -2,8 +2,8 @@
 // the ice.
 import gpu
 import graphics { RenderPass }
-import shading { Quad, Rgba, Vec2, noise, rgb, saturate, smoothstep, transparent, vec2 }
-import ../traces { Trace, Traces, glint_speed }
+import shading { Quad, Rgba, Vec2, noise, rgb, saturate, smoothstep, vec2 }
+import ../traces { Trace, glint_speed }
 import ./maps { Maps, read }
 import ./sky { Sky }
 
