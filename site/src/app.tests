@@ -1,7 +1,8 @@
-import shading { Vec2, vec2 }
+import shading { Vec2, direction, vec2 }
 import test_tabs { BrowserTab, css, open_tab, role, wait }
 import ./framing
 import ./grid { cell_at, column_of, row_of, rows, whole }
+import ./hand { Pointer }
 import ./looking {
   brightness, color_at, is_blue, is_brown, is_gold, look, open_page, point_at, run_for, tap,
 }
@@ -125,6 +126,27 @@ test "a stone appears where it's held, falls when it's let go, and can be brushe
   expect ring.r > ring.b
 }
 
+test "a slab that leans on the cone is drawn at its angle, from end to end" {
+  set_time_limit(480s)
+  (at, id) = (vec2(412, 40), 2)
+  var world = World.new(1)
+  for is_pressed in [true, false] { world.point(Pointer { at, is_pressed }, :stone) }
+  for _ in 0..180 { world.step(0) }
+  pose = world.field.stones.all[id].pose else panic("The stone is in the pile.")
+  expect pose.angle.abs() > 0.25
+
+  tab = open_page()
+  tab.click("Pause")
+  tab.click("Stone")
+  tap(tab, at)
+  run_for(tab, 3s)
+  look(tab)
+  for along in [-0.8, 0.8] {
+    on_top = vec2(F32(along) * world.field.stones.all[id].shape.half_size.x, -1.5)
+    expect is_brown(color_at(tab, pose.center + on_top.rotate(direction(pose.angle))))
+  }
+}
+
 test "dust is seen to fall from the pointer, and to heap up where it lands" {
   set_time_limit(480s)
   tab = open_page()
@@ -154,6 +176,8 @@ test "the ring in the sky and the sliders both set the sun's path" {
   look(tab)
   expect (tab.value("Lean"), tab.value("Arch")) == ("-50", "60")
   expect is_gold(color_at(tab, framing.origin + path.noon() + vec2(9, 0)))
+  dots = List.filled_by(8, k => framing.origin + path.sun_at(F32(30 + k) / 48 * sun.daylight).place)
+  expect dots.count(dot => color_at(tab, dot).r > 130) > 5
 
   tab.type("Lean", "100")
   tab.type("Arch", "0")
