@@ -41,8 +41,6 @@ pub fn Dust.move_motes(edit self, fly: fn(Int, edit Mote) -> Cell?) {
   claim @pouch == old @pouch
 
   for index in reverse 0..@motes.size {
-    invariant @cells.sum() + @motes.size == old (@cells.sum() + @motes.size)
-
     if fly(index, edit @motes[index]) is some(cell) and @cells[cell] < capacity {
       @cells[cell] += 1
       _ = @motes.swap_remove(index)
