@@ -31,8 +31,9 @@ These are proved, of the whole numbers in which the field is kept.
   its shape nor any other stone. That those on the field stay within it is only tested.
 - **A shaded cell gets no direct sunlight** (ray.stet, light.stet). A sunbeam's first hit is the
   first snow, stone, thick dust or bedrock on its line, and that line is straight and skips no cell.
-  Each hit warms only the cell that it struck, or snow straight below the dust that it struck. That
-  beams come from the sun's direction, and that a stone's cells match its shape, are only tested.
+  A hit's heat is assigned to the cell that it struck, or to snow straight below the dust that it
+  struck. That beams come from the sun's direction, that the heat is then applied where it was
+  assigned, and that a stone's cells match its shape, are only tested.
 - **Reflections never hand out more energy than arrived** (light.stet, carving.stet). At each hit,
   what's reflected and what's absorbed add up to what came in, and the next hit gets just what was
   reflected. A beam never takes more snow than its energy pays for.
