@@ -14,20 +14,40 @@ pub type Row = Int where 0 <= it < rows
 // A cell's place in a list that has one row after another.
 pub type Cell = Int where 0 <= it < cell_count
 
-pub fn cell_at(column: Column, row: Row) -> Cell { row * columns + column.floor_mod(columns) }
+// The rules' claims find their way about with these functions too, so each has a claim of its own.
+pub fn cell_at(column: Column, row: Row) -> Cell {
+  claim row_of(result) == row and column_of(result) == column.floor_mod(columns)
+
+  row * columns + column.floor_mod(columns)
+}
 
 pub fn column_of(cell: Cell) -> Column { cell % columns }
 
 pub fn row_of(cell: Cell) -> Row { cell / columns }
 
 // The next cell in the same row, on the left for -1 and on the right for 1.
-pub fn beside(cell: Cell, side: Side) -> Cell { cell_at(column_of(cell) + side, row_of(cell)) }
+pub fn beside(cell: Cell, side: Side) -> Cell {
+  claim row_of(result) == row_of(cell)
+  claim column_of(result) == (column_of(cell) + side).floor_mod(columns)
+
+  cell_at(column_of(cell) + side, row_of(cell))
+}
 
 pub type Side = Int where -1 <= it <= 1
 
-pub fn above(cell: Cell) -> Cell? { Cell.of(cell - columns) }
+pub fn above(cell: Cell) -> Cell? {
+  claim (result is none) == (row_of(cell) == 0)
+  claim if result is some(over) { over == cell_at(column_of(cell), row_of(cell) - 1) }
 
-pub fn below(cell: Cell) -> Cell? { Cell.of(cell + columns) }
+  Cell.of(cell - columns)
+}
+
+pub fn below(cell: Cell) -> Cell? {
+  claim (result is none) == (row_of(cell) == rows - 1)
+  claim if result is some(under) { under == cell_at(column_of(cell), row_of(cell) + 1) }
+
+  Cell.of(cell + columns)
+}
 
 // The column or row that a coordinate falls in.
 pub fn whole(coordinate: F32) -> Column { coordinate.floor().to_int_clamped(-50_000, 50_000) }
