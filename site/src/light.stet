@@ -38,9 +38,33 @@ pub fn trace(field: Field, sunbeam: Ray, energy: Heat, edit dice: Dice) -> Journ
   // A hit's heat goes nowhere but to the place that it struck.
   claim every hit in result.hits { warms_only_where_it_strikes(field, hit) }
 
+  // The path is unbroken: each stretch ends at the first thing in its way, and the next one starts
+  // there.
+  claim result.hits.size <= most_hits
+  claim every hit in result.hits { hit.ray.cast(field) == hit.steps }
+  claim every k in 1..result.hits.size { starts_at(result.hits[k].ray, result.hits[k - 1]) }
+
+  // Each hit is shared out by what lies there, so no heat gets through a blanket of dust.
+  claim every hit in result.hits { fits_what_it_strikes(field, hit) }
+  claim every hit in result.hits {
+    if hit.warms is some(cell) and field.cover_on(cell) == cover.blanket {
+      hit.split.into_snow == 0
+    }
+  }
+
   var hits = List<Hit>(), ray = sunbeam, carried = energy
   while hits.size < most_hits and ray.cast(field) is some(steps) {
+    // The first two aren't needed, but they save the prover a minute's search.
+    invariant if hits.is_empty() {
+      ray == sunbeam and carried == energy
+    } else {
+      hits[0].ray == sunbeam and hits[0].energy == energy
+    }
+
+    invariant every hit in hits { hit.ray.cast(field) == hit.steps }
     invariant every hit in hits { warms_only_where_it_strikes(field, hit) }
+    invariant every hit in hits { fits_what_it_strikes(field, hit) }
+    invariant if hits.last() is some(latest) { starts_at(ray, latest) }
 
     hit = strike(field, ray, steps, carried)
     hits.push(hit)
@@ -64,12 +88,29 @@ spec fn warms_only_where_it_strikes(field: Field, hit: Hit) -> Bool {
   }
 }
 
+// A reflection starts in the last cell that the beam crossed, which is next to the one it struck.
+spec fn starts_at(ray: Ray, hit: Hit) -> Bool {
+  hit.steps >= 1
+    and ray.column == hit.ray.column_after(hit.steps - 1).floor_mod(grid.columns)
+    and ray.row == hit.ray.row_after(hit.steps - 1)
+}
+
+// Snow is warmed whenever it's struck, or the heap that lies on it is, unless it's inside a stone.
+// Its share is the one for the grains that are in it and on it.
+spec fn fits_what_it_strikes(field: Field, hit: Hit) -> Bool {
+  warms_nothing = hit.warms is none and hit.split == cover.split(hit.energy, cover.blanket)
+  row = Row.of(hit.ray.row_after(hit.steps)) else return warms_nothing
+  bed = field.under_dust(cell_at(hit.ray.column_after(hit.steps), row))
+  if field.snow.cells[bed] == 0 or field.stones.covering[bed] != 0 { return warms_nothing }
+  hit.warms == bed and hit.split == cover.split(hit.energy, field.cover_on(bed))
+}
+
 pub fn absorbed(hit: Hit) -> Int { hit.split.into_snow + hit.split.shed }
 
 // Stone and bedrock treat light as a blanket of dust does.
 fn strike(field: Field, ray: Ray, steps: Steps, energy: Heat) -> Hit {
   claim result.split.reflected + absorbed(result) == energy
-  claim warms_only_where_it_strikes(field, result)
+  claim warms_only_where_it_strikes(field, result) and fits_what_it_strikes(field, result)
 
   warms = snow_struck(field, ray, steps)
   thickness = if warms is some(cell) { field.cover_on(cell) } else { cover.blanket }

@@ -51,3 +51,15 @@ test "a beam warms the snow under its dust by how thick that is" {
 
   expect [3, 23, 43].map(left => share_taken(field, left, left + 4)) == [78, 49, 0]
 }
+
+test "light that bounces about in a pit never gets through its walls" (seed: u32, across: u8) {
+  var field = Field {}, dice = Dice(seed)
+  add_block(edit field, 120, 121, 150)
+  add_block(edit field, 140, 141, 150)
+  hits = trace(field, beam(121 + Int(across) % 19, vec2(0, 1)), 1000, edit dice).hits
+  expect hits[0].warms is none and hits[0].split.shed == 780
+  for hit in hits {
+    expect 120 < hit.ray.column < 140
+    expect hit.warms is none or hit.warms is some(cell) and grid.column_of(cell) is 120 | 140
+  }
+}
