@@ -3,11 +3,13 @@
 import shading { saturate }
 import ./dice { Dice }
 import ./field { Field }
-import ./grid { Cell, cell_at, column_of, columns, row_of, whole }
-import ./light { Journey }
+import ./grid { Cell, cell_at, cell_count, column_of, columns, row_of, whole }
+import ./light { Hit, Journey }
 import ./ray { Ray }
-import ./snow { Heat, Percent, Snowpack }
+import ./snow { Heat, Percent, Snowpack, is_neck }
 import ./sun { Sun }
+
+part proofs/carving
 
 const beam_count = 200
 
@@ -36,16 +38,68 @@ fn send_beam(edit field: Field, sunbeam: Ray, energy: Heat, edit dice: Dice) -> 
   // However it bounces, a beam can't take more snow than its energy pays for.
   claim field.snow.latent_heat() <= old field.snow.latent_heat() + energy
 
+  claim is_carved_by(old field.snow, field.snow, result.hits)
+  claim takes_up(old field.snow, field.snow, result.hits)
+
   journey = light.trace(field, sunbeam, energy, edit dice)
-  for k, hit in journey.hits {
-    invariant field.snow.latent_heat()
-      <= old field.snow.latent_heat() + journey.hits[..k].sum(light.absorbed)
-
-    cell = hit.warms else continue
-    field.snow.warm(cell, hit.split.into_snow, wind_at(field.snow, cell, edit dice))
-  }
-
+  take_heat(edit field.snow, journey.hits, edit dice)
   journey
+}
+
+fn take_heat(edit pack: Snowpack, hits: [Hit], edit dice: Dice) {
+  claim is_carved_by(old pack, pack, hits) and takes_up(old pack, pack, hits)
+
+  for k, hit in hits {
+    invariant is_carved_by(old pack, pack, hits[..k]) and takes_up(old pack, pack, hits[..k])
+
+    spec before = pack
+    take_hit(edit pack, hit, edit dice)
+    proof carvings_add_up(old pack, before, pack, hits[..k], [hit])
+  }
+}
+
+fn take_hit(edit pack: Snowpack, hit: Hit, edit dice: Dice) {
+  claim is_carved_by(old pack, pack, [hit]) and takes_up(old pack, pack, [hit])
+
+  cell = hit.warms else return
+  spec tip = pack.tip_over(cell)
+  pack.warm(cell, hit.split.into_snow, wind_at(pack, cell, edit dice))
+  proof neck_lasts(old pack, old pack, old pack, pack, tip, cell)
+  prove heat_reaching(old pack, pack, [hit], tip) == hit.split.into_snow
+}
+
+// No cell gains snow, and none loses more units than the heat of the hits that reach it. So a cell
+// that no hit reaches loses none.
+pub spec fn is_carved_by(before: Snowpack, after: Snowpack, hits: [Hit]) -> Bool {
+  every cell in 0..cell_count {
+    0 <= before.cells[cell] - after.cells[cell] <= heat_reaching(before, after, hits, cell)
+  }
+}
+
+// A hit reaches the cell that it warms, and any that's joined to that one by a neck.
+pub spec fn heat_reaching(before: Snowpack, after: Snowpack, hits: [Hit], cell: Cell) -> Int {
+  hits.sum(hit => if hit.warms is some(base) and is_neck(before, after, cell, base) {
+    hit.split.into_snow
+  } else {
+    0
+  })
+}
+
+// The water and vapor that are made take no more heat than the hits gave the snow. They take all
+// of it, but for rounding, unless a cell runs out.
+pub spec fn takes_up(before: Snowpack, after: Snowpack, hits: [Hit]) -> Bool {
+  given = hits.sum(hit => if hit.warms is none { 0 } else { hit.split.into_snow })
+  taken = after.latent_heat() - before.latent_heat()
+  0 <= taken <= given
+    and (taken >= given - snow.vapor_cost * hits.size or runs_out(before, after, hits))
+}
+
+spec fn runs_out(before: Snowpack, after: Snowpack, hits: [Hit]) -> Bool {
+  any hit in hits {
+    hit.warms is some(base) and any cell in 0..cell_count {
+      is_neck(before, after, cell, base) and after.cells[cell] == 0
+    }
+  }
 }
 
 // How far the air is felt on each side of a cell. It sets the spacing of the blades.

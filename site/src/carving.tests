@@ -1,6 +1,6 @@
 import shading { fract, vec2 }
 import ./grid { Row, rows }
-import ./helpers { depth_at, level_field }
+import ./helpers { add_block, depth_at, level_field }
 import ./slab { Pose }
 import ./sun { SunPath }
 
@@ -81,4 +81,41 @@ test "nothing melts at night" {
   before = field.snow.latent_heat()
   expect shine(edit field, overhead.sun_at(0.9), edit dice).is_empty()
   expect field.snow.latent_heat() == before
+}
+
+// A stalk in column 100, from row 120 down, with a slab or a blanket of dust on its tip.
+fn capped_stalk(width: Int, is_slab: Bool) -> Field {
+  var field = Field {}
+  add_block(edit field, 100, 100 + width, 120)
+  if is_slab {
+    field.stones.put(0, Pose { center: vec2(100, 115) })
+  } else {
+    for row in 118..120 { field.dust.place(cell_at(100, row), 16) }
+  }
+
+  field
+}
+
+data Effect { struck: List<Int>, carved: List<Int> }
+
+// What a beam of 10,000 does, with its reflections, if it strikes the stalk's side in row 175.
+fn side_light(take field: Field) -> Effect {
+  var dice = Dice(1)
+  before = field.snow
+  hits = send_beam(edit field, Ray.new(90, 175, vec2(1, 0), 0.5), 10_000, edit dice).hits
+  expect hits[0].warms == cell_at(100, 175)
+  cells = List.filled_by(cell_count, cell => cell)
+  Effect {
+    struck: cells.filter(cell => hits.any(hit => hit.warms == cell)),
+    carved: cells.filter(cell => field.snow.cells[cell] != before.cells[cell]),
+  }
+}
+
+test "a cap doesn't keep out the heat that comes up a neck, and only the tip gets it" {
+  expect side_light(capped_stalk(1, each(true, false))).carved == [cell_at(100, 120)]
+}
+
+test "a cap does protect a stalk that's two cells wide, which is carved where it's struck" {
+  Effect { struck, carved } = side_light(capped_stalk(2, each(true, false)))
+  expect carved == struck and carved.all(cell => row_of(cell) > 120)
 }

@@ -1,6 +1,6 @@
 // The snow in each cell, and the count of what has left it as water and as vapor. Other modules can
 // only change these through the methods here, so the rules hold whatever they do.
-import ./grid { Cell, above, below, beside, cell_count, columns }
+import ./grid { Cell, above, below, beside, cell_count, columns, row_of }
 
 // A cell that's packed with snow holds this many units.
 pub const full = 10_000
@@ -62,14 +62,41 @@ fn Snowpack.load_on(self, cell: Cell) -> Cell? {
   none
 }
 
+// Whether `top` is `base` itself, or is joined to it by a neck: a chain of snow in which each cell
+// has no footing but the next one down. To ask that of a time in which snow is being lost, the
+// chain has to be there `before`, and its other footings have to be gone `after`.
+pub spec fn is_neck(before: Snowpack, after: Snowpack, top: Cell, base: Cell) -> Bool {
+  decreases grid.rows - row_of(top)
+
+  if top == base { return true }
+  under = below(top) else return false
+  (left, right) = (beside(under, -1), beside(under, 1))
+  before.has(top)
+    and (not after.has(left) and not after.has(right) and is_neck(before, after, under, base)
+      or not after.has(under) and not after.has(right) and is_neck(before, after, left, base)
+      or not after.has(under) and not after.has(left) and is_neck(before, after, right, base))
+}
+
 // A neck that's one cell wide passes its heat up to whatever it carries. So a blade wears away
-// from its tip, and is never cut through.
+// from its tip, and is never cut through. The heat comes from inside, so no cover keeps it out.
 pub fn Snowpack.tip_over(self, cell: Cell) -> Cell {
   claim @load_on(result) is none
   claim if @load_on(cell) is none { result == cell }
 
+  // Heat leaves its cell only by a neck, and only for snow that would fall without that cell. It
+  // never goes down or sideways, or out of snow that has a neighbor on each side.
+  claim is_neck(self, self, result, cell)
+  claim result == cell or @has(cell) and @has(result) and row_of(result) < row_of(cell)
+  claim if @has(beside(cell, -1)) and @has(beside(cell, 1)) { result == cell }
+
   var tip = cell
-  while @load_on(tip) is some(load) { tip = load }
+  while @load_on(tip) is some(load) {
+    invariant is_neck(self, self, tip, cell)
+    invariant tip == cell or @has(cell) and @has(tip) and row_of(tip) < row_of(cell)
+
+    tip = load
+  }
+
   tip
 }
 

@@ -41,3 +41,20 @@ test "fresh snow needs something to stand on, and uses up the water first" {
   expect (pack.cells[cell_at(4, floor - 1)], pack.water, pack.vapor)
     == (1000, 0, supply - full - 300)
 }
+
+test "heat goes up a neck only as far as the first snow that has nothing standing on it alone" {
+  stalk = [cell_at(5, floor), cell_at(5, floor - 1)]
+
+  // The second stalk joins the first from the side, so the cell over both has two footings.
+  brace = [cell_at(7, floor), cell_at(6, floor - 1)]
+  top = [cell_at(5, floor - 2), cell_at(5, floor - 3)]
+  expect pack_of(stalk[..] + top).tip_over(cell_at(5, floor)) == cell_at(5, floor - 3)
+  expect pack_of(stalk[..] + brace + top).tip_over(cell_at(5, floor)) == cell_at(5, floor - 1)
+}
+
+test "a stalk that's two cells wide passes no heat on" {
+  var cells = List<Cell>()
+  for row in reverse 180..rows { cells.extend([cell_at(5, row), cell_at(6, row)]) }
+  pack = pack_of(cells)
+  expect cells.all(cell => pack.tip_over(cell) == cell)
+}
