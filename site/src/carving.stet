@@ -16,22 +16,69 @@ const beam_count = 200
 // The energy in a beam from an overhead sun.
 const beam_energy: F32 = 2800
 
+// The most that the sun gives the whole field in one step, when there's no haste.
+pub const full_sunshine = 560_000
+
 // One step's sunshine, in beams that are evenly spaced across the sky. A `haste` above 1 does the
 // work of that many steps, more coarsely.
 pub fn shine(edit field: Field, sun: Sun, edit dice: Dice, haste: F32 = 1) -> List<Journey> {
-  energy = (sun.power() * beam_energy * haste).to_int_clamped(0, 100_000)
+  spec each_beam = energy_per_beam(sun, haste)
+
+  // Snow is lost only to the hits that are returned, and nothing else is touched.
+  claim is_carved_by(old field.snow, field.snow, hits_of(result))
+  claim takes_up(old field.snow, field.snow, hits_of(result))
+  claim identical(field, Field { ..old field, snow: field.snow })
+
+  // Those hits are made by beams that come from the sun, and share what it gave.
+  claim result.size == if each_beam == 0 { 0 } else { beam_count }
+  claim every journey in result { is_sunbeam(journey, sun, each_beam) }
+  claim every journey in result { is_path_between(old field, field, journey.hits) }
+  claim field.snow.latent_heat() <= old field.snow.latent_heat() + beam_count * each_beam
+
+  // Nothing that's still standing lies between the sun and a place that it struck.
+  claim every journey in result {
+    if journey.hits.first() is some(direct) { is_unshaded(field, direct) }
+  }
+
+  energy = energy_per_beam(sun, haste)
   var journeys = List<Journey>()
   if energy == 0 { return journeys }
 
   offset = dice.roll()
   for k in 0..beam_count {
+    invariant journeys.size == k
+    invariant is_carved_by(old field.snow, field.snow, hits_of(journeys))
+    invariant takes_up(old field.snow, field.snow, hits_of(journeys))
+    invariant identical(field, Field { ..old field, snow: field.snow })
+    invariant every journey in journeys { is_sunbeam(journey, sun, energy) }
+    invariant every journey in journeys { is_path_between(old field, field, journey.hits) }
+    invariant field.snow.latent_heat() <= old field.snow.latent_heat() + k * energy
+
+    spec before = field
     column = whole((F32(k) + offset) * F32(columns) / F32(beam_count))
-    journeys.push(
-      send_beam(edit field, Ray.new(column, -1, sun.heading(), dice.roll()), energy, edit dice)
-    )
+    sunbeam = Ray.new(column, -1, sun.heading(), dice.roll())
+    journey = send_beam(edit field, sunbeam, energy, edit dice)
+    proof carvings_add_up(old field.snow, before.snow, field.snow, hits_of(journeys), journey.hits)
+    proof paths_last(old field, before, field, journeys, journey)
+    journeys.push(journey)
+  }
+
+  prove every journey in journeys {
+    every hit in journey.hits { is_unshaded(field, hit) }
+  } by {
+    path_is_unshaded(old field, field, journey.hits)
   }
 
   journeys
+}
+
+pub fn energy_per_beam(sun: Sun, haste: F32) -> Heat {
+  claim if haste == 0 or sun.height <= 0 { result == 0 }
+  claim if 0 <= haste <= 100 {
+    F64(result * beam_count) <= F64(sun.power()) * F64(haste) * F64(full_sunshine) * 1.00001
+  }
+
+  (sun.power() * beam_energy * haste).to_int_clamped(0, 100_000)
 }
 
 fn send_beam(edit field: Field, sunbeam: Ray, energy: Heat, edit dice: Dice) -> Journey {
@@ -40,6 +87,7 @@ fn send_beam(edit field: Field, sunbeam: Ray, energy: Heat, edit dice: Dice) -> 
 
   claim is_carved_by(old field.snow, field.snow, result.hits)
   claim takes_up(old field.snow, field.snow, result.hits)
+  claim light.is_path_through(old field, result.hits)
 
   journey = light.trace(field, sunbeam, energy, edit dice)
   take_heat(edit field.snow, journey.hits, edit dice)
@@ -66,6 +114,32 @@ fn take_hit(edit pack: Snowpack, hit: Hit, edit dice: Dice) {
   pack.warm(cell, hit.split.into_snow, wind_at(pack, cell, edit dice))
   proof neck_lasts(old pack, old pack, old pack, pack, tip, cell)
   prove heat_reaching(old pack, pack, [hit], tip) == hit.split.into_snow
+}
+
+pub spec fn hits_of(journeys: [Journey]) -> [Hit] { journeys.flat_map(journey => journey.hits) }
+
+spec fn is_sunbeam(journey: Journey, sun: Sun, energy: Heat) -> Bool {
+  journey.hits.sum(light.absorbed) + journey.escaped == energy
+    and if journey.hits.first() is some(direct) {
+      direct.ray.falls_from_sky(sun.heading()) and direct.energy == energy
+    }
+}
+
+// Beams go one after another, so each one's path is through the field as those before it left it.
+spec fn is_path_between(first: Field, last: Field, hits: [Hit]) -> Bool {
+  any seen: Field {
+    is_worn_from(first, seen) and is_worn_from(seen, last) and light.is_path_through(seen, hits)
+  }
+}
+
+spec fn is_worn_from(before: Field, after: Field) -> Bool {
+  identical(after.dust, before.dust)
+    and identical(after.stones, before.stones)
+    and every cell in 0..cell_count { after.snow.cells[cell] <= before.snow.cells[cell] }
+}
+
+spec fn is_unshaded(field: Field, hit: Hit) -> Bool {
+  every earlier in 1..hit.steps { not hit.ray.is_stopped(field, earlier) }
 }
 
 // No cell gains snow, and none loses more units than the heat of the hits that reach it. So a cell

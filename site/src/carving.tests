@@ -119,3 +119,40 @@ test "a cap does protect a stalk that's two cells wide, which is carved where it
   Effect { struck, carved } = side_light(capped_stalk(2, each(true, false)))
   expect carved == struck and carved.all(cell => row_of(cell) > 120)
 }
+
+type Tenths = Int where 0 <= it <= 10
+
+test "beams cover the whole sky evenly, and land where a line from the sun would" (
+  lean: Tenths,
+  breadth: Tenths,
+  hour: Tenths,
+  seed: u32,
+) {
+  path = SunPath { lean: F32(lean) / 5 - 1, breadth: F32(breadth) / 10 }
+  sun = path.sun_at(0.01 + F32(hour) * 0.078)
+  var field = Field {}, dice = Dice(seed)
+  directs = shine(edit field, sun, edit dice).map(journey => journey.hits[0])
+  expect directs.size == 200
+  for k, hit in directs {
+    expect (directs[(k + 1) % 200].ray.column - hit.ray.column).floor_mod(columns) is 3 | 4
+
+    // The bedrock is 193 rows below where a beam starts.
+    drift = F32(hit.ray.column_after(hit.steps) - hit.ray.column)
+    expect (drift - 193 * sun.place.x / sun.place.y).abs() < 4
+  }
+}
+
+test "the shadow of a slab moves with the sun, and the snow in it is the snow that's kept" {
+  side = each(-1, 1)
+  sun = Sun { place: vec2(F32(side) * -100, -200), height: 1 }
+  var field = level_field(120), dice = Dice(1)
+  field.stones.put(0, Pose { center: vec2(200, 20) })
+  for _ in 0..50 { _ = shine(edit field, sun, edit dice) }
+
+  // A little light comes back down from the slab's underside, but nothing like the sun's.
+  losses = List.filled_by(columns, column => 72 - depth_at(field, column))
+  shadow = 200 + side * 50
+  expect losses[shadow - 12..shadow + 12].sum() < 24 * 0.05
+  expect losses[188..212].sum() > 24 * 0.5
+  for column, loss in losses { expect loss > 0.2 or (column - shadow).abs() < 28 }
+}

@@ -38,14 +38,8 @@ pub fn trace(field: Field, sunbeam: Ray, energy: Heat, edit dice: Dice) -> Journ
   // A hit's heat goes nowhere but to the place that it struck.
   claim every hit in result.hits { warms_only_where_it_strikes(field, hit) }
 
-  // The path is unbroken: each stretch ends at the first thing in its way, and the next one starts
-  // there.
-  claim result.hits.size <= most_hits
-  claim every hit in result.hits { hit.ray.cast(field) == hit.steps }
-  claim every k in 1..result.hits.size { starts_at(result.hits[k].ray, result.hits[k - 1]) }
-
-  // Each hit is shared out by what lies there, so no heat gets through a blanket of dust.
-  claim every hit in result.hits { fits_what_it_strikes(field, hit) }
+  // The path is a true one, and no hit's heat gets through a blanket of dust.
+  claim result.hits.size <= most_hits and is_path_through(field, result.hits)
   claim every hit in result.hits {
     if hit.warms is some(cell) and field.cover_on(cell) == cover.blanket {
       hit.split.into_snow == 0
@@ -73,6 +67,17 @@ pub fn trace(field: Field, sunbeam: Ray, energy: Heat, edit dice: Dice) -> Journ
   }
 
   Journey { hits, escaped: carried }
+}
+
+// Each stretch ends at the first thing in its way, and is shared out by what lies there. The next
+// one starts from that place, with what was reflected.
+pub spec fn is_path_through(field: Field, hits: [Hit]) -> Bool {
+  (every hit in hits {
+    hit.ray.cast(field) == hit.steps and fits_what_it_strikes(field, hit)
+  })
+    and every k in 1..hits.size {
+      starts_at(hits[k].ray, hits[k - 1]) and hits[k].energy == hits[k - 1].split.reflected
+    }
 }
 
 // The snow that's warmed is in the cell that was struck, or straight below it if that's loose dust.

@@ -29,6 +29,16 @@ pub data Ray {
 }
 
 pub fn Ray.new(column: Column, row: Level, heading: Vec2, phase: F32) -> Ray {
+  claim result.column == column.floor_mod(columns) and result.row == row
+  claim result.is_rightward == (heading.x > 0) and result.is_downward == (heading.y > 0)
+
+  // The slant is right to within one part, for any heading that's about 1 long.
+  spec across = F64(heading.x.abs())
+  spec down = F64(heading.y.abs())
+  claim if across <= 2 and down <= 2 and across + down >= 0.5 {
+    (F64(result.slant) - across / (across + down) * 1024).abs() <= 1
+  }
+
   slant = heading.x.abs() / max(heading.x.abs() + heading.y.abs(), 0.001)
   Ray {
     column: column.floor_mod(columns),
@@ -38,6 +48,12 @@ pub fn Ray.new(column: Column, row: Level, heading: Vec2, phase: F32) -> Ray {
     slant: (slant * F32(parts)).round().to_int_clamped(0, parts),
     phase: (phase * F32(parts)).to_int_clamped(0, parts - 1),
   }
+}
+
+// Whether a ray comes in from above the grid, going the way of this heading.
+pub spec fn Ray.falls_from_sky(self, heading: Vec2) -> Bool {
+  aimed = Ray.new(@column, -1, heading, 0)
+  self == Ray { ..aimed, phase: @phase }
 }
 
 fn Ray.sideways(self, steps: Steps) -> Steps { (@phase + steps * @slant) / parts }

@@ -41,4 +41,9 @@ pub fn SunPath.through(noon: Vec2) -> SunPath {
 pub fn Sun.heading(self) -> Vec2 { -@place.normalize_or_zero() }
 
 // How much light falls on level ground, from 0 to 1.
-pub fn Sun.power(self) -> F32 { saturate(@height) * @heading().y }
+pub fn Sun.power(self) -> F32 {
+  claim 0 <= result <= 1
+  claim if @height <= 0 { result == 0 }
+
+  saturate(@height) * saturate(@heading().y)
+}

@@ -54,3 +54,15 @@ proof fn neck_lasts(
     neck_lasts(earlier, before, after, later, grid.beside(under, 1), base)
   }
 }
+
+proof fn paths_last(a: Field, b: Field, c: Field, earlier: [Journey], latest: Journey) {
+  require is_worn_from(a, b), is_worn_from(b, c), light.is_path_through(b, latest.hits)
+  require every journey in earlier { is_path_between(a, b, journey.hits) }
+  claim every journey in earlier { is_path_between(a, c, journey.hits) }
+  claim is_path_between(a, c, latest.hits)
+}
+
+proof fn path_is_unshaded(first: Field, last: Field, hits: [Hit]) {
+  require is_path_between(first, last, hits)
+  claim every hit in hits { is_unshaded(last, hit) }
+}
