@@ -21,6 +21,19 @@ pub type Stone {
 // `covering` says which stones cover each cell.
 pub type Stones { pub readonly all: List<Stone>, pub readonly covering: List<StoneSet> }
   where all.size == count and covering.size == cell_count
+  // Each stone has the shape that it began with.
+  claim every id in 0..count { identical(@all[id].shape, Shape.new(u8(id))) }
+  // A stone covers just the cells where it lies now, and none while it's in the pile.
+  claim every stone in @all { stone.footprint == cells_under(stone.shape, stone.pose) }
+  claim every id in 0..count {
+    every cell in 0..cell_count { is_in(@covering[cell], id) == @all[id].footprint.has(cell) }
+  }
+
+fn cells_under(shape: Shape, pose: Pose?) -> List<Cell> {
+  if pose is some(lying) { shape.footprint(lying) } else { [] }
+}
+
+spec fn is_in(set: StoneSet, id: StoneId) -> Bool { (set >> id) & 1 == 1 }
 
 pub fn Stones.new() -> Stones {
   all = List.filled_by(count, id => {
@@ -33,7 +46,13 @@ pub fn Stones.new() -> Stones {
 
 pub fn only(id: StoneId) -> StoneSet { 1 << id }
 
-pub fn Stones.covers(self, cell: Cell) -> Bool { @covering[cell] != 0 }
+pub fn Stones.covers(self, cell: Cell) -> Bool {
+  claim result == any stone in @all {
+    stone.pose is some(pose) and stone.shape.footprint(pose).has(cell)
+  }
+
+  @covering[cell] != 0
+}
 
 // Puts a stone somewhere on the field, or back in the pile if the pose is none.
 pub fn Stones.put(edit self, id: StoneId, pose: Pose?) {
@@ -41,10 +60,44 @@ pub fn Stones.put(edit self, id: StoneId, pose: Pose?) {
   claim every other in 0..count { other == id or identical(@all[other], (old @all)[other]) }
 
   edit stone = @all[id]
-  for cell in stone.footprint { @covering[cell] &= ~only(id) }
+  mark(edit @covering, stone.footprint, id, false)
   stone.pose = pose
-  stone.footprint = if pose is some(lying) { stone.shape.footprint(lying) } else { [] }
-  for cell in stone.footprint { @covering[cell] |= only(id) }
+  stone.footprint = cells_under(stone.shape, pose)
+  mark(edit @covering, stone.footprint, id, true)
+}
+
+fn mark(edit covering: List<StoneSet>, cells: [Cell], id: StoneId, is_covered: Bool) {
+  require covering.size == cell_count
+  claim is_marked(old covering, covering, cells, id, is_covered)
+
+  for k, cell in cells {
+    invariant is_marked(old covering, covering, cells[..k], id, is_covered)
+
+    covering[cell] = marked(covering[cell], id, is_covered)
+  }
+}
+
+spec fn is_marked(
+  before: [StoneSet],
+  after: [StoneSet],
+  cells: [Cell],
+  id: StoneId,
+  is_covered: Bool,
+) -> Bool {
+  before.size == cell_count and after.size == cell_count and every other in 0..count {
+    every cell in 0..cell_count {
+      is_in(after[cell], other)
+        == if other == id and cells.has(cell) { is_covered } else { is_in(before[cell], other) }
+    }
+  }
+}
+
+fn marked(set: StoneSet, id: StoneId, is_covered: Bool) -> StoneSet {
+  claim every other in 0..16 {
+    is_in(result, other) == if other == id { is_covered } else { is_in(set, other) }
+  }
+
+  if is_covered { set | only(id) } else { set & ~only(id) }
 }
 
 pub fn Stones.in_pile(self) -> Int { @all.count(stone => stone.pose is none) }
