@@ -28,6 +28,7 @@ pub fn shine(edit field: Field, sun: Sun, edit dice: Dice, haste: F32 = 1) -> Li
   claim is_carved_by(old field.snow, field.snow, hits_of(result))
   claim takes_up(old field.snow, field.snow, hits_of(result))
   claim identical(field, Field { ..old field, snow: field.snow })
+  claim if haste == 0 or sun.height <= 0 { identical(field, old field) }
 
   // Those hits are made by beams that come from the sun, and share what it gave.
   claim result.size == if each_beam == 0 { 0 } else { beam_count }
@@ -74,6 +75,10 @@ pub fn shine(edit field: Field, sun: Sun, edit dice: Dice, haste: F32 = 1) -> Li
 
 pub fn energy_per_beam(sun: Sun, haste: F32) -> Heat {
   claim if haste == 0 or sun.height <= 0 { result == 0 }
+  claim every steps in 0..=100 {
+    if 0 <= haste <= F32(steps) { result * beam_count <= steps * full_sunshine }
+  }
+
   claim if 0 <= haste <= 100 {
     F64(result * beam_count) <= F64(sun.power()) * F64(haste) * F64(full_sunshine) * 1.00001
   }

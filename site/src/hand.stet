@@ -52,8 +52,27 @@ fn take_hold(at: Vec2, tool: Tool, field: Field, path: SunPath) -> Grip {
   if field.stones.next_in_pile() is some(id) { :stone(id, Vec2.zero()) } else { :nothing }
 }
 
+// Dust leaves the pouch only while it's poured, and goes back only under the brush. A stone leaves
+// the pile only if it's held.
+pub spec fn Hand.accounts_for(self, before: Field, after: Field) -> Bool {
+  (after.dust.pouch >= before.dust.pouch or @grip is :pouring)
+    and (after.dust.pouch <= before.dust.pouch or @grip is :brushing)
+    and every id in 0..stones.count {
+      before.stones.all[id].pose is not none
+        or after.stones.all[id].pose is none
+        or @held_stone() == id
+    }
+}
+
 // One step of whatever the hand is doing.
 pub fn Hand.work(self, edit field: Field, edit path: SunPath, edit dice: Dice) {
+  claim identical(field.snow, old field.snow) and @accounts_for(old field, field)
+
+  // Only the brush takes a stone off the field.
+  claim @grip is :brushing or every id in 0..stones.count {
+    field.stones.all[id].pose is not none or (old field.stones.all)[id].pose is none
+  }
+
   at = @at else return
   match @grip {
     :pouring => pour(edit field, at, edit dice)

@@ -55,6 +55,9 @@ task find_gpu {
 }
 
 task play {
+  // The rules are proved of one world's steps, so it's never swapped for a new one.
+  claim World.new.calls.size <= 1
+
   var world = World.new(1)
   var last_frame = await Window.next_frame(), unspent = step_seconds / 4.0
   loop {

@@ -13,6 +13,9 @@ const top_speed: F32 = 0.95
 const repose = dust.capacity + 3
 
 pub fn step(edit field: Field, edit dice: Dice) {
+  claim identical(field, Field { ..old field, dust: field.dust })
+  claim field.dust.pouch == old field.dust.pouch
+
   fly_motes(edit field, edit dice)
 
   // Going from the bottom up keeps a grain from moving twice in one step.

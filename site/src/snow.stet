@@ -123,10 +123,17 @@ pub fn Snowpack.warm(edit self, cell: Cell, heat: Heat, wind: Percent) {
   @vapor += to_vapor
 }
 
+// No cell has lost any snow, and no water or vapor has been made.
+pub spec fn is_topped_up(before: Snowpack, after: Snowpack) -> Bool {
+  after.water <= before.water
+    and after.vapor <= before.vapor
+    and every cell in 0..cell_count { after.cells[cell] >= before.cells[cell] }
+}
+
 // Fills a cell up to `level` with fresh snow, if there's something for it to stand on. The snow is
 // made from the water first, and then from the vapor.
 pub fn Snowpack.lay(edit self, cell: Cell, level: Amount) {
-  claim @cells[cell] >= (old @cells)[cell]
+  claim is_topped_up(old self, self)
   claim every other in 0..cell_count { other == cell or @cells[other] == (old @cells)[other] }
 
   if level <= @cells[cell] or not is_held(@cells, cell) { return }

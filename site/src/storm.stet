@@ -1,10 +1,11 @@
 // A storm brings the water and vapor back as fresh snow, which drifts in from the bottom up and
 // buries the old sculpture. Loose dust rides up on the drifts, as the stones do.
-import shading { mix, smoothstep }
+import shading { mix, saturate, smoothstep }
 import ./drifts
 import ./dust
 import ./field { Field }
 import ./grid { Cell, Column, above, cell_at, columns, rows, whole }
+import ./snow
 
 pub const duration = 840
 
@@ -16,11 +17,16 @@ pub fn Storm.is_over(self) -> Bool { @age >= duration }
 
 // How thick the cloud is, from 0 to 1.
 pub fn Storm.overcast(self) -> F32 {
+  claim 0 <= result <= 1
+
   progress = F32(@age) / F32(duration)
-  smoothstep(0, 0.15, progress) * smoothstep(1, 0.85, progress)
+  saturate(smoothstep(0, 0.15, progress) * smoothstep(1, 0.85, progress))
 }
 
 pub fn Storm.step(edit self, edit field: Field) {
+  claim snow.is_topped_up(old field.snow, field.snow)
+  claim identical(field.stones, old field.stones) and field.dust.pouch == old field.dust.pouch
+
   @age += 1
   for column in 0..columns {
     (before, now) = (@drift_top(column, @age - 1), @drift_top(column, @age))

@@ -22,6 +22,13 @@ const turns: [F32; 3] = [0, -0.02, 0.02]
 
 // The stone that the viewer is holding stays where it is.
 pub fn step(edit field: Field, held: StoneId?, edit dice: Dice) {
+  claim identical(field, Field { ..old field, stones: field.stones })
+  claim every id in 0..stones.count {
+    if held == id or (old field.stones.all)[id].pose is none {
+      identical(field.stones.all[id], (old field.stones.all)[id])
+    }
+  }
+
   for id in 0..stones.count {
     pose = field.stones.all[id].pose else continue
 

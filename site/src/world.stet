@@ -2,6 +2,7 @@
 import ./carving
 import ./dice { Dice }
 import ./field { Field }
+import ./grid { cell_count }
 import ./hand { Hand, Pointer, Tool }
 import ./opening
 import ./sliding
@@ -29,6 +30,8 @@ pub type World {
   storm: Storm? = none,
   dice: Dice,
 }
+  // Only time changes the snow. Other modules can't write the field, except by these methods.
+  claim every pub method except [step] { identical(@field.snow, old @field.snow) }
 
 pub fn World.new(seed: u32) -> World {
   var dice = Dice(seed)
@@ -38,12 +41,16 @@ pub fn World.new(seed: u32) -> World {
 
 pub fn World.day(self) -> Int { @steps / steps_per_day + 1 }
 
-pub fn World.sun(self) -> Sun {
-  @path.sun_at(F32(@steps % steps_per_day) / F32(steps_per_day))
-}
+fn World.hour(self) -> F32 { F32(@steps % steps_per_day) / F32(steps_per_day) }
+
+pub fn World.sun(self) -> Sun { @path.sun_at(@hour()) }
 
 // How thick the storm cloud is, from 0 to 1.
-pub fn World.overcast(self) -> F32 { @storm?.overcast() else 0 }
+pub fn World.overcast(self) -> F32 {
+  claim 0 <= result <= 1
+
+  @storm?.overcast() else 0
+}
 
 pub fn World.is_snowing(self) -> Bool { @storm is not none }
 
@@ -51,7 +58,15 @@ pub fn World.call_storm(edit self) {
   if @storm is none { @storm = Storm(u32.wrap(@steps)) }
 }
 
+// A storm is blowing, or less than an eighth of the snow is left.
+spec fn World.is_storm_due(self) -> Bool {
+  @is_snowing() or @field.snow.cells.sum() * 8 < snow.supply
+}
+
 fn World.follow_weather(edit self) {
+  claim snow.is_topped_up(old @field.snow, @field.snow)
+  claim old @is_storm_due() or identical(self, old self)
+
   if snow.supply - @field.snow.water - @field.snow.vapor < least_snow { @call_storm() }
   if edit @storm is some(storm) {
     storm.step(edit @field)
@@ -61,17 +76,54 @@ fn World.follow_weather(edit self) {
 
 // The pointer is none when it's off the picture. A press acts at once, so that a quick tap counts.
 pub fn World.point(edit self, pointer: Pointer?, tool: Tool) {
+  // Pointing never brings a storm, and only the hand's grip moves dust or stones in or out.
+  claim @is_snowing() == old @is_snowing()
+  claim @hand.accounts_for(old @field, @field)
+
   was_open = @hand.grip is :open
   @hand.follow(pointer, tool, @field, @path)
   if was_open or @hand.grip is not :pouring { @hand.work(edit @field, edit @path, edit @dice) }
 }
 
 pub fn World.step(edit self, pace: Pace) {
+  spec was = old @field.snow
+  spec is_stormy = pace > 0 and old @is_storm_due()
+
+  // The sun shines once, from where it is. Until then only a storm changes the snow, by adding to
+  // it, and after that nothing does.
+  claim carving.shine.calls.size == 1
+  claim before carving.shine(field) {
+    if is_stormy { snow.is_topped_up(was, field.snow) } else { identical(field.snow, was) }
+  }
+
+  claim every carving.shine(field, sun) returned _ {
+    identical(sun, (old @path).sun_at(@hour())) and identical(@field.snow, field.snow)
+  }
+
+  // So no snow is lost at night or while the sun is stopped, none comes back in fair weather, and a
+  // step never takes more than its sunshine pays for.
+  claim if pace == 0 { identical(@field.snow, was) }
+  claim if @sun().height <= 0 { snow.is_topped_up(was, @field.snow) }
+  claim is_stormy or every cell in 0..cell_count { @field.snow.cells[cell] <= was.cells[cell] }
+  claim @field.snow.latent_heat() <= was.latent_heat() + pace * carving.full_sunshine
+  claim if @is_snowing() { old @is_storm_due() }
+
+  claim @hand.accounts_for(old @field, @field)
+
   @steps += pace
   if pace > 0 { @follow_weather() }
-  journeys = carving.shine(edit @field, @sun(), edit @dice, haste: F32(pace) * (1 - @overcast()))
+  prove @field.snow.latent_heat() <= was.latent_heat()
+  journeys = carving.shine(edit @field, @sun(), edit @dice, haste: haste_at(pace, @overcast()))
+  prove @field.snow.latent_heat() <= was.latent_heat() + pace * carving.full_sunshine
   @traces.step(@field, journeys, @sun().power() * (1 - @overcast()))
   @hand.work(edit @field, edit @path, edit @dice)
   sliding.step(edit @field, edit @dice)
   toppling.step(edit @field, @hand.held_stone(), edit @dice)
+}
+
+// Storm cloud holds back some of a step's sunshine.
+fn haste_at(pace: Pace, overcast: F32) -> F32 {
+  claim if 0 <= overcast <= 1 { 0 <= result <= F32(pace) and (pace > 0 or result == 0) }
+
+  F32(pace) * (1 - overcast)
 }

@@ -94,6 +94,17 @@ type Down = Int where -300 <= it <= 400
 type Tenths = Int where 0 <= it <= 10
 type Move = press(Tool, Across, Down) | let_go | leave | aim(Tenths, Tenths) | storm | wait(Pace)
 
+// Takes a step, in which no stone may leave the field but under the brush or at its very top.
+fn step_watching_stones(edit world: World, pace: Pace) {
+  heights = world.field.stones.all.map(stone => stone.pose?.center.y)
+  world.step(pace)
+  for id, stone in world.field.stones.all {
+    if stone.pose is none and heights[id] is some(y) {
+      expect world.hand.grip is :brushing or y < stone.shape.half_size.length() + 1
+    }
+  }
+}
+
 fn play(edit world: World, move: Move) {
   match move {
     :press(tool, x, y) => world.point(Pointer { at: vec2(F32(x), F32(y)), is_pressed: true }, tool)
@@ -104,10 +115,10 @@ fn play(edit world: World, move: Move) {
       breadth: F32(breadth) / 10,
     }
     :storm => world.call_storm()
-    :wait(pace) => for _ in 0..30 { world.step(pace) }
+    :wait(pace) => for _ in 0..30 { step_watching_stones(edit world, pace) }
   }
 
-  world.step(1)
+  step_watching_stones(edit world, 1)
 }
 
 fn expect_all_in_sight(world: World) {
