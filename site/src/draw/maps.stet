@@ -2,18 +2,18 @@
 import gpu
 import graphics { Frame, Sampler, Texture }
 import shading { Rgba, Vec2, clamp, exp, mix, rgba, saturate, smoothstep, transparent, vec2 }
-import ../dust
 import ../field { Field }
-import ../grid { cell_count, columns, rows }
-import ../snow
+import ../grid { columns, rows }
+import ./packing { pack }
 import ./sky { Sky }
 
 const size = vec2(F32(columns), F32(rows))
 pub const ground = F32(rows)
 const wrapping = Sampler { smooth: true, repeats: true, srgb: false, mipmaps: false }
 
-// The outline of the snow is drawn where the smoothed cells are this full.
-pub const outline: F32 = 0.3
+// The outline of the snow is drawn where the smoothed cells are this full. Any higher, and a blade
+// that's joined only at its cells' corners would come apart.
+pub const outline: F32 = 0.26
 
 // `cells` has snow in red, dust in green, and in blue whatever casts shade.
 // `shadows` says how far down each sunbeam gets.
@@ -24,9 +24,12 @@ pub data Maps { cells: Texture, shadows: Texture, blurs: Texture }
 pub fn Maps.new(edit frame: Frame, field: Field, sky: Sky) -> Maps {
   packed = gpu.Buffer.of(pack(field))
   raw = map_of(edit frame, at => unpack(packed, at))
-  cells = map_of(edit frame, at => smooth(raw, at))
+  cells = map_of(edit frame, at => smooth(near => read(raw, near), at))
   shadows = frame.render_to_texture(columns * 2, 1, transparent, sampler: wrapping, (edit pass) => {
-    pass.fill_with_alpha(:replace, pixel => follow_beam(cells, sky, pixel.uv.x * size.x))
+    pass.fill_with_alpha(
+      :replace,
+      pixel => follow_beam(at => read(cells, at), sky.heading, pixel.uv.x * size.x),
+    )
   })
 
   caught = map_of(edit frame, at => catch_light(cells, shadows, sky, at))
@@ -45,41 +48,33 @@ pub fn read(map: Texture, at: Vec2) -> Rgba {
   map.sample(vec2(at.x, clamp(at.y, 0.5, size.y - 0.5)) / size)
 }
 
-// Each cell becomes a byte each of snow, dust and stone.
-fn pack(field: Field) -> List<u32> {
-  var packed = List.filled(cell_count, u32(0))
-  for cell, amount in field.snow.cells {
-    packed[cell] = u32(amount * 255 / snow.full)
-      | (u32(field.dust.cells[cell] * (255 / dust.capacity)) << 8)
-      | (u32(min(field.stones.covering[cell], 1) * 255) << 16)
-  }
-
-  packed
-}
-
 fn unpack(packed: gpu.Buffer<u32>, at: Vec2) -> Rgba {
   index = at.y.to_int_clamped(0, rows - 1) * columns + at.x.to_int_clamped(0, columns - 1)
-  cell = Rgba.from_bytes(packed.items().get(index) else 0)
+  texel_of(packed.items().get(index) else 0)
+}
+
+fn texel_of(word: u32) -> Rgba {
+  cell = Rgba.from_bytes(word)
   rgba(cell.r, cell.g, max(max(cell.r, cell.b), smoothstep(0.4, 0.55, cell.g)), 1)
 }
 
 // Each read falls where four cells meet, so this takes in nine. Dust is kept a little sharper.
-fn smooth(raw: Texture, at: Vec2) -> Rgba {
+// This and `follow_beam` read their map through a function, so that tests can run them on the CPU.
+inline fn smooth(raw: pure fn(Vec2) -> Rgba, at: Vec2) -> Rgba {
   mean = (
-    read(raw, at + vec2(0.5, 0.5)) + read(raw, at + vec2(-0.5, 0.5))
-      + read(raw, at + vec2(0.5, -0.5)) + read(raw, at - 0.5)
+    raw(at + vec2(0.5, 0.5)) + raw(at + vec2(-0.5, 0.5)) + raw(at + vec2(0.5, -0.5)) + raw(at - 0.5)
   ) / 4
-  Rgba { ..mean, g: mix(mean.g, read(raw, at).g, 0.4) }
+  Rgba { ..mean, g: mix(mean.g, raw(at).g, 0.4) }
 }
 
 // Follows the sunbeam that comes in at the top of a column. Red is how far down it gets, and green
 // is 1 if it ends in snow, which lets some of it through.
-fn follow_beam(cells: Texture, sky: Sky, column: F32) -> Rgba {
-  slope = sky.heading.x / sky.heading.y
+inline fn follow_beam(cells: pure fn(Vec2) -> Rgba, heading: Vec2, column: F32) -> Rgba {
+  slope = heading.x / heading.y
   var depth: F32 = 0, light: F32 = 1, clearness: F32 = 0
   for k in 0..rows * 2 {
     y = F32(k) / 2
-    cell = read(cells, vec2(column + y * slope, y))
+    cell = cells(vec2(column + y * slope, y))
     remaining = min(light, smoothstep(outline + 0.1, outline - 0.1, cell.b))
     clearness += (light - remaining) * saturate(cell.r / max(cell.b, 0.01))
     light = remaining
