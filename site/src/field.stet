@@ -6,7 +6,7 @@ import ./snow { Snowpack }
 import ./stones { Stones }
 
 // With this many grains, a cell of loose dust stops a ray. With fewer it's only a stain.
-const opaque_grains = dust.capacity / 2
+pub const opaque_grains = dust.capacity / 2
 
 pub data Field { snow: Snowpack = Snowpack(), dust: Dust = Dust(), stones: Stones = Stones() }
 

@@ -50,21 +50,18 @@ pub fn read(map: Texture, at: Vec2) -> Rgba {
 
 fn unpack(packed: gpu.Buffer<u32>, at: Vec2) -> Rgba {
   index = at.y.to_int_clamped(0, rows - 1) * columns + at.x.to_int_clamped(0, columns - 1)
-  texel_of(packed.items().get(index) else 0)
+  Rgba.from_bytes(packed.items().get(index) else 0)
 }
 
-fn texel_of(word: u32) -> Rgba {
-  cell = Rgba.from_bytes(word)
-  rgba(cell.r, cell.g, max(max(cell.r, cell.b), smoothstep(0.4, 0.55, cell.g)), 1)
-}
-
-// Each read falls where four cells meet, so this takes in nine. Dust is kept a little sharper.
+// Each read falls where four cells meet, so this takes in nine. Dust is kept a little sharper, and
+// so is shade, or a wall that's one cell thick would let the sun through.
 // This and `follow_beam` read their map through a function, so that tests can run them on the CPU.
 inline fn smooth(raw: pure fn(Vec2) -> Rgba, at: Vec2) -> Rgba {
   mean = (
     raw(at + vec2(0.5, 0.5)) + raw(at + vec2(-0.5, 0.5)) + raw(at + vec2(0.5, -0.5)) + raw(at - 0.5)
   ) / 4
-  Rgba { ..mean, g: mix(mean.g, raw(at).g, 0.4) }
+  cell = raw(at)
+  rgba(mean.r, mix(mean.g, cell.g, 0.4), max(mean.b, cell.b * 0.75), 1)
 }
 
 // Follows the sunbeam that comes in at the top of a column. Red is how far down it gets, and green

@@ -3,7 +3,9 @@ import random
 import shading { fract }
 import ../grid { Cell, cell_at, cell_count, column_of, row_of, whole }
 import ../helpers { add_block }
+import ../ray { Ray }
 import ../snow
+import ../sun { SunPath }
 import ../world { World }
 
 // Reads a map as a GPU does, by blending the four nearest cells.
@@ -19,7 +21,7 @@ fn sample(map: [Rgba], at: Vec2) -> Rgba {
 fn center_of(cell: Cell) -> Vec2 { vec2(F32(column_of(cell)), F32(row_of(cell))) + 0.5 }
 
 fn cells_map(field: Field) -> List<Rgba> {
-  raw = pack(field).map(texel_of)
+  raw = pack(field).map(word => Rgba.from_bytes(word))
   List.filled_by(cell_count, cell => smooth(at => sample(raw, at), center_of(cell)))
 }
 
@@ -111,4 +113,75 @@ test "the snow's outline is the field's, from the first day until a storm has bu
     for _ in 0..60 { world.step(8) }
     expect_true_outline(world.field)
   }
+}
+
+// How far down the carving ray from the top of each column gets.
+fn ray_depths(field: Field, heading: Vec2) -> List<F32> {
+  List.filled_by(columns, column => {
+    ray = Ray.new(column, -1, heading, 0.5)
+    F32(ray.row_after(ray.cast(field) else panic("A sunbeam always lands.")))
+  })
+}
+
+// The field without the snow that's drawn less than full, which is all at the surface.
+fn core_of(field: Field) -> Field {
+  var core = Field { ..field, snow: snow.Snowpack() }
+  for cell, word in reverse pack(field) {
+    if word & 255 == 255 { core.snow.lay(cell, field.snow.cells[cell]) }
+  }
+
+  core
+}
+
+// The picture's beams stop where the field's rays do, for high and low suns on either side. A
+// shadow's edge is soft, so each beam is compared with the rays within a cell or so of it. A cell
+// that's nearly empty stops a ray, but may be too faint to stop a beam.
+fn expect_true_shadows(field: Field) {
+  (map, core) = (cells_map(field), core_of(field))
+  for (lean, breadth) in [(0.0, 0.0), (0.42, 0.3), (1.0, 1.0), (-1.0, 1.0)] {
+    for hour in [0.03, 0.2, 0.4, 0.6, 0.77] {
+      heading = SunPath { lean: F32(lean), breadth: F32(breadth) }.sun_at(F32(hour)).heading()
+      (earliest, latest) = (ray_depths(field, heading), ray_depths(core, heading))
+      aside = whole(1 / heading.y + 0.99)
+      for column in 0..columns {
+        // A ray starts half a row above the grid.
+        entry = F32(column) + 0.5 + 0.5 * heading.x / heading.y
+        drawn = follow_beam(at => sample(map, at), heading, entry).r
+        near = List.filled_by(2 * aside + 1, k => (column + k - aside).floor_mod(columns))
+        expect near.any(ray => drawn > earliest[ray] - 0.5)
+        expect near.any(ray => drawn < latest[ray] + 1)
+      }
+    }
+  }
+}
+
+test "the shadows are the field's, as blades grow and wear away" {
+  set_time_limit(480s)
+  var world = World.new(1)
+  for _ in 0..4 {
+    expect_true_shadows(world.field)
+    for _ in 0..550 { world.step(8) }
+  }
+}
+
+test "a blade that's one cell thick casts a full shadow, whichever way it leans" {
+  set_time_limit(120s)
+  var field = Field {}
+  for k in 0..100 {
+    for lean in -1..=1 {
+      field.snow.lay(cell_at(320 + lean * (k + 150), rows - 1 - k), snow.full)
+    }
+  }
+
+  expect_true_shadows(field)
+}
+
+test "dust casts a shadow just when it's thick enough to stop a ray" {
+  set_time_limit(120s)
+  var field = Field {}
+  for k, grains in [7, 8, 16] {
+    for across in 0..100 { field.dust.place(cell_at(k * 200 + across, 100), grains) }
+  }
+
+  expect_true_shadows(field)
 }

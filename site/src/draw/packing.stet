@@ -1,10 +1,10 @@
 // The field as it's sent to the GPU.
 import ../dust
-import ../field { Field }
+import ../field { Field, opaque_grains }
 import ../grid { Cell, above, below, beside, cell_count }
 import ../snow { Amount, Snowpack, full }
 
-// Each cell becomes a byte each of snow, dust and stone.
+// Each cell becomes a byte each of snow, dust and shade.
 pub fn pack(field: Field) -> List<u32> {
   claim result.size == cell_count
   claim every cell in 0..cell_count { result[cell] == word_for(field, cell) }
@@ -15,11 +15,17 @@ pub fn pack(field: Field) -> List<u32> {
 }
 
 fn word_for(field: Field, cell: Cell) -> u32 {
-  claim result & 255 == drawn_snow(field.snow, cell) * 255 / full
+  claim result & 255 == (drawn_snow(field.snow, cell) * 255).ceil_div(full)
 
-  u32(drawn_snow(field.snow, cell) * 255 / full)
+  // The GPU is told of shade in just the cells that stop the field's rays.
+  claim (result >> 16 != 0) == field.casts_shade(cell)
+  claim field.snow.has(cell) or result >> 16 is 0 | 255
+
+  fill = (drawn_snow(field.snow, cell) * 255).ceil_div(full)
+  is_opaque = field.stones.covers(cell) or field.dust.cells[cell] >= opaque_grains
+  u32(fill)
     | (u32(field.dust.cells[cell] * (255 / dust.capacity)) << 8)
-    | (u32(min(field.stones.covering[cell], 1) * 255) << 16)
+    | (u32(if is_opaque { 255 } else { fill }) << 16)
 }
 
 // A cell that's nearly empty can still hold up a blade's tip, but it would be too faint to see, and
