@@ -8,6 +8,7 @@ import ./looking {
 }
 import ./opening
 import ./ray { Ray }
+import ./snow
 import ./sun { SunPath }
 import ./traces { Kind, Trace }
 import ./world { World }
@@ -50,6 +51,40 @@ fn is_in_sun(world: World, at: Vec2, slack: F32) -> Bool {
   heading = world.sun().heading()
   ray = Ray.new(whole(at.x - (at.y + 0.5) * heading.x / heading.y), -1, heading, 0.5)
   ray.cast(world.field) is some(steps) and F32(ray.row_after(steps)) + 0.5 >= at.y - slack
+}
+
+test "after six hurried days, each blade is drawn unbroken to its tip, with open air around it" {
+  set_time_limit(480s)
+  var world = World.new(1)
+  for _ in 0..3 { world.step(1) }
+  for _ in 0..2160 { world.step(4) }
+  pack = world.field.snow
+
+  // The blade in column 503 has a neck of almost no snow, over which its tip once seemed to float.
+  expect 0 < pack.cells[cell_at(503, 93)] < 1000 and pack.cells[cell_at(503, 91)] == snow.full
+
+  tab = open_page()
+  tab.click("Hurry the days")
+  run_for(tab, 36s)
+  tab.click("Pause")
+  run_for(tab, 3s)
+  look(tab)
+
+  // The mountains behind these rows are far darker than any ice.
+  var necks = 0
+  for row in 86..112 {
+    for column in 490..535 {
+      cell = cell_at(column, row)
+      shade = brightness(color_at(tab, vec2(F32(column), F32(row)) + 0.5))
+      is_neck = pack.tip_over(cell) != cell
+      around = List.filled_by(25, k => cell_at(column + k % 5 - 2, row + k / 5 - 2))
+      if is_neck or pack.cells[cell] == snow.full { expect shade > 350 }
+      if around.all(near => not pack.has(near)) { expect shade < 200 }
+      if is_neck { necks += 1 }
+    }
+  }
+
+  expect necks > 3
 }
 
 test "the first screen has stones on pedestals and a heap of dust, with mountains behind" {
