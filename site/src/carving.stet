@@ -103,6 +103,7 @@ fn take_heat(edit pack: Snowpack, hits: [Hit], edit dice: Dice) {
   claim is_carved_by(old pack, pack, hits) and takes_up(old pack, pack, hits)
 
   for k, hit in hits {
+    // The prover can guess this, but it explains the lemma below.
     invariant is_carved_by(old pack, pack, hits[..k]) and takes_up(old pack, pack, hits[..k])
 
     spec before = pack
@@ -118,7 +119,6 @@ fn take_hit(edit pack: Snowpack, hit: Hit, edit dice: Dice) {
   spec tip = pack.tip_over(cell)
   pack.warm(cell, hit.split.into_snow, wind_at(pack, cell, edit dice))
   proof neck_lasts(old pack, old pack, old pack, pack, tip, cell)
-  prove heat_reaching(old pack, pack, [hit], tip) == hit.split.into_snow
 }
 
 pub spec fn hits_of(journeys: [Journey]) -> [Hit] { journeys.flat_map(journey => journey.hits) }

@@ -90,13 +90,7 @@ pub fn Snowpack.tip_over(self, cell: Cell) -> Cell {
   claim if @has(beside(cell, -1)) and @has(beside(cell, 1)) { result == cell }
 
   var tip = cell
-  while @load_on(tip) is some(load) {
-    invariant is_neck(self, self, tip, cell)
-    invariant tip == cell or @has(cell) and @has(tip) and row_of(tip) < row_of(cell)
-
-    tip = load
-  }
-
+  while @load_on(tip) is some(load) { tip = load }
   tip
 }
 

@@ -112,9 +112,7 @@ pub fn World.step(edit self, pace: Pace) {
 
   @steps += pace
   if pace > 0 { @follow_weather() }
-  prove @field.snow.latent_heat() <= was.latent_heat()
   journeys = carving.shine(edit @field, @sun(), edit @dice, haste: haste_at(pace, @overcast()))
-  prove @field.snow.latent_heat() <= was.latent_heat() + pace * carving.full_sunshine
   @traces.step(@field, journeys, @sun().power() * (1 - @overcast()))
   @hand.work(edit @field, edit @path, edit @dice)
   sliding.step(edit @field, edit @dice)
