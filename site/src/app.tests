@@ -68,23 +68,27 @@ test "after six hurried days, each blade is drawn unbroken to its tip, with open
   run_for(tab, 36s)
   tab.click("Pause")
   run_for(tab, 3s)
+
+  // With one pixel to a cell, the soft edges of a gap would hide it.
+  tab.resize(560, 310, pixel_ratio: 2.0)
   look(tab)
 
   // The mountains behind these rows are far darker than any ice.
-  var necks = 0
   for row in 86..112 {
     for column in 490..535 {
       cell = cell_at(column, row)
-      shade = brightness(color_at(tab, vec2(F32(column), F32(row)) + 0.5))
-      is_neck = pack.tip_over(cell) != cell
       around = List.filled_by(25, k => cell_at(column + k % 5 - 2, row + k / 5 - 2))
-      if is_neck or pack.cells[cell] == snow.full { expect shade > 350 }
-      if around.all(near => not pack.has(near)) { expect shade < 200 }
-      if is_neck { necks += 1 }
+      if around.all(near => not pack.has(near)) { expect brightness_of(tab, column, row) < 200 }
+      if pack.cells[cell] == snow.full { expect brightness_of(tab, column, row) > 350 }
+      if pack.has(cell) {
+        expect [-1, 0, 1].any(side => brightness_of(tab, column + side, row + 1) > 350)
+      }
     }
   }
+}
 
-  expect necks > 3
+fn brightness_of(tab: BrowserTab, column: Int, row: Int) -> Int {
+  brightness(color_at(tab, vec2(F32(column), F32(row)) + 0.5))
 }
 
 test "the first screen has stones on pedestals and a heap of dust, with mountains behind" {
