@@ -79,9 +79,10 @@ pub fn energy_per_beam(sun: Sun, haste: F32) -> Heat {
     if 0 <= haste <= F32(steps) { result * beam_count <= steps * full_sunshine }
   }
 
-  claim if 0 <= haste <= 100 {
-    F64(result * beam_count) <= F64(sun.power()) * F64(haste) * F64(full_sunshine) * 1.00001
-  }
+  // The beams share what the sun gives, and only rounding is lost, unless the haste is extreme.
+  spec given = F64(sun.power()) * F64(haste) * F64(full_sunshine)
+  claim if 0 <= haste <= 100 { F64(result * beam_count) <= given * 1.00001 }
+  claim if 0 <= haste <= 32 { F64((result + 2) * beam_count) >= given }
 
   (sun.power() * beam_energy * haste).to_int_clamped(0, 100_000)
 }

@@ -48,7 +48,8 @@ pub fn trace(field: Field, sunbeam: Ray, energy: Heat, edit dice: Dice) -> Journ
 
   var hits = List<Hit>(), ray = sunbeam, carried = energy
   while hits.size < most_hits and ray.cast(field) is some(steps) {
-    // The first two aren't needed, but they save the prover a minute's search.
+    // The first three aren't needed, but they save the prover a minute's search.
+    invariant every k in 1..hits.size { hits[k].energy == hits[k - 1].split.reflected }
     invariant if hits.is_empty() {
       ray == sunbeam and carried == energy
     } else {
@@ -58,7 +59,9 @@ pub fn trace(field: Field, sunbeam: Ray, energy: Heat, edit dice: Dice) -> Journ
     invariant every hit in hits { hit.ray.cast(field) == hit.steps }
     invariant every hit in hits { warms_only_where_it_strikes(field, hit) }
     invariant every hit in hits { fits_what_it_strikes(field, hit) }
-    invariant if hits.last() is some(latest) { starts_at(ray, latest) }
+    invariant if hits.last() is some(latest) {
+      starts_at(ray, latest) and carried == latest.split.reflected
+    }
 
     hit = strike(field, ray, steps, carried)
     hits.push(hit)

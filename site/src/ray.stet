@@ -69,6 +69,13 @@ pub fn Ray.row_after(self, steps: Steps) -> Column {
 
 // Whether the ray is stopped by what it comes to at this step.
 pub fn Ray.is_stopped(self, field: Field, steps: Steps) -> Bool {
+  spec level = @row_after(steps)
+  claim if level < 0 { not result }
+  claim if level >= rows { result }
+  claim if 0 <= level < rows {
+    result == field.casts_shade(cell_at(@column_after(steps), level))
+  }
+
   row = @row_after(steps)
   row >= rows or row >= 0 and field.casts_shade(cell_at(@column_after(steps), row))
 }
@@ -97,6 +104,18 @@ pub proof fn is_straight_and_unbroken(ray: Ray, steps: Steps) {
   spec width = (ray.column_after(steps) - ray.column).abs()
   spec height = (ray.row_after(steps) - ray.row).abs()
   claim (width * (parts - ray.slant) - height * ray.slant).abs() < parts
+}
+
+// The lemma above would hold of a ray's mirror image too.
+pub proof fn goes_the_way_that_it_points(ray: Ray, steps: Steps) {
+  require steps < reach
+
+  claim ray.column_after(0) == ray.column and ray.row_after(0) == ray.row
+
+  spec across = ray.column_after(steps + 1) - ray.column_after(steps)
+  spec down = ray.row_after(steps + 1) - ray.row_after(steps)
+  claim if ray.is_rightward { across >= 0 } else { across <= 0 }
+  claim if ray.is_downward { down >= 0 } else { down <= 0 }
 }
 
 // Seen from the snow's side: when the sun is overhead, nothing under a stone or other snow is

@@ -33,7 +33,11 @@ pub fn Snowpack.new() -> Snowpack {
   Snowpack { cells: List.filled(cell_count, 0), water: 0, vapor: supply }
 }
 
-pub fn Snowpack.has(self, cell: Cell) -> Bool { @cells[cell] > 0 }
+pub fn Snowpack.has(self, cell: Cell) -> Bool {
+  claim result == (@cells[cell] != 0)
+
+  @cells[cell] > 0
+}
 
 // The heat that it takes to make this much water and vapor.
 pub fn Snowpack.latent_heat(self) -> Int { @water + @vapor * vapor_cost }

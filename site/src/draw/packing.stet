@@ -4,13 +4,21 @@ import ../field { Field, opaque_grains }
 import ../grid { Cell, above, below, beside, cell_count }
 import ../snow { Amount, Snowpack, full }
 
+const clean_snow: u32 = 0xff_00_ff
+
 // Each cell becomes a byte each of snow, dust and shade.
 pub fn pack(field: Field) -> List<u32> {
   claim result.size == cell_count
   claim every cell in 0..cell_count { result[cell] == word_for(field, cell) }
 
   var packed = List.filled(cell_count, u32(0))
-  for cell in 0..cell_count { packed[cell] = word_for(field, cell) }
+  for cell, amount in field.snow.cells {
+    // This runs for every frame, and nearly every cell is clean air or clean snow.
+    is_clean = field.dust.cells[cell] == 0 and field.stones.covering[cell] == 0
+    if is_clean and amount == 0 { continue }
+    packed[cell] = if is_clean and amount == full { clean_snow } else { word_for(field, cell) }
+  }
+
   packed
 }
 
