@@ -16,37 +16,83 @@ runs its tests.
   cuts tall ones, and a broad arch undercuts stones.
 - Pause the sun (P), hurry the days (F), or call the storm (S).
 
+## An open question
+
+Should heat that comes up a neck get past a stone or a blanket of dust? It does now (see "Necks"
+below), so a stalk that's one cell wide shortens even under a cap. If it didn't, either that stalk
+would stand for ever, or the neck would be cut and leave snow hanging in the air.
+
 ## The rules
 
-These are proved, of the whole numbers in which the field is kept.
+These are proved, of the field on the CPU. Each says where its proof stops.
 
-- **Snow leaves a cell only as counted water or vapor** (snow.stet). Snow, water and vapor always add
-  up to the same total. Warming takes snow from one cell and adds just that much to the counts, and
-  laying fresh snow takes none from any cell. Nothing else can change a cell.
+- **Snow leaves a cell only as counted water or vapor** (snow.stet, world.stet). Snow, water and
+  vapor always add up to the same total. Warming takes snow from one cell and adds just that much to
+  the counts. In each step of a world, only that step's sunshine takes snow away, so none goes at
+  night or while the sun is stopped. Only a storm brings any back, and one starts only when it's
+  called or when less than an eighth is left. The hand, the dust and the stones leave the snow alone,
+  and the page never makes a second world. That a storm does come, and refills the field, is only
+  tested.
 - **No snow hangs in the air** (snow.stet). Each cell of it has bedrock or snow below it, straight
-  down or diagonally. To keep that true, a neck that's one cell wide passes its heat up to the tip.
-- **Dust is never lost** (dust.stet). The grains in the pouch, the air and the cells always add up
-  to 40,000.
-- **Stones are never lost** (stones.stet). There are always sixteen, and moving one changes neither
-  its shape nor any other stone. That those on the field stay within it is only tested.
-- **A shaded cell gets no direct sunlight** (ray.stet, light.stet). A sunbeam's first hit is the
-  first snow, stone, thick dust or bedrock on its line, and that line is straight and skips no cell.
-  A hit's heat is assigned to the cell that it struck, or to snow straight below the dust that it
-  struck. That beams come from the sun's direction, that the heat is then applied where it was
-  assigned, and that a stone's cells match its shape, are only tested.
+  down or diagonally.
+- **Dust is never lost** (dust.stet, hand.stet, world.stet). The grains in the pouch, the air and the
+  cells always add up to 40,000. The pouch empties only by pouring, and fills only by brushing. Where
+  the grains go on the field is only tested.
+- **Stones are never lost** (stones.stet, hand.stet, world.stet). There are always sixteen, each with
+  the shape that it began with, and moving one changes no other. The cells in which stones cast shade
+  are just their footprints where they lie now, so none leaves its shade behind. A stone leaves the
+  pile only in the hand, and the hand puts one back only with the brush. It's only tested that a
+  footprint is the cells inside a stone's corners, that stones stay within the field, and that one
+  goes back by itself only from the top of the grid.
+- **A shaded cell gets no direct sunlight** (field.stet, ray.stet, light.stet, carving.stet). Shade is
+  cast by snow, stone or 8 grains of dust in a cell, and by nothing else. Each beam that strikes
+  anything starts above the grid and goes the sun's way, along a straight line that skips no cell,
+  to the first shade or bedrock on it. Each reflection starts at the hit before it, and stops in the
+  same way. A hit warms the snow that it struck, or the snow straight under the heap that it struck.
+  No cell loses more snow than the heat of the hits on it, **or on a neck under it**, so any other
+  cell loses none. Working out the sun's direction from its path, that the beams are evenly spread
+  and all land, and which way a reflection goes, are only tested.
 - **Reflections never hand out more energy than arrived** (light.stet, carving.stet). At each hit,
   what's reflected and what's absorbed add up to what came in, and the next hit gets just what was
-  reflected. A beam never takes more snow than its energy pays for.
-- **Thin dust speeds melting, and thick dust slows it** (cover.stet). A hit of 100 units or more
-  gives snow under 1 to 20 grains more heat than clean snow, under 24 or more it gives less, and
-  under 32 it gives none. Counting the grains that lie on a cell is only tested.
+  reflected. A step's beams together bring no more than the sun gave, and take no more snow than that
+  pays for. The heat that they give the snow is all used, but for rounding, unless a cell runs out.
+  How it's shared between water and vapor, which the wind decides, is only tested.
+- **Thin dust speeds melting, and thick dust slows it** (cover.stet, field.stet, light.stet). A cell's
+  cover is the grains in it, and the loose ones stacked on it up to the first gap, snow or stone.
+  Each hit is shared out by the cover that's there. One of 100 units or more gives snow under 1 to 20
+  grains more heat than clean snow, under 24 or more it gives less, and under 32 it gives none. That
+  snow **can still be warmed from a neck under it.**
+- **Necks** (snow.stet, carving.stet) are the one exception to those rules about shade and dust. If
+  a cell is the only footing of snow in the row above, its heat goes up to that snow, and on up for as
+  long as the same is true. The one cell where it stops takes all of it, even in shade, under a stone
+  or under 32 grains. That's what keeps a blade from being cut through. It goes no further: heat
+  never moves down or along a row, across a gap, to snow that has another footing, or out of a cell
+  that has snow on both sides. No heat is added on the way, and the dust that counts is the dust
+  where the beam struck.
+
+### The picture
+
+The picture smooths the cells, and works out its own outline and shadows. It's proved
+(draw/packing.stet) that the GPU is told of shade in just the cells that cast it, and that any snow
+above the lowest row stands on a cell that's drawn full. So a neck that's nearly gone looks thicker
+than it is.
+
+What the shaders make of that is only tested. Their code for the outline and the shadows is run on
+the CPU (draw/maps.tests), on thin blades and on a field as it ages. No speck may float, the outline
+has to be within a cell of the field's, and shadows have to end where nearby rays do, for twenty
+places of the sun. A nearly empty cell at the surface stops a ray but may be too faint to see, and a
+shadow's edge is soft. In a browser, the shadows are compared with the field's on the first screen,
+and two blades' outlines on the seventh day.
+
+### The rest
 
 The rest is only tested: that blades, pits and pedestals form, that blades lean toward the sun, how
-dust slides and stones topple, the storm, and the controls. The page's tests look in the picture for
-the sun, stars, sunlit and shaded snow, stones, dust, glints, wisps, drips, flakes, storm cloud,
-mountains and the reflection. The distant blades, the fair-weather clouds and the spread of the pool
-have only been looked at. It has been run on a software GPU alone, so its frame rate on a real one
-is unknown.
+dust slides and stones topple, the opening field, and the controls. The page's tests look in the
+picture for the sun, stars, sunlit and shaded snow, stones, dust, glints, wisps, drips, flakes, storm
+cloud, mountains and the reflection. The distant blades, the fair-weather clouds and the spread of
+the pool have only been looked at. It has been run on a software GPU alone, so its frame rate on a
+real one is unknown. Some indexes and number ranges are checked at run time, but none of the rules
+above is.
 
 Where the brief is silent, I chose these. The field's two ends are joined. Snow never slides or
 falls, since then it would leave a cell as neither water nor vapor. A stone that's stacked above the
@@ -57,8 +103,8 @@ flow.
 
 It's all in site/src. Start with world.stet, which takes one step of everything, on the CPU and
 without the page. The files named above keep the rules, and carving, sliding, toppling, storm and
-hand change the field through them. draw/ has the shaders, beginning with draw/picture.stet. The page
-is app.stet, controls.stet and session.stet.
+hand change the field through them. proofs/ has the lemmas for carving.stet. draw/ has the shaders,
+beginning with draw/picture.stet. The page is app.stet, controls.stet and session.stet.
 
 The controls use Stet's look, icons, tooltips and shortcuts. There are no tables, lists or dialogs,
 so no other part fits, and the two sliders have one thumb each, so they're the browser's own.
