@@ -62,6 +62,23 @@ test "a stone can be picked up and set down somewhere else" {
   expect center_of(world, 0).y > 50
 }
 
+test "stones that lean on each other come down when the ones under them are brushed away" {
+  var world = World.new(1)
+  for at in [vec2(301, 57), vec2(311, 48), vec2(333, 23), vec2(333, 12)] {
+    for is_pressed in [true, false] { world.point(Pointer { at, is_pressed }, :stone) }
+    rest(edit world, 120)
+  }
+
+  heights = [4, 5].map(id => center_of(world, id).y)
+  for id in [2, 3] {
+    drag(edit world, :brush, center_of(world, id), center_of(world, id))
+  }
+
+  rest(edit world, 400)
+  expect world.field.stones.in_pile() == stones.count - 4
+  expect center_of(world, 4).y > heights[0] + 5 and center_of(world, 5).y > heights[1] + 5
+}
+
 test "once the pile is empty, the stone tool does nothing" {
   var world = World.new(1)
   for k in 0..20 {
