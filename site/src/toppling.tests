@@ -1,4 +1,4 @@
-import ./grid { rows }
+import ./grid { cell_count, column_of, row_of, rows }
 import ./helpers { add_block, level_field }
 
 fn settle(edit field: Field, held: StoneId? = none) {
@@ -56,4 +56,53 @@ test "a stone that's held doesn't fall" {
   field.stones.put(3, Pose { center: vec2(50, 20) })
   settle(edit field, held: 3)
   expect pose_of(field, 3).center == vec2(50, 20)
+}
+
+// The stones that lie on the bedrock, or on one that does, and so on up.
+fn grounded(field: Field) -> StoneSet {
+  cells = List.filled_by(cell_count, cell => cell).filter(cell => field.stones.covers(cell))
+  var held: StoneSet = 0
+  loop {
+    before = held
+    for cell in cells {
+      for k in 0..25 {
+        row = max(row_of(cell) + k / 5 - 2, 0)
+        near = cell_at(column_of(cell) + k % 5 - 2, min(row, rows - 1))
+        if row >= rows or field.stones.covering[near] & held != 0 {
+          held |= field.stones.covering[cell]
+        }
+      }
+    }
+
+    if held == before { return held }
+  }
+}
+
+fn expect_at_rest_and_apart(edit field: Field) {
+  poses = field.stones.all.map(stone => stone.pose)
+  settle(edit field)
+  expect field.stones.all.map(stone => stone.pose) == poses
+  expect field.stones.covering.all(set => set.count_ones() <= 1)
+}
+
+test "however stones are heaped, they come to rest apart, and come down when the snow has gone" {
+  set_time_limit(240s)
+  var field = Field {}, dice = Dice(u32(each(0..40)))
+
+  // The heap lies across the join, on steps of uneven height.
+  for k in -10..10 {
+    add_block(edit field, k * 9, k * 9 + 9, whole(135 + dice.around(12)))
+  }
+
+  for id in 0..8 {
+    at = vec2(dice.around(45), 100 + dice.around(35))
+    field.stones.put(id, Pose { center: at, angle: dice.around(0.6) }.moved(Vec2.zero()))
+  }
+
+  settle(edit field)
+  expect_at_rest_and_apart(edit field)
+  field.snow = snow.Snowpack()
+  settle(edit field)
+  expect grounded(field) == 0xff
+  expect_at_rest_and_apart(edit field)
 }
