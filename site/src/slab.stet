@@ -33,12 +33,33 @@ pub fn Shape.new(number: u8) -> Shape {
 // How far a point is outside the nearest face, in the slab's own axes. It's negative inside.
 pub fn Shape.distance(self, at: Vec2) -> F32 {
   var farthest: F32 = -1000
-  for k in 0..corner_count {
-    edge = @corners[(k + 1) % corner_count] - @corners[k]
-    farthest = max(farthest, (at - @corners[k]).cross(edge) / edge.length())
+  for face in 0..corner_count { farthest = max(farthest, @distance_from(face, at)) }
+  farthest
+}
+
+type Face = Int where 0 <= it < corner_count
+
+fn Shape.distance_from(self, face: Face, at: Vec2) -> F32 {
+  edge = @corners[(face + 1) % corner_count] - @corners[face]
+  (at - @corners[face]).cross(edge) / edge.length()
+}
+
+// Slabs are convex, so two are apart just when one of them has a face that the other lies beyond.
+pub fn Shape.overlaps(self, pose: Pose, other: Shape, other_pose: Pose) -> Bool {
+  pose.to_local(other_pose.center).length() < @half_size.length() + other.half_size.length()
+    and not @has_face_clear_of(pose, other, other_pose)
+    and not other.has_face_clear_of(other_pose, self, pose)
+}
+
+fn Shape.has_face_clear_of(self, pose: Pose, other: Shape, other_pose: Pose) -> Bool {
+  (center, turn) = (pose.to_local(other_pose.center), direction(other_pose.angle - pose.angle))
+  for face in 0..corner_count {
+    if other.corners.all(corner => @distance_from(face, center + corner.rotate(turn)) >= 0) {
+      return true
+    }
   }
 
-  farthest
+  false
 }
 
 // Points around the edge and along the middle, so close together that no blade fits between them.

@@ -47,25 +47,23 @@ pub fn step(edit field: Field, held: StoneId?, edit dice: Dice) {
 }
 
 fn next_pose(field: Field, id: StoneId, pose: Pose) -> Pose? {
-  probes = field.stones.all[id].probes
-
   // A stone that was let go inside something, or that new snow has drifted around, works its way
   // up.
-  if not fits(field, probes, pose, stones_under(field, id, pose)) {
+  if not fits(field, id, pose, stones_under(field, id, pose)) {
     return Pose { ..pose.moved(vec2(0, -rising_speed)), speed: gravity }
   }
 
   others = ~stones.only(id)
   for drop in [min(pose.speed + gravity, top_speed), pose.speed / 2 + gravity, gravity] {
     fallen = pose.moved(vec2(0, drop))
-    if fits(field, probes, fallen, others) { return fallen }
+    if fits(field, id, fallen, others) { return fallen }
   }
 
   for slide in slides {
     for turn in turns {
       if slide == 0 and turn == 0 { continue }
       nudged = pose.moved(vec2(slide, slide.abs() * friction + turn.abs() * stiffness), turn: turn)
-      if fits(field, probes, nudged, others) { return nudged }
+      if fits(field, id, nudged, others) { return nudged }
     }
   }
 
@@ -83,31 +81,32 @@ fn stones_under(field: Field, id: StoneId, pose: Pose) -> StoneSet {
   set
 }
 
-fn fits(field: Field, probes: [Vec2], pose: Pose, obstacles: StoneSet) -> Bool {
+// Stones meet each other by their outlines. Their cells have stairs, by which two stones could hook
+// on to each other and hang in the air.
+fn fits(field: Field, id: StoneId, pose: Pose, obstacles: StoneSet) -> Bool {
+  stone = field.stones.all[id]
+  for k in 0..stones.count {
+    other = field.stones.all[k]
+    lying = other.pose else continue
+    if obstacles & stones.only(k) != 0 and stone.shape.overlaps(pose, other.shape, lying) {
+      return false
+    }
+  }
+
   turn = direction(pose.angle)
-  probes.all(probe => firmness_at(field, pose.center + probe.rotate(turn), obstacles) < 0.6)
+  stone.probes.all(probe => firmness_at(field, pose.center + probe.rotate(turn)) < 0.6)
 }
 
-// Blending the four nearest cells turns the grid's stairs into slopes that a stone can slide on.
-fn firmness_at(field: Field, at: Vec2, obstacles: StoneSet) -> F32 {
+// Blending the four nearest cells turns the snow's stairs into slopes that a stone can slide on.
+fn firmness_at(field: Field, at: Vec2) -> F32 {
   (column, row) = (whole(at.x - 0.5), whole(at.y - 0.5))
   across = fract(at.x - 0.5)
-  upper = mix(
-    firmness(field, column, row, obstacles),
-    firmness(field, column + 1, row, obstacles),
-    across,
-  )
-  lower = mix(
-    firmness(field, column, row + 1, obstacles),
-    firmness(field, column + 1, row + 1, obstacles),
-    across,
-  )
+  upper = mix(firmness(field, column, row), firmness(field, column + 1, row), across)
+  lower = mix(firmness(field, column, row + 1), firmness(field, column + 1, row + 1), across)
   mix(upper, lower, fract(at.y - 0.5))
 }
 
-fn firmness(field: Field, column: Column, y: Column, obstacles: StoneSet) -> F32 {
+fn firmness(field: Field, column: Column, y: Column) -> F32 {
   row = Row.of(y) else return if y < 0 { 0 } else { 1 }
-  cell = cell_at(column, row)
-  if field.stones.covering[cell] & obstacles != 0 { return 1 }
-  F32(field.snow.cells[cell]) / F32(snow.full)
+  F32(field.snow.cells[cell_at(column, row)]) / F32(snow.full)
 }

@@ -78,7 +78,9 @@ fn grounded(field: Field) -> StoneSet {
   }
 }
 
-fn expect_at_rest_and_apart(edit field: Field) {
+// A heap can take over 20 seconds to tumble down.
+fn expect_to_rest_apart(edit field: Field) {
+  for _ in 0..2 { settle(edit field) }
   poses = field.stones.all.map(stone => stone.pose)
   settle(edit field)
   expect field.stones.all.map(stone => stone.pose) == poses
@@ -99,10 +101,8 @@ test "however stones are heaped, they come to rest apart, and come down when the
     field.stones.put(id, Pose { center: at, angle: dice.around(0.6) }.moved(Vec2.zero()))
   }
 
-  settle(edit field)
-  expect_at_rest_and_apart(edit field)
+  expect_to_rest_apart(edit field)
   field.snow = snow.Snowpack()
-  settle(edit field)
+  expect_to_rest_apart(edit field)
   expect grounded(field) == 0xff
-  expect_at_rest_and_apart(edit field)
 }
