@@ -106,3 +106,18 @@ test "however stones are heaped, they come to rest apart, and come down when the
   expect_to_rest_apart(edit field)
   expect grounded(field) == 0xff
 }
+
+// How many cells that are full of snow lie inside stones.
+fn snow_in_stones(field: Field) -> Int {
+  List
+    .filled_by(cell_count, cell => cell)
+    .count(cell => field.stones.covers(cell) and field.snow.cells[cell] == snow.full)
+}
+
+test "a boulder that's dropped on a row of thin blades isn't run through by them" {
+  var field = Field {}
+  for k in 0..12 { add_block(edit field, 260 + k * 11, 261 + k * 11, 100) }
+  field.stones.put(4, Pose { center: vec2(321, 60) })
+  settle(edit field)
+  expect snow_in_stones(field) == 0
+}
