@@ -121,3 +121,24 @@ test "a boulder that's dropped on a row of thin blades isn't run through by them
   settle(edit field)
   expect snow_in_stones(field) == 0
 }
+
+test "no stone sinks over packed snow at any step of its fall, however thin or slanted the blades" {
+  set_time_limit(120s)
+  id = each(0..stones.count)
+  var field = Field {}, dice = Dice(u32(id * 4 + each(0..4)))
+  for k in 0..16 {
+    (foot, lean) = (F32(240 + k * 10), dice.around(1))
+    for height in 0..whole(30 + dice.around(10)) {
+      field.snow.lay(cell_at(whole(foot + lean * F32(height)), rows - 1 - height), snow.full)
+    }
+  }
+
+  field.stones.put(id, Pose { center: vec2(320 + dice.around(20), 110), angle: dice.around(3) })
+  for _ in 0..300 {
+    step(edit field, none, edit dice)
+    footprint = field.stones.all[id].shape.footprint(pose_of(field, id))
+    expect footprint.all(cell => not field.snow.has(cell))
+  }
+
+  expect pose_of(field, id).center.y > 120
+}
