@@ -62,14 +62,13 @@ fn Shape.has_face_clear_of(self, pose: Pose, other: Shape, other_pose: Pose) -> 
   false
 }
 
-// Points around the edge and along the middle, so close together that no blade fits between them.
+// Points around the edge, no more than a cell apart.
 pub fn Shape.probes(self) -> List<Vec2> {
   var points = List<Vec2>()
   for k in 0..corner_count {
     add_line(edit points, @corners[k], @corners[(k + 1) % corner_count])
   }
 
-  add_line(edit points, @corners[0], @corners[corner_count / 2])
   points
 }
 

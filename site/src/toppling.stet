@@ -3,7 +3,7 @@
 import shading { Vec2, direction, fract, mix, vec2 }
 import ./dice { Dice }
 import ./field { Field }
-import ./grid { Column, Row, cell_at, whole }
+import ./grid { Cell, Column, Row, cell_at, whole }
 import ./slab { Pose }
 import ./snow
 import ./stones { StoneId, StoneSet }
@@ -15,6 +15,9 @@ const rising_speed: F32 = 0.7
 // A stone has to sink this far for each cell that it slides, and for each radian that it tips.
 const friction: F32 = 0.4
 const stiffness: F32 = 1.5
+
+// A cell bears a stone if it's this full of snow.
+const firm: F32 = 0.6
 
 // The longer slides get it over small bumps.
 const slides: [F32; 5] = [0, -0.3, 0.3, -0.9, 0.9]
@@ -93,8 +96,10 @@ fn fits(field: Field, id: StoneId, pose: Pose, obstacles: StoneSet) -> Bool {
     }
   }
 
+  // A thin blade can slip between the probes, so the cells are looked at too.
   turn = direction(pose.angle)
-  stone.probes.all(probe => firmness_at(field, pose.center + probe.rotate(turn)) < 0.6)
+  stone.probes.all(probe => firmness_at(field, pose.center + probe.rotate(turn)) < firm)
+    and stone.shape.footprint(pose).all(cell => fullness(field, cell) < firm)
 }
 
 // Blending the four nearest cells turns the snow's stairs into slopes that a stone can slide on.
@@ -108,5 +113,7 @@ fn firmness_at(field: Field, at: Vec2) -> F32 {
 
 fn firmness(field: Field, column: Column, y: Column) -> F32 {
   row = Row.of(y) else return if y < 0 { 0 } else { 1 }
-  F32(field.snow.cells[cell_at(column, row)]) / F32(snow.full)
+  fullness(field, cell_at(column, row))
 }
+
+fn fullness(field: Field, cell: Cell) -> F32 { F32(field.snow.cells[cell]) / F32(snow.full) }
