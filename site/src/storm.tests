@@ -1,7 +1,8 @@
 import shading { vec2 }
 import ./dice { Dice }
-import ./helpers { add_block, depth_at }
+import ./helpers { add_block, depth_at, level_field }
 import ./slab { Pose }
+import ./sliding
 import ./toppling
 
 test "a storm buries the old blades, and leaves the dust and stones on top" {
@@ -31,4 +32,16 @@ test "one storm after another can't lay more snow than there is" {
   for column in 0..columns {
     expect (depth_at(field, column) - depth_at(field, column + 1)).abs() < 3
   }
+}
+
+test "a heap of dust stays on the ground when the storm has no snow to put under it" {
+  var field = level_field(rows - snow.depth), storm = Storm(5), dice = Dice(1)
+  for column in 0..columns { field.dust.place(cell_at(column, 63), dust.capacity) }
+  before = field.dust.cells
+  while not storm.is_over() {
+    storm.step(edit field)
+    sliding.step(edit field, edit dice)
+  }
+
+  expect field.dust.cells == before
 }
