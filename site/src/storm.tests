@@ -45,3 +45,41 @@ test "a heap of dust stays on the ground when the storm has no snow to put under
 
   expect field.dust.cells == before
 }
+
+// Each cell of loose dust is on the bedrock, or on snow or more dust.
+fn is_dust_on_the_ground(field: Field) -> Bool {
+  for cell, grains in field.dust.cells {
+    if grains == 0 or field.snow.has(cell) { continue }
+    under = grid.below(cell) else continue
+    if not field.snow.has(under) and field.dust.cells[under] == 0 { return false }
+  }
+
+  true
+}
+
+test "dust rides up on the snow and never ahead of it, however much the storm has to lay" {
+  set_time_limit(120s)
+  seed = u32(each(0..12))
+  var field = Field {}, storm = Storm(seed), dice = Dice(seed)
+
+  // These run from nearly bare rock to a field that has all the snow in it.
+  old_top = drifts.surface(seed + 100, 30).map(top => top + 110 - F32(seed) * 10)
+  drifts.fill(edit field.snow, old_top)
+  for column in 0..columns {
+    var row = rows - 1
+    while field.snow.has(cell_at(column, row)) { row -= 1 }
+    for layer in 0..whole(dice.roll() * 4) {
+      field.dust.place(cell_at(column, row - layer), dust.capacity)
+    }
+  }
+
+  while not storm.is_over() {
+    for _ in 0..20 { storm.step(edit field) }
+    expect is_dust_on_the_ground(field)
+  }
+
+  // None has been buried, since nothing hangs over it.
+  for cell, grains in field.dust.cells {
+    if grains > 0 { expect not field.snow.has(cell) }
+  }
+}
