@@ -33,8 +33,11 @@ pub fn Storm.step(edit self, edit field: Field) {
     for y in reverse whole(now)..=whole(before) {
       row = grid.Row.of(y) else continue
       cell = cell_at(column, row)
-      if not field.snow.has(cell) { lift_dust(edit field, cell) }
+      was_bare = not field.snow.has(cell)
       field.snow.lay(cell, drifts.level(row, now))
+
+      // There may have been no snow left to lay.
+      if was_bare and field.snow.has(cell) { lift_dust(edit field, cell) }
     }
   }
 }
@@ -43,9 +46,10 @@ fn Storm.drift_top(self, column: Column, age: Int) -> F32 {
   mix(F32(rows), @surface[column], smoothstep(0.08, 0.92, F32(age) / F32(duration)))
 }
 
-// Raises the heap that stands in a cell by one row, starting with its top.
+// Raises the heap that stands in a cell of new snow by one row, starting with its top.
 fn lift_dust(edit field: Field, base: Cell) {
-  var top = base
+  if field.dust.cells[base] == 0 { return }
+  var top = above(base) else return
   while field.dust.cells[top] > 0 and not field.snow.has(top) { top = above(top) else return }
   while top != base {
     field.dust.shift(top + columns, top, dust.capacity)
