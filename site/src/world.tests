@@ -53,6 +53,18 @@ test "dust that's poured comes out of the pouch, and the brush puts it back" {
   expect world.field.dust.pouch == pouch and world.field.stones.in_pile() == stones.count - 2
 }
 
+test "dust that's poured beside a pedestal doesn't end up on top of its slab" {
+  var world = World.new(1)
+  slab = center_of(world, 0)
+  drag(edit world, :dust, slab + vec2(12, 14), slab + vec2(12, 14), steps: 30)
+  rest(edit world, 200)
+  for row in 0..grid.whole(slab.y) {
+    for column in 220..270 {
+      expect world.field.dust.cells[grid.cell_at(column, row)] == 0
+    }
+  }
+}
+
 test "a stone can be picked up and set down somewhere else" {
   var world = World.new(1)
   drag(edit world, :dust, center_of(world, 0) + vec2(8, 0), vec2(108, 10), steps: 10)
