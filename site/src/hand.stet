@@ -6,6 +6,7 @@ import ./field { Field }
 import ./framing
 import ./grid { Row, cell_at, whole }
 import ./slab { Pose }
+import ./sliding
 import ./stones { StoneId }
 import ./sun { SunPath }
 
@@ -85,8 +86,10 @@ pub fn Hand.work(self, edit field: Field, edit path: SunPath, edit dice: Dice) {
 
 fn pour(edit field: Field, at: Vec2, edit dice: Dice) {
   for _ in 0..grains_per_step {
+    // A grain that started inside a wall would come out at the top of it.
+    nearby = at + vec2(dice.around(2.5), dice.around(2))
     field.dust.throw(Mote {
-      at: at + vec2(dice.around(2.5), dice.around(2)),
+      at: if sliding.is_open(field, nearby) { nearby } else { at },
       velocity: vec2(dice.around(0.3) + dice.around(0.3), dice.roll() * 0.5),
     })
   }

@@ -1,11 +1,11 @@
 // Dust drifts down through the air, and then slides down slopes until it gathers in the pits.
-import shading { vec2 }
+import shading { Vec2, vec2 }
 import ./dice { Dice }
 import ./dust { Grains, Mote }
 import ./field { Field }
 import ./grid { Cell, Row, below, beside, cell_at, cell_count, rows, whole }
 
-// A mote never falls more than a cell in a step, so it can't pass through anything.
+// A mote never falls more than a cell in a step, so it can't jump over anything.
 const top_speed: F32 = 0.95
 
 // Dust stays on a slope that drops by no more than this many grains' depth from one column to the
@@ -26,23 +26,40 @@ pub fn step(edit field: Field, edit dice: Dice) {
   }
 }
 
+// A mote after one step, and the cell that it settles in if it has come to rest.
+data Flight { mote: Mote, landing: Cell? }
+
 fn fly_motes(edit field: Field, edit dice: Dice) {
-  landings = field.dust.motes.map(mote => landing(field, mote))
+  flights = field.dust.motes.map(mote => fly(field, mote, dice.around(0.02)))
   field.dust.move_motes((index, edit mote) => {
-    mote.velocity =
-      vec2(mote.velocity.x * 0.93 + dice.around(0.02), min(mote.velocity.y + 0.035, top_speed))
-    if landings[index] is none { mote.at += mote.velocity }
-    landings[index]
+    mote = flights[index].mote
+    flights[index].landing
   })
 }
 
-// Where a mote comes to rest, if it has met something. That's the first cell with room, going up
-// from it.
-fn landing(field: Field, mote: Mote) -> Cell? {
-  (column, y) = (whole(mote.at.x), whole(mote.at.y))
-  row = try Row.of(min(y, rows - 1))
-  var cell = cell_at(column, row)
-  if y < rows and not field.casts_shade(cell) { return none }
+// A mote goes sideways and then down, so it can't slip between the corners of a thin blade.
+fn fly(field: Field, take mote: Mote, gust: F32) -> Flight {
+  if not is_open(field, mote.at) { return Flight { mote, landing: room_at(field, mote.at) } }
+
+  mote.velocity = vec2(mote.velocity.x * 0.93 + gust, min(mote.velocity.y + 0.035, top_speed))
+  aside = mote.at + vec2(mote.velocity.x, 0)
+  if is_open(field, aside) { mote.at = aside } else { mote.velocity.x = 0 }
+
+  lower = mote.at + vec2(0, mote.velocity.y)
+  if not is_open(field, lower) { return Flight { mote, landing: room_at(field, mote.at) } }
+  mote.at = lower
+  Flight { mote, landing: none }
+}
+
+// Whether a mote can be at a place, which may be in the sky above the grid.
+pub fn is_open(field: Field, at: Vec2) -> Bool {
+  row = Row.of(whole(at.y)) else return at.y < 0
+  has_room(field, cell_at(whole(at.x), row))
+}
+
+// The cell at a place. If that's buried, it's the first one above it that has room.
+fn room_at(field: Field, at: Vec2) -> Cell {
+  var cell = cell_at(whole(at.x), whole(at.y).clamp(0, rows - 1))
   while not has_room(field, cell) { cell = grid.above(cell) else break }
   cell
 }
