@@ -4,7 +4,8 @@ import ./framing
 import ./grid { cell_at, column_of, row_of, rows, whole }
 import ./hand { Pointer }
 import ./looking {
-  brightness, color_at, is_blue, is_brown, is_gold, look, open_page, point_at, run_for, tap,
+  brightness, color_at, great_width, is_blue, is_brown, is_gold, look, open_page, point_at, run_for,
+  tap,
 }
 import ./opening
 import ./ray { Ray }
@@ -271,6 +272,17 @@ fn brightest_place(trace: Trace) -> Vec2? {
       + (trace.to - trace.from).normalize_or_zero() * (trace.age * traces.glint_speed - 5)
     :wisp => now
     :drip => now - vec2(0, 1.5)
+  }
+}
+
+test "in a very wide window, a stone is on its pedestal each time that the field comes round" {
+  set_time_limit(480s)
+  tab = open_page(great_width)
+  look(tab)
+  pose = World.new(1).field.stones.all[0].pose else panic("The stone is in the pile.")
+  for lap in -1..=1 {
+    at = pose.center + vec2(F32(lap * grid.columns), -3)
+    expect is_brown(color_at(tab, at, great_width))
   }
 }
 

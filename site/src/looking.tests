@@ -3,14 +3,18 @@ import shading { Vec2, vec2 }
 import test_tabs { BrowserTab, TestColor, css, open_blank_tab, wait }
 import ./framing
 
-// In a window of this size, a pixel is one cell.
-const window = vec2(560, 310)
+// In a window of this height, a pixel is one cell.
+const height = 310
+const usual_width = 560
+
+// A window as wide as this shows the field more than twice.
+pub const great_width = 1550
 
 // Drawing in software is slow, so it's only turned on by `look`.
-pub fn open_page() -> BrowserTab {
+pub fn open_page(width: Int = usual_width) -> BrowserTab {
   tab = open_blank_tab()
   tab.add_gpu()
-  tab.resize(560, 310)
+  tab.resize(width, height)
   tab.visit("/")
   tab.set_gpu_drawing(false)
   wait(50ms)
@@ -29,17 +33,18 @@ pub fn run_for(tab: BrowserTab, time: Duration) {
   tab.set_frame_rate(60)
 }
 
-fn pixel_of(place: Vec2) -> Vec2 {
+fn pixel_of(place: Vec2, width: Int) -> Vec2 {
+  window = vec2(F32(width), F32(height))
   framing.uv_of(framing.camera(window.x / window.y), place) * window
 }
 
-pub fn color_at(tab: BrowserTab, place: Vec2) -> TestColor {
-  pixel = pixel_of(place)
+pub fn color_at(tab: BrowserTab, place: Vec2, width: Int = usual_width) -> TestColor {
+  pixel = pixel_of(place, width)
   tab.color_at(css("canvas"), F64(pixel.x), F64(pixel.y))
 }
 
-pub fn point_at(tab: BrowserTab, place: Vec2) {
-  pixel = pixel_of(place)
+pub fn point_at(tab: BrowserTab, place: Vec2, width: Int = usual_width) {
+  pixel = pixel_of(place, width)
   tab.point_at(css("canvas"), F64(pixel.x), F64(pixel.y))
 }
 
