@@ -275,14 +275,38 @@ fn brightest_place(trace: Trace) -> Vec2? {
   }
 }
 
-test "in a very wide window, a stone is on its pedestal each time that the field comes round" {
+test "a wide window shows every stone, falling grain and trace each time that the field comes round" {
   set_time_limit(480s)
+  var world = World.new(1)
+  for _ in 0..122 { world.step(1) }
+
+  // These are seen a lap to each side as well.
+  sparks = world.traces.all.filter_map(brightest_place).filter(at => 200 < at.x < 440)
+  stream = List.filled_by(12, k => vec2(246, 14 + F32(k)))
+  laps = [-1, 0, 1].map(lap => vec2(F32(lap * grid.columns), 0))
+
   tab = open_page(great_width)
+  wait(1950ms)
   look(tab)
-  pose = World.new(1).field.stones.all[0].pose else panic("The stone is in the pile.")
-  for lap in -1..=1 {
-    at = pose.center + vec2(F32(lap * grid.columns), -3)
-    expect is_brown(color_at(tab, at, great_width))
+  tab.click("Pause")
+  with_traces = laps.map(lap => sparks.map(at => brightness(color_at(tab, at + lap, great_width))))
+  run_for(tab, 3s)
+  point_at(tab, vec2(246, 10) + laps[2], great_width)
+  tab.pointer_down()
+  run_for(tab, 500ms)
+  look(tab)
+  for k, lap in laps {
+    dimmed = List.filled_by(
+      sparks.size,
+      n => with_traces[k][n] - brightness(color_at(tab, sparks[n] + lap, great_width)),
+    )
+    expect sparks.size > 8 and dimmed.count(change => change > 12) > sparks.size / 2
+    expect stream.map(at => color_at(tab, at + lap, great_width)).count(color => color.r > color.b)
+      > 4
+    for stone in world.field.stones.all {
+      at = (stone.pose else continue).center + lap - vec2(0, 3)
+      if at.x < 1090 { expect is_brown(color_at(tab, at, great_width)) }
+    }
   }
 }
 
