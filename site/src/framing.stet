@@ -1,6 +1,6 @@
 // The part of the world that the window shows. Places are in cells, with y running down.
 import shading { Camera2d, Vec2, vec2 }
-import ./grid { columns, rows }
+import ./grid { columns, rows, whole }
 
 // The middle of the bedrock, on which the sun's arch stands.
 pub const origin = vec2(F32(columns / 2), F32(rows))
@@ -15,6 +15,17 @@ pub fn camera(aspect: F32) -> Camera2d {
     top_left: origin + vec2(-height * aspect / 2, foreground - height),
     size: vec2(height * aspect, height),
   }
+}
+
+// The field's ends are joined, so a wide window shows it more than once. This is the camera again
+// for each lap of it, and one more on each side, for whatever sticks out past an end.
+pub fn laps(shown: Camera2d) -> List<Camera2d> {
+  first = whole(shown.top_left.x / F32(columns)) - 1
+  last = whole((shown.top_left.x + shown.size.x) / F32(columns)) + 1
+  List.filled_by(last - first + 1, k => Camera2d {
+    ..shown,
+    top_left: shown.top_left - vec2(F32((first + k) * columns), 0),
+  })
 }
 
 // The place for a point that runs from (0, 0) to (1, 1) across the window.

@@ -1,5 +1,5 @@
 // Dust and stones.
-import shading { Quad, Rgba, Vec2, direction, noise, rgb, saturate, smoothstep, vec2 }
+import shading { Quad, Rgba, Vec2, direction, modulo, noise, rgb, saturate, smoothstep, vec2 }
 import ../dust { Mote }
 import ../grid { columns }
 import ../slab { Pose, Shape }
@@ -27,8 +27,10 @@ pub fn dust_at(maps: Maps, sky: Sky, at: Vec2) -> Rgba? {
   (color * (sky.skylight * 0.9 + sky.sunlight * (sun * 0.4))).with_alpha(coverage)
 }
 
+// A mote may have been thrown in any lap of the field.
 pub fn mote_quad(mote: Mote) -> Quad {
-  Quad.stroke(mote.at - mote.velocity * 0.6, mote.at + 0.01, 0.36)
+  at = vec2(modulo(mote.at.x, F32(columns)), mote.at.y)
+  Quad.stroke(at - mote.velocity * 0.6, at + 0.01, 0.36)
 }
 
 pub fn mote_color(sky: Sky, uv: Vec2) -> Rgba {
@@ -39,17 +41,8 @@ pub fn mote_color(sky: Sky, uv: Vec2) -> Rgba {
 
 pub data Placed { shape: Shape, pose: Pose }
 
-// A very wide window shows the field's ends twice, so each stone has a copy past the nearer end.
 pub fn placed(stones: Stones) -> List<Placed> {
-  var all = List<Placed>()
-  for stone in stones.all {
-    pose = stone.pose else continue
-    lap = vec2(F32(if pose.center.x < F32(columns / 2) { columns } else { -columns }), 0)
-    all.push(Placed { shape: stone.shape, pose })
-    all.push(Placed { shape: stone.shape, pose: Pose { ..pose, center: pose.center + lap } })
-  }
-
-  all
+  stones.all.filter_map(stone => Placed { shape: stone.shape, pose: try stone.pose })
 }
 
 pub fn Placed.quad(self) -> Quad {

@@ -26,8 +26,14 @@ pub fn draw(world: World, canvas: HTMLCanvasElement, camera: Camera2d, tool: Too
   scene = frame.render_to_texture(frame.width, frame.height, transparent, (edit pass) => {
     pass.camera = camera
     pass.fill(pixel => scenery.color_at(sky, pixel.position_2d()))
-    draw_field(edit pass, world.field, maps, sky)
-    sparks.draw(edit pass, world.traces.all, maps, sky)
+    draw_cells(edit pass, maps, sky)
+    for lap in framing.laps(camera) {
+      pass.camera = lap
+      draw_debris(edit pass, world.field, maps, sky)
+      sparks.draw(edit pass, world.traces.all, maps, sky)
+    }
+
+    pass.camera = camera
     weather.draw_flakes(edit pass, sky)
     guides.draw(edit pass, world, tool, sky)
   })
@@ -46,7 +52,7 @@ pub fn draw(world: World, canvas: HTMLCanvasElement, camera: Camera2d, tool: Too
   }))
 }
 
-fn draw_field(edit pass: RenderPass, field: Field, maps: Maps, sky: Sky) {
+fn draw_cells(edit pass: RenderPass, maps: Maps, sky: Sky) {
   pass.fill_with_alpha(
     :alpha,
     pixel => ice.color_at(maps, sky, pixel.position_2d()) else transparent,
@@ -55,6 +61,9 @@ fn draw_field(edit pass: RenderPass, field: Field, maps: Maps, sky: Sky) {
     :alpha,
     pixel => debris.dust_at(maps, sky, pixel.position_2d()) else transparent,
   )
+}
+
+fn draw_debris(edit pass: RenderPass, field: Field, maps: Maps, sky: Sky) {
   pass.draw_quads(
     gpu.Buffer.of(debris.placed(field.stones)),
     :alpha,
