@@ -69,7 +69,7 @@ task play {
     canvas = @screen else continue
     graphics.resize_to_display(canvas, most_pixels: 2_200_000)
     camera = framing.camera(F32(max(canvas.width, 1)) / F32(max(canvas.height, 1)))
-    for next in replace(edit @orders, []) { obey(edit world, next, camera) }
+    for next in replace(edit @orders, []) { obey(edit world, next, @tool, camera) }
     @readout = Readout.of(world)
     if @has_gpu != true { continue }
 
@@ -83,12 +83,12 @@ task play {
   }
 }
 
-fn obey(edit world: World, next: Order, camera: Camera2d) {
+fn obey(edit world: World, next: Order, held: Tool, camera: Camera2d) {
   match next {
     :point(uv, is_pressed) =>
-      world.point(Pointer { at: framing.place_of(camera, uv), is_pressed }, @tool)
+      world.point(Pointer { at: framing.place_of(camera, uv), is_pressed }, held)
     :storm => world.call_storm()
-    :leave => world.point(none, @tool)
+    :leave => world.point(none, held)
     :lean(lean) => world.path.lean = lean
     :breadth(breadth) => world.path.breadth = breadth
   }
