@@ -12,3 +12,20 @@ test "a stone that's dragged past the window's edge is let go where it can still
   to = world.field.stones.all[0].pose?.center else panic("The stone is in the pile.")
   expect 0.99 < framing.uv_of(camera, to).x < 1.01
 }
+
+// These are in hundredths of the window, and of its height.
+type Along = Int where -500 <= it <= 600
+type Aspect = Int where 20 <= it <= 600
+
+test "the hand is at the place in the window that's nearest to the pointer" (
+  moves: List<(Along, Along, Aspect, Bool)>,
+) {
+  set_time_limit(120s)
+  var world = World.new(1)
+  for (x, y, aspect, is_pressed) in moves {
+    camera = framing.camera(F32(aspect) / 100)
+    obey(edit world, :point(vec2(F32(x), F32(y)) / 100, is_pressed), :dust, camera)
+    seen = framing.uv_of(camera, world.hand.at else panic("The hand is off the picture.")) * 100
+    expect (seen - vec2(F32(x.clamp(0, 100)), F32(y.clamp(0, 100)))).length() < 0.01
+  }
+}
