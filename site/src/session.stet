@@ -2,7 +2,7 @@
 import browser
 import gpu
 import graphics
-import shading { Camera2d, Vec2 }
+import shading { Camera2d, Vec2, saturate }
 import ./draw/picture
 import ./framing
 import ./hand { Pointer, Tool }
@@ -85,8 +85,11 @@ task play {
 
 fn obey(edit world: World, next: Order, held: Tool, camera: Camera2d) {
   match next {
-    :point(uv, is_pressed) =>
-      world.point(Pointer { at: framing.place_of(camera, uv), is_pressed }, held)
+    :point(uv, is_pressed) => {
+      // A drag can go past the window's edge, but what's left out there would be out of reach.
+      at = framing.place_of(camera, uv.map(saturate))
+      world.point(Pointer { at, is_pressed }, held)
+    }
     :storm => world.call_storm()
     :leave => world.point(none, held)
     :lean(lean) => world.path.lean = lean
