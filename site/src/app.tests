@@ -382,3 +382,14 @@ test "the keys work the controls" {
   // A storm can't come while time is stopped.
   expect tab.attribute("Pause", "aria-pressed") == "false"
 }
+
+test "a key that's held down acts once" {
+  tab = open_tab("/")
+  command = commands[each(0..commands.size)]
+  tab.key_down(command.keys)
+  for _ in 0..3 {
+    wait(100ms)
+    expect tab.attribute(command.label, "aria-pressed") == "true"
+    tab.key_repeat(command.keys)
+  }
+}
