@@ -32,7 +32,9 @@ view Page() {
 
   <main
     class="dark"
-    on.keydown={if @listener.press(event, commands) is some(chosen) { run(chosen) }}
+    on.keydown={
+      if not event.repeat and @listener.press(event, commands) is some(chosen) { run(chosen) }
+    }
   >
     <Picture/>
     <header><Heading/><Ledger/></header>
