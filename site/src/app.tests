@@ -393,3 +393,16 @@ test "a key that's held down acts once" {
     tab.key_repeat(command.keys)
   }
 }
+
+test "every tooltip is shown to someone who tabs through the page" {
+  tab = open_tab("/")
+  var shown = Set<Text>()
+  for _ in 0..12 {
+    tab.press("tab")
+    wait(1s)
+    for tip in tab.texts(role(:tooltip)) { shown.add(tip) }
+  }
+
+  expect shown.has("A narrow arch cuts tall blades, and a broad one undercuts stones.")
+  expect shown.size == tab.count(css("button, input"))
+}
