@@ -105,27 +105,36 @@ view ToolButton(tool: Tool, label: Str, keys: Str, icon: icons.Drawing, left: St
 view SunSliders() {
   <div role="group" aria-label="The sun's path" class="sun">
     <Icon name={icons.sun}/>
-    <label data-tip="Blades lean toward the noon sun. You can also drag the ring in the sky.">
-      "Lean"
-      <input
-        type="range"
-        min="-100"
-        max="100"
-        value={session.readout.lean}
-        on.input={session.order(:lean(F32(value) / 100))}
-      />
-    </label>
-    <label data-tip="A narrow arch cuts tall blades, and a broad one undercuts stones.">
-      "Arch"
-      <input
-        type="range"
-        min="0"
-        max="100"
-        value={session.readout.breadth}
-        on.input={session.order(:breadth(F32(value) / 100))}
-      />
-    </label>
+    <Slider
+      label="Lean"
+      tip="Blades lean toward the noon sun. You can also drag the ring in the sky."
+      least={-100}
+      hundredths={session.readout.lean}
+      on.slide={session.order(:lean(value))}
+    />
+    <Slider
+      label="Arch"
+      tip="A narrow arch cuts tall blades, and a broad one undercuts stones."
+      least={0}
+      hundredths={session.readout.breadth}
+      on.slide={session.order(:breadth(value))}
+    />
   </div>
+}
+
+// The label has the tip for the mouse, and the input has it for the keyboard.
+view Slider(label: Str, tip: Str, least: Int, hundredths: Int, on.slide: F32) {
+  <label data-tip={tip}>
+    {label}
+    <input
+      type="range"
+      data-tip={tip}
+      min={least}
+      max="100"
+      value={hundredths}
+      on.input={on.slide(F32(value) / 100)}
+    />
+  </label>
 }
 
 view Toggle(label: Str, keys: Str, icon: icons.Drawing, is_on: Bool, on.press) {
