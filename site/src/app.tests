@@ -406,3 +406,10 @@ test "every tooltip is shown to someone who tabs through the page" {
   expect shown.has("A narrow arch cuts tall blades, and a broad one undercuts stones.")
   expect shown.size == tab.count(css("button, input"))
 }
+
+test "a stone can be set down with the keyboard alone" {
+  tab = open_tab("/")
+  for key in ["2", "tab", "space"] { tab.press(key) }
+  wait(100ms)
+  expect tab.texts(css(".dock small"))[1] == "13"
+}
