@@ -413,3 +413,64 @@ test "a stone can be set down with the keyboard alone" {
   wait(100ms)
   expect tab.texts(css(".dock small"))[1] == "13"
 }
+
+// A move goes to a place in hundredths of the window, with a tool and with or without a press.
+data Stroke { tool: Str, to: (Int, Int), is_pressed: Bool }
+
+// Makes the strokes by one means or the other, and returns what the dock says after each.
+fn sculpt(strokes: [Stroke], by_keys: Bool) -> List<List<Text>> {
+  tab = open_page()
+  tab.press("p")
+  tab.press("tab")
+  var x = 50, y = 30, said = List<List<Text>>()
+  if not by_keys { tab.point_at(css("canvas"), F64(x) * 5.6, F64(y) * 3.1) }
+  for stroke in strokes {
+    tab.press(stroke.tool)
+    if stroke.is_pressed {
+      if by_keys { tab.key_down("space") } else { tab.pointer_down() }
+    }
+
+    while (x, y) != stroke.to {
+      (across, down) = ((stroke.to.0 - x).clamp(-1, 1), (stroke.to.1 - y).clamp(-1, 1))
+      if across != 0 { x += across } else { y += down }
+      if by_keys {
+        tab.press(
+          if across != 0 { ["left", "", "right"][across + 1] } else { ["up", "", "down"][down + 1] }
+        )
+      } else {
+        tab.point_at(css("canvas"), F64(x) * 5.6, F64(y) * 3.1)
+      }
+    }
+
+    run_for(tab, 1s)
+    if stroke.is_pressed {
+      if by_keys { tab.key_up("space") } else { tab.pointer_up() }
+    }
+
+    run_for(tab, 1s)
+    said.push(tab.texts(css(".dock small")) + [tab.value("Lean"), tab.value("Arch")])
+  }
+
+  tab.close()
+  said
+}
+
+test "whatever the mouse does on the picture, the arrows and the space bar do too" {
+  set_time_limit(480s)
+  strokes = [
+    Stroke { tool: "2", to: (37, 33), is_pressed: true },
+    Stroke { tool: "1", to: (37, 25), is_pressed: false },
+    Stroke { tool: "1", to: (38, 25), is_pressed: true },
+    Stroke { tool: "3", to: (37, 35), is_pressed: true },
+    Stroke { tool: "3", to: (59, 12), is_pressed: false },
+    Stroke { tool: "3", to: (45, 17), is_pressed: true },
+  ]
+
+  by_mouse = sculpt(strokes, false)
+  expect sculpt(strokes, true) == by_mouse
+
+  // Each press did something.
+  for k in 1..strokes.size {
+    expect (by_mouse[k] != by_mouse[k - 1]) == strokes[k].is_pressed
+  }
+}
