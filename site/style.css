@@ -5,6 +5,13 @@
 html, body { margin: 0; height: 100%; overflow: hidden; background: #0d2552 }
 main { color: var(--pale); user-select: none; -webkit-user-select: none }
 canvas { position: fixed; inset: 0; width: 100%; height: 100%; touch-action: none; cursor: crosshair }
+
+/* The keys' mark shows that the picture has the focus, in place of a frame around the whole window. */
+canvas:focus-visible { outline: none }
+.aim, .aim-help { position: fixed; margin: 0; translate: -50% -50%; pointer-events: none }
+.aim { width: 0.9rem; height: 0.9rem; border: 2px solid white; border-radius: 50%; box-shadow: 0 0 0 2px #071433 }
+.aim-help { left: 50%; top: 75%; padding: 0.2rem 0.7rem; border-radius: var(--radius); background: #071433e0; font-size: 0.85rem; text-align: center }
+
 .alert { position: fixed; inset: 45% auto auto 50%; translate: -50% }
 
 /* The words lie over the sky, and let presses through to it. */

@@ -1,11 +1,10 @@
 // The page: a picture that fills the window, with the controls over it.
-import browser
-import shading { vec2 }
 import widgets/shortcuts { Command }
 import widgets/tooltips
 import ./controls { Dock, Heading, Ledger }
 import ./hand { Tool }
 import ./session
+import ./surface { Picture }
 
 type Action = choose(Tool) | pause | hurry | storm
 
@@ -42,36 +41,4 @@ view Page() {
     <Dock/>
     <tooltips.Tooltips/>
   </main>
-}
-
-view Picture() {
-  // Only the finger or button that pressed first is followed.
-  var pressed: Int? = none
-
-  fn follow(event: PointerEvent) {
-    if @pressed is some(id) and id != event.id { return }
-    uv = vec2(F32(event.x / max(event.width, 1.0)), F32(event.y / max(event.height, 1.0)))
-    session.order(:point(uv, @pressed is not none))
-  }
-
-  fn press(event: PointerEvent) {
-    if @pressed is none and event.button == 0 { @pressed = event.id }
-    follow(event)
-  }
-
-  fn release(event: PointerEvent) {
-    if @pressed == event.id { @pressed = none }
-    follow(event)
-  }
-
-  <canvas
-    role="img"
-    aria-label="A snowfield in profile, which the sun is carving into blades, pits and pedestals."
-    on.mount={session.draw_on(element)}
-    on.pointerdown={press(event)}
-    on.pointermove={follow(event)}
-    on.pointerup={release(event)}
-    on.pointercancel={release(event)}
-    on.pointerleave={if @pressed is none { session.order(:leave) }}
-  ></canvas>
 }

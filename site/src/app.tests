@@ -419,11 +419,13 @@ data Stroke { tool: Str, to: (Int, Int), is_pressed: Bool }
 
 // Makes the strokes by one means or the other, and returns what the dock says after each.
 fn sculpt(strokes: [Stroke], by_keys: Bool) -> List<List<Text>> {
+  // In this window each hundredth is a whole pixel, so the mouse can go just where the keys do.
   tab = open_page()
+  tab.resize(500, 300)
   tab.press("p")
   tab.press("tab")
   var x = 50, y = 30, said = List<List<Text>>()
-  if not by_keys { tab.point_at(css("canvas"), F64(x) * 5.6, F64(y) * 3.1) }
+  if not by_keys { tab.point_at(css("canvas"), F64(x * 5), F64(y * 3)) }
   for stroke in strokes {
     tab.press(stroke.tool)
     if stroke.is_pressed {
@@ -438,7 +440,7 @@ fn sculpt(strokes: [Stroke], by_keys: Bool) -> List<List<Text>> {
           if across != 0 { ["left", "", "right"][across + 1] } else { ["up", "", "down"][down + 1] }
         )
       } else {
-        tab.point_at(css("canvas"), F64(x) * 5.6, F64(y) * 3.1)
+        tab.point_at(css("canvas"), F64(x * 5), F64(y * 3))
       }
     }
 
@@ -473,4 +475,20 @@ test "whatever the mouse does on the picture, the arrows and the space bar do to
   for k in 1..strokes.size {
     expect (by_mouse[k] != by_mouse[k - 1]) == strokes[k].is_pressed
   }
+}
+
+test "the keys' mark shows while the picture has the focus, and a press ends when that leaves" {
+  set_time_limit(480s)
+  tab = open_page()
+  expect tab.count(css(".aim")) == 0
+  tab.press("tab")
+  tab.press("right")
+  mark = tab.bounding_box(css(".aim"))
+  expect (mark.x + mark.width / 2.0 - 0.51 * 560.0).abs() < 1.0
+
+  tab.key_down("space")
+  run_for(tab, 1s)
+  tab.focus("Lean")
+  run_for(tab, 2s)
+  expect tab.count(css(".aim")) == 0 and tab.texts(css(".dock small"))[0] == "91%"
 }
