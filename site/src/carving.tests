@@ -120,6 +120,23 @@ test "a cap does protect a stalk that's two cells wide, which is carved where it
   expect carved == struck and carved.all(cell => row_of(cell) > 120)
 }
 
+test "heat also comes up the overhang of a wide pedestal, to snow that's under its slab" {
+  var field = Field {}
+  for row in reverse 120..rows {
+    for column in 100 - max(130 - row, 0)..116 { field.snow.lay(cell_at(column, row), snow.full) }
+  }
+
+  field.stones.put(0, Pose { center: vec2(103, 115) })
+
+  // Each cell on the overhang's edge is the only footing of the next.
+  var dice = Dice(1)
+  before = field.snow
+  hits = send_beam(edit field, Ray.new(80, 128, vec2(1, 0), 0.5), 10_000, edit dice).hits
+  (struck, top) = (cell_at(98, 128), cell_at(90, 120))
+  expect hits[0].warms == struck and hits.all(hit => hit.warms != top)
+  expect field.snow.cells[struck] == snow.full and field.snow.cells[top] < before.cells[top]
+}
+
 type Tenths = Int where 0 <= it <= 10
 
 test "beams cover the whole sky evenly, and land where a line from the sun would" (
