@@ -15,12 +15,27 @@ runs its tests.
 - **The sun.** Drag the ring in the sky, or use the sliders. Blades lean toward noon. A narrow arch
   cuts tall ones, and a broad arch undercuts stones.
 - Pause the sun (P), hurry the days (F), or call the storm (S).
+- **With no mouse,** Tab to the picture. The arrows move a mark, and the space bar presses there.
 
-## An open question
+## Open questions
 
-Should heat that comes up a neck get past a stone or a blanket of dust? It does now (see "Necks"
-below), so a stalk that's one cell wide shortens even under a cap. If it didn't, either that stalk
-would stand for ever, or the neck would be cut and leave snow hanging in the air.
+1. **Should heat that comes up a neck get past a stone or a blanket of dust?** It does now (see
+   "Necks" below), although the brief says that thick cover protects what lies below. A neck may be
+   a stalk that's one cell wide, or the overhanging edge of a wide pedestal. In eight days under the
+   broadest arch, necks carried 2% of the snow's heat, for up to 13 rows. They brought 7% of the heat
+   that reached the snow just under a stone, and none to snow under 32 grains. If they stopped at a
+   cover, either an undercut pedestal would stand for ever, or it would be cut and leave snow
+   hanging in the air.
+2. **Should a sculpture be kept?** A reload loses it. So does a storm, which S calls without asking,
+   and which comes by itself after some minutes unless the sun is paused. It could be saved in the
+   browser, and the storm could wait to be called.
+3. **Should a stone rest on a heap of dust?** It sinks through to the snow, and hides the grains that
+   it covers, which can be most of a heap. They're there again when it's moved.
+4. **Should all of the field be in reach?** A 16:9 window shows about 550 of its 640 columns, and an
+   upright phone 230. The hand stays in the window, but a stone or dust can tumble out of it, and on a
+   phone one stone starts there. The picture could pan, or the field could have walls.
+5. **Should a stone that's stacked above the top of the grid go back in the pile?** It does, without
+   a word, since it would cast no shade there. A storm can lift a stack that high.
 
 ## The rules
 
@@ -36,8 +51,8 @@ These are proved, of the field on the CPU. Each says where its proof stops.
 - **No snow hangs in the air** (snow.stet). Each cell of it has bedrock or snow below it, straight
   down or diagonally.
 - **Dust is never lost** (dust.stet, hand.stet, world.stet). The grains in the pouch, the air and the
-  cells always add up to 40,000. The pouch empties only by pouring, and fills only by brushing. Where
-  the grains go on the field is only tested.
+  cells always add up to 40,000. The pouch empties only by pouring, and fills only by brushing. Which
+  of those a press starts, and where the grains go on the field, are only tested.
 - **Stones are never lost** (stones.stet, hand.stet, world.stet). There are always sixteen, each with
   the shape that it began with, and moving one changes no other. The cells in which stones cast shade
   are just their footprints where they lie now, so none leaves its shade behind. A stone leaves the
@@ -87,24 +102,28 @@ and two blades' outlines on the seventh day.
 ### The rest
 
 The rest is only tested: that blades, pits and pedestals form, that blades lean toward the sun, how
-dust slides and stones topple, the opening field, and the controls. The page's tests look in the
-picture for the sun, stars, sunlit and shaded snow, stones, dust, glints, wisps, drips, flakes, storm
-cloud, mountains and the reflection. The distant blades, the fair-weather clouds and the spread of
-the pool have only been looked at. It has been run on a software GPU alone, so its frame rate on a
-real one is unknown. Some indexes and number ranges are checked at run time, but none of the rules
-above is.
+dust slides and stones topple, the opening field, and the controls. Tests on many drawn cases check
+that stones come to rest apart, never hang in the air and never sink over packed snow, that dust
+which is poured in the open goes only down and sideways, and that a storm lifts it only on snow.
 
-Where the brief is silent, I chose these. The field's two ends are joined. Snow never slides or
-falls, since then it would leave a cell as neither water nor vapor. A stone that's stacked above the
-top of the grid goes back in the pile. The meltwater is a count, which the pool shows, and it doesn't
-flow.
+The page's tests look in the picture for the sun, stars, sunlit and shaded snow, stones, dust,
+glints, wisps, drips, flakes, storm cloud, mountains and the reflection. The distant blades, the
+fair-weather clouds and the spread of the pool have only been looked at. It has been run on a
+software GPU alone, so its frame rate on a real one is unknown. Some indexes and number ranges are
+checked at run time, but none of the rules above is.
+
+Where the brief is silent, I chose these. The field's two ends are joined, so a wide window shows it
+again. Snow never slides or falls, since then it would leave a cell as neither water nor vapor. Dust
+that's poured inside snow, a stone or a heap comes out on top. The meltwater is a count, which the
+pool shows, and it doesn't flow.
 
 ## The code
 
 It's all in site/src. Start with world.stet, which takes one step of everything, on the CPU and
 without the page. The files named above keep the rules, and carving, sliding, toppling, storm and
 hand change the field through them. proofs/ has the lemmas for carving.stet. draw/ has the shaders,
-beginning with draw/picture.stet. The page is app.stet, controls.stet and session.stet.
+beginning with draw/picture.stet. The page is app.stet, surface.stet, controls.stet and
+session.stet.
 
 The controls use Stet's look, icons, tooltips and shortcuts. There are no tables, lists or dialogs,
 so no other part fits, and the two sliders have one thumb each, so they're the browser's own.
