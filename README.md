@@ -35,7 +35,7 @@ runs its tests.
    upright phone 230. The hand stays in the window, but a stone or dust can tumble out of it, and on a
    phone one stone starts there. The picture could pan, or the field could have walls.
 5. **Should a stone that's stacked above the top of the grid go back in the pile?** It does, without
-   a word, since it would cast no shade there. A storm can lift a stack that high.
+   a word, since it would cast no shade there. A storm can lift a stack of five that high.
 
 ## The rules
 
