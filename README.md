@@ -17,25 +17,8 @@ runs its tests.
 - Pause the sun (P), hurry the days (F), or call the storm (S).
 - **With no mouse,** Tab to the picture. The arrows move a mark, and the space bar presses there.
 
-## Open questions
-
-1. **Should heat that comes up a neck get past a stone or a blanket of dust?** It does now (see
-   "Necks" below), although the brief says that thick cover protects what lies below. A neck may be
-   a stalk that's one cell wide, or the overhanging edge of a wide pedestal. In eight days under the
-   broadest arch, necks carried 2% of the snow's heat, for up to 13 rows. They brought 7% of the heat
-   that reached the snow just under a stone, and none to snow under 32 grains. If they stopped at a
-   cover, either an undercut pedestal would stand for ever, or it would be cut and leave snow
-   hanging in the air.
-2. **Should a sculpture be kept?** A reload loses it. So does a storm, which S calls without asking,
-   and which comes by itself after some minutes unless the sun is paused. It could be saved in the
-   browser, and the storm could wait to be called.
-3. **Should a stone rest on a heap of dust?** It sinks through to the snow, and hides the grains that
-   it covers, which can be most of a heap. They're there again when it's moved.
-4. **Should all of the field be in reach?** A 16:9 window shows about 550 of its 640 columns, and an
-   upright phone 230. The hand stays in the window, but a stone or dust can tumble out of it, and on a
-   phone one stone starts there. The picture could pan, or the field could have walls.
-5. **Should a stone that's stacked above the top of the grid go back in the pile?** It does, without
-   a word, since it would cast no shade there. A storm can lift a stack of five that high.
+**A reload or a storm loses the sculpture.** Nothing is saved. S calls a storm without asking, and
+one comes by itself after some minutes unless the sun is paused.
 
 ## The rules
 
@@ -80,10 +63,10 @@ These are proved, of the field on the CPU. Each says where its proof stops.
 - **Necks** (snow.stet, carving.stet) are the one exception to those rules about shade and dust. If
   a cell is the only footing of snow in the row above, its heat goes up to that snow, and on up for as
   long as the same is true. The one cell where it stops takes all of it, even in shade, under a stone
-  or under 32 grains. That's what keeps a blade from being cut through. It goes no further: heat
-  never moves down or along a row, across a gap, to snow that has another footing, or out of a cell
-  that has snow on both sides. No heat is added on the way, and the dust that counts is the dust
-  where the beam struck.
+  or under 32 grains. That's meant: it keeps a blade from being cut through, and an undercut pedestal
+  from standing for ever. It goes no further: heat never moves down or along a row, across a gap, to
+  snow that has another footing, or out of a cell that has snow on both sides. No heat is added on
+  the way, and the dust that counts is the dust where the beam struck.
 
 ### The picture
 
