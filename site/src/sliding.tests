@@ -49,3 +49,47 @@ test "dust lies on a slab and on the bedrock, and stays put where it's frozen in
     and grains_in(field, 180, 220, rows - 1, rows) == 40
   expect field.dust.cells[cell_at(305, 120)] == 5
 }
+
+test "a heap that's poured beside the join has nearly the shape of one in the middle" {
+  var at_join = level_field(80), in_middle = level_field(80)
+  pour(edit at_join, 3.5, 1200)
+  pour(edit in_middle, 323.5, 1200)
+  expect 150 < grains_in(at_join, -40, 0, 0, 80) < 300
+  expect 150 < grains_in(in_middle, 280, 320, 0, 80) < 300
+  for column in -20..26 {
+    difference = grains_in(at_join, column, column + 1, 0, 80)
+      - grains_in(in_middle, column + 320, column + 321, 0, 80)
+    expect difference.abs() <= dust.capacity
+  }
+}
+
+// Uneven snow and dust around a column, after the dust has slid. The cells take their turns in the
+// same order wherever that is. Returns the grains in each column, before and after.
+fn slide_around(middle: Int, seed: u32) -> (List<Int>, List<Int>) {
+  var field = Field {}, dice = Dice(seed)
+  for column in middle - 8..middle + 8 {
+    top = whole(185 + dice.around(4))
+    add_block(edit field, column, column + 1, top)
+    for row in whole(175 + dice.around(6))..top {
+      field.dust.place(cell_at(column, row), whole(dice.roll() * 17))
+    }
+  }
+
+  before = List.filled_by(40, k => grains_in(field, middle - 20 + k, middle - 19 + k, 0, rows))
+  for _ in 0..100 {
+    for row in reverse 165..rows {
+      for column in middle - 20..middle + 20 {
+        cell = cell_at(column, row)
+        if field.dust.cells[cell] > 0 { slide(edit field, cell, edit dice) }
+      }
+    }
+  }
+
+  (before, List.filled_by(40, k => grains_in(field, middle - 20 + k, middle - 19 + k, 0, rows)))
+}
+
+test "dust slides across the join, either way, grain for grain as it does anywhere else" {
+  (seed, aside) = (u32(each(0..6)), each(-6, 0, 6))
+  (before, after) = slide_around(320 + aside, seed)
+  expect after != before and slide_around(aside, seed) == (before, after)
+}
