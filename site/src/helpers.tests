@@ -22,3 +22,13 @@ pub fn depth_at(field: Field, column: Column) -> F64 {
   for row in 0..rows { units += field.snow.cells[cell_at(column, row)] }
   F64(units) / F64(snow.full)
 }
+
+// The grains that are inside stones, and aren't frozen in.
+pub fn hidden_grains(field: Field) -> Int {
+  var total = 0
+  for cell, grains in field.dust.cells {
+    if field.stones.covers(cell) and not field.snow.has(cell) { total += grains }
+  }
+
+  total
+}

@@ -2,6 +2,7 @@ import random
 import shading { Vec2, vec2 }
 import ./framing
 import ./grid { columns, rows }
+import ./helpers { hidden_grains }
 import ./snow
 import ./stones
 
@@ -63,6 +64,72 @@ test "dust that's poured beside a pedestal doesn't end up on top of its slab" {
       expect world.field.dust.cells[grid.cell_at(column, row)] == 0
     }
   }
+}
+
+fn sit_out_a_storm(edit world: World) {
+  world.call_storm()
+  while world.is_snowing() { world.step(1) }
+}
+
+// Fresh snow, with 4,200 grains heaped on column 320.
+fn heaped_world() -> World {
+  var world = World.new(1)
+  sit_out_a_storm(edit world)
+  drag(edit world, :dust, vec2(320, 10), vec2(320, 10), steps: 598)
+
+  // The last few grains cling to its sides for a minute or two.
+  loop {
+    before = world.field.dust
+    rest(edit world, 1500)
+    if world.field.dust == before { return world }
+  }
+}
+
+// The grains that lie in the open air, within 45 columns of that heap's middle.
+fn grains_showing(field: Field) -> Int {
+  List
+    .filled_by(90 * rows, k => grid.cell_at(275 + k % 90, k / 90))
+    .sum(cell => if field.is_solid(cell) { 0 } else { field.dust.cells[cell] })
+}
+
+test "a stone that's dropped on a heap sinks to the snow, and all of the dust still shows" {
+  set_time_limit(240s)
+  var world = heaped_world()
+  showing = grains_showing(world.field)
+  drag(edit world, :stone, vec2(320, 10), vec2(320, 10))
+  rest(edit world, 600)
+  expect is_on_snow(world, 2) and world.field.dust.pouch == 32_277
+  expect hidden_grains(world.field) == 0
+  expect showing >= 4200 and grains_showing(world.field) == showing
+}
+
+test "a stone that's carried through a heap leaves it as it was" {
+  set_time_limit(240s)
+  var world = heaped_world(), most_hidden = 0
+  before = world.field.dust
+  for column in 280..380 {
+    world.point(Pointer { at: vec2(F32(column), 55), is_pressed: true }, :stone)
+    world.step(0)
+    most_hidden = max(most_hidden, hidden_grains(world.field))
+  }
+
+  expect most_hidden > 1000 and world.field.dust == before
+}
+
+test "a storm leaves no dust inside the stones" {
+  set_time_limit(240s)
+  var world = World.new(1)
+  drag(edit world, :dust, vec2(200, 10), vec2(440, 10), steps: 598)
+  for column in [210, 290, 330, 380] {
+    drag(edit world, :stone, vec2(F32(column), 10), vec2(F32(column), 10))
+    rest(edit world, 120)
+  }
+
+  while world.day() < 6 { world.step(8) }
+  sit_out_a_storm(edit world)
+  rest(edit world, 600)
+  expect world.field.stones.in_pile() == stones.count - 6
+  expect hidden_grains(world.field) == 0
 }
 
 test "a stone can be picked up and set down somewhere else" {
