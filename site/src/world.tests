@@ -1,7 +1,7 @@
 import random
 import shading { Vec2, vec2 }
 import ./framing
-import ./grid { columns, rows }
+import ./grid { Cell, above, below, beside, columns, rows }
 import ./helpers { hidden_grains }
 import ./snow
 import ./stones
@@ -130,6 +130,50 @@ test "a storm leaves no dust inside the stones" {
   rest(edit world, 600)
   expect world.field.stones.in_pile() == stones.count - 6
   expect hidden_grains(world.field) == 0
+}
+
+// Whether a grain could get from a cell to open air that's beside or on top of a stone, going
+// through stones that aren't held, and no snow.
+fn has_way_out(world: World, from: Cell) -> Bool {
+  field = world.field
+  covering = field.stones.covering
+  held = world.hand.held_stone().map(id => stones.only(id)) else 0
+  var seen = Set<Cell>(), next: List<Cell> = [from]
+  while next.pop() is some(cell) {
+    if seen.has(cell) or field.snow.has(cell) or covering[cell] & ~held == 0 { continue }
+    seen.add(cell)
+    for near in [beside(cell, -1), beside(cell, 1), above(cell) else cell, below(cell) else cell] {
+      is_underneath = covering[above(near) else near] & covering[cell] != 0
+      if not (is_underneath or field.is_solid(near) or field.dust.room_in(near) == 0) {
+        return true
+      }
+
+      next.push(near)
+    }
+  }
+
+  false
+}
+
+test "however dust and stones are thrown together, no grain that has a way out stays hidden" {
+  set_time_limit(240s)
+  var world = World.new(1), rng = random.new(each(0..6))
+  for _ in 0..40 {
+    // All this is crowded about the join, in the air and inside the snow and the heaps.
+    from = vec2(F32(rng.between(-50, 50)), F32(rng.between(0, 120)))
+    to = vec2(F32(rng.between(-50, 50)), F32(rng.between(0, 120)))
+    tool = rng.choice([Tool.dust, :dust, :stone, :stone, :brush]) else :dust
+    drag(edit world, tool, from, to, steps: if tool is :dust { 200 } else { 5 })
+    if rng.below(12) == 0 { world.call_storm() }
+    pace = rng.below(9)
+    for _ in 0..rng.between(1, 120) { world.step(pace) }
+
+    dust = world.field.dust
+    expect dust.cells.sum() + dust.motes.size + dust.pouch == 40_000
+    for cell, grains in dust.cells {
+      if grains > 0 { expect not has_way_out(world, cell) }
+    }
+  }
 }
 
 test "a stone can be picked up and set down somewhere else" {
