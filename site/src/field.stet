@@ -16,6 +16,9 @@ pub fn Field.is_solid(self, cell: Cell) -> Bool {
   @snow.has(cell) or @stones.covers(cell)
 }
 
+// Whether a loose grain could come to a cell.
+pub fn Field.has_room(self, cell: Cell) -> Bool { not @is_solid(cell) and @dust.room_in(cell) > 0 }
+
 pub fn Field.casts_shade(self, cell: Cell) -> Bool {
   claim result == (@snow.cells[cell] > 0 or @stones.covering[cell] != 0 or @dust.cells[cell] >= 8)
 

@@ -54,22 +54,18 @@ fn fly(field: Field, take mote: Mote, gust: F32) -> Flight {
 // Whether a mote can be at a place, which may be in the sky above the grid.
 pub fn is_open(field: Field, at: Vec2) -> Bool {
   row = Row.of(whole(at.y)) else return at.y < 0
-  has_room(field, cell_at(whole(at.x), row))
+  field.has_room(cell_at(whole(at.x), row))
 }
 
 // The cell at a place. If that's buried, it's the first one above it that has room.
 fn room_at(field: Field, at: Vec2) -> Cell {
   var cell = cell_at(whole(at.x), whole(at.y).clamp(0, rows - 1))
-  while not has_room(field, cell) { cell = grid.above(cell) else break }
+  while not field.has_room(cell) { cell = grid.above(cell) else break }
   cell
 }
 
-fn has_room(field: Field, cell: Cell) -> Bool {
-  not field.is_solid(cell) and field.dust.room_in(cell) > 0
-}
-
 fn slide(edit field: Field, cell: Cell, edit dice: Dice) {
-  if below(cell) is some(under) and has_room(field, under) {
+  if below(cell) is some(under) and field.has_room(under) {
     field.dust.shift(cell, under, dust.capacity)
     return
   }

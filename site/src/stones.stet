@@ -15,7 +15,7 @@ pub type Stone {
   pub readonly shape: Shape,
   pub readonly probes: List<Vec2>,
   pub readonly pose: Pose? = none,
-  footprint: List<Cell> = [],
+  pub readonly footprint: List<Cell> = [],
 }
 
 // `covering` says which stones cover each cell.
@@ -52,6 +52,13 @@ pub fn Stones.covers(self, cell: Cell) -> Bool {
   }
 
   @covering[cell] != 0
+}
+
+// Whether a cell is covered, leaving out the stone that's in the hand.
+pub fn Stones.covers_without(self, cell: Cell, held: StoneId?) -> Bool {
+  claim result == any id in 0..count { held != id and @all[id].footprint.has(cell) }
+
+  @covering[cell] & ~(held.map(only) else 0) != 0
 }
 
 // Puts a stone somewhere on the field, or back in the pile if the pose is none.

@@ -1,6 +1,7 @@
 // The snowfield through its days. Nothing here uses the GPU, so it outlasts the loss of one.
 import ./carving
 import ./dice { Dice }
+import ./displacing
 import ./field { Field }
 import ./grid { cell_count }
 import ./hand { Hand, Pointer, Tool }
@@ -117,6 +118,7 @@ pub fn World.step(edit self, pace: Pace) {
   @hand.work(edit @field, edit @path, edit @dice)
   sliding.step(edit @field, edit @dice)
   toppling.step(edit @field, @hand.held_stone(), edit @dice)
+  displacing.step(edit @field, @hand.held_stone())
 }
 
 // Storm cloud holds back some of a step's sunshine.
