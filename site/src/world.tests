@@ -1,8 +1,10 @@
 import random
 import shading { Vec2, vec2 }
+import ./dust { Mote }
 import ./framing
 import ./grid { Cell, above, below, beside, columns, rows }
 import ./helpers { hidden_grains }
+import ./slab { Pose }
 import ./snow
 import ./stones
 
@@ -116,6 +118,41 @@ test "a stone that's carried through a heap leaves it as it was" {
   expect most_hidden > 1000 and world.field.dust == before
 }
 
+test "a stone that's carried through falling dust doesn't catch or lift any" {
+  var world = World { field: Field {}, dice: Dice(1) }
+  drag(edit world, :dust, vec2(320, 10), vec2(320, 10), steps: 30)
+  world.point(Pointer { at: vec2(320, 25), is_pressed: true }, :stone)
+  rest(edit world, 60)
+  expect world.field.dust.cells.sum() == 0 and world.field.dust.motes.all(mote => mote.at.y > 40)
+}
+
+// A blade that leans to the right from this column, over the bare bedrock.
+fn under_a_blade(foot: Int) -> World {
+  var field = Field {}
+  for k in 0..60 {
+    field.snow.lay(grid.cell_at(foot + k, rows - 1 - k), snow.full / 2)
+  }
+
+  World { field, dice: Dice(1) }
+}
+
+fn is_all_dust_under_the_blade(field: Field, foot: Int) -> Bool {
+  for cell, grains in field.dust.cells {
+    along = (grid.column_of(cell) - foot).floor_mod(columns)
+    if grains > 0 and not (rows - 1 - grid.row_of(cell) < along < 200) { return false }
+  }
+
+  field.dust.motes.is_empty()
+}
+
+test "a falling grain that a stone catches under a blade doesn't come out over the blade" {
+  var world = under_a_blade(100)
+  world.field.dust.throw(Mote { at: vec2(112, 186), velocity: Vec2.zero() })
+  world.field.stones.put(1, Pose { center: vec2(115, 182) })
+  rest(edit world, 200)
+  expect is_all_dust_under_the_blade(world.field, 100)
+}
+
 test "a storm leaves no dust inside the stones" {
   set_time_limit(240s)
   var world = World.new(1)
@@ -168,9 +205,9 @@ test "however dust and stones are thrown together, no grain that has a way out s
     pace = rng.below(9)
     for _ in 0..rng.between(1, 120) { world.step(pace) }
 
-    dust = world.field.dust
-    expect dust.cells.sum() + dust.motes.size + dust.pouch == 40_000
-    for cell, grains in dust.cells {
+    all = world.field.dust
+    expect all.cells.sum() + all.motes.size + all.pouch == 40_000
+    for cell, grains in all.cells {
       if grains > 0 { expect not has_way_out(world, cell) }
     }
   }
