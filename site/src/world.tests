@@ -153,6 +153,37 @@ test "a falling grain that a stone catches under a blade doesn't come out over t
   expect is_all_dust_under_the_blade(world.field, 100)
 }
 
+test "dust falls just as it would with no stone, wherever one is carried" {
+  var world = World { field: Field {}, dice: Dice(1) }, dice = Dice(u32(each(0..8)))
+  drag(edit world, :dust, vec2(-20, 10), vec2(20, 10), steps: 30)
+  var untouched = copy world
+  for _ in 0..120 {
+    at = vec2(dice.around(40), 60 + dice.around(60))
+    world.point(Pointer { at, is_pressed: true }, :stone)
+    world.step(0)
+    untouched.step(0)
+  }
+
+  expect world.hand.held_stone() == 0 and world.field.dust == untouched.field.dust
+}
+
+test "no stone gets dust through a thin blade, whether the dust is falling or has landed" {
+  set_time_limit(120s)
+  id = each(0..stones.count)
+  var world = under_a_blade(-20), dice = Dice(u32(id))
+  for _ in 0..400 {
+    along = 20 + dice.around(15)
+    at = vec2(along - 20, F32(rows) - 0.5 - dice.roll() * (along - 3))
+    world.field.dust.throw(Mote { at, velocity: Vec2.zero() })
+    world.field.dust.place(grid.cell_at(grid.whole(at.x), grid.whole(at.y)), 2)
+  }
+
+  pose = Pose { center: vec2(dice.around(10), 165), angle: dice.around(1) }
+  world.field.stones.put(id, pose.moved(Vec2.zero()))
+  rest(edit world, 200)
+  expect is_all_dust_under_the_blade(world.field, -20)
+}
+
 test "a storm leaves no dust inside the stones" {
   set_time_limit(240s)
   var world = World.new(1)
