@@ -29,14 +29,10 @@ pub fn step(edit field: Field, held: StoneId?) {
   }
 }
 
-fn is_hiding_place(field: Field, cell: Cell, held: StoneId?) -> Bool {
-  field.stones.covers_without(cell, held) and not field.snow.has(cell)
-}
-
 fn hidden_dust(field: Field, held: StoneId?) -> List<Cell> {
   field.stones.all.flat_map(
     stone => stone.footprint.filter(
-      cell => field.dust.cells[cell] > 0 and is_hiding_place(field, cell, held)
+      cell => field.dust.cells[cell] > 0 and field.is_hiding_place(cell, held)
     )
   )
 }
@@ -47,7 +43,7 @@ data Cluster { cells: List<Cell>, rim: List<Cell> }
 
 // Stones meet by their outlines, which can leave a cell of air or dust between two that touch.
 fn cluster_at(field: Field, start: Cell, held: StoneId?) -> Cluster {
-  claim every cell in result.cells { is_hiding_place(field, cell, held) }
+  claim every cell in result.cells { field.is_hiding_place(cell, held) }
 
   var cells = List<Cell>(), rim = List<Cell>()
   var seen = Set<Cell>(), next: List<Cell> = [start]
@@ -55,12 +51,12 @@ fn cluster_at(field: Field, start: Cell, held: StoneId?) -> Cluster {
     if seen.has(cell) { continue }
     seen.add(cell)
     around = [beside(cell, -1), beside(cell, 1), above(cell) else cell, below(cell) else cell]
-    if is_hiding_place(field, cell, held) {
+    if field.is_hiding_place(cell, held) {
       cells.push(cell)
       next.extend(around)
     } else if not field.is_solid(cell) {
       if is_beside_or_on_a_stone(field, cell) { rim.push(cell) }
-      next.extend(around.filter(near => is_hiding_place(field, near, held)))
+      next.extend(around.filter(near => field.is_hiding_place(near, held)))
     }
   }
 
@@ -78,7 +74,7 @@ fn is_beside_or_on_a_stone(field: Field, cell: Cell) -> Bool {
 // The grains fill the rim first. Once that's full, they push it up and aside, a layer at a time, so
 // a stone that's deep in a heap is emptied too.
 fn empty(edit field: Field, cluster: Cluster, held: StoneId?) {
-  proved require every cell in cluster.cells { is_hiding_place(field, cell, held) }
+  proved require every cell in cluster.cells { field.is_hiding_place(cell, held) }
   claim is_pushed_out(old field, field, held)
 
   var layer = cluster.rim, seen = Set.of(cluster.rim)
@@ -93,6 +89,17 @@ fn empty(edit field: Field, cluster: Cluster, held: StoneId?) {
 
     layer = next_layer(field, layer, edit seen)
   }
+}
+
+// The nearest room that a grain in a heap can get to, going up and aside.
+pub fn edge_of_heap(field: Field, from: Cell) -> Cell? {
+  var layer: List<Cell> = [from], seen = Set.of([from])
+  while not layer.is_empty() {
+    if nearest_room(field, from, layer) is some(cell) { return cell }
+    layer = next_layer(field, layer, edit seen)
+  }
+
+  none
 }
 
 fn nearest_room(field: Field, from: Cell, layer: [Cell]) -> Cell? {

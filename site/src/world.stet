@@ -116,7 +116,7 @@ pub fn World.step(edit self, pace: Pace) {
   journeys = carving.shine(edit @field, @sun(), edit @dice, haste: haste_at(pace, @overcast()))
   @traces.step(@field, journeys, @sun().power() * (1 - @overcast()))
   @hand.work(edit @field, edit @path, edit @dice)
-  sliding.step(edit @field, edit @dice)
+  sliding.step(edit @field, edit @dice, held: @hand.held_stone())
   toppling.step(edit @field, @hand.held_stone(), edit @dice)
   displacing.step(edit @field, @hand.held_stone())
 }
