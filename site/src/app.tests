@@ -204,6 +204,29 @@ test "dust is seen to fall from the pointer, and to heap up where it lands" {
   expect tab.texts(css(".dock small"))[0] == "89%"
 }
 
+test "a thin layer of dust shows along the top of a stone" {
+  set_time_limit(480s)
+  stones = World.new(1).field.stones
+  tab = open_page()
+  tab.click("Pause")
+  run_for(tab, 3s)
+  for middle in opening.stone_columns {
+    on_top = List.filled_by(16, k => {
+      var row = 0
+      while not stones.covers(cell_at(middle - 8 + k, row + 1)) { row += 1 }
+      vec2(F32(middle - 8 + k), F32(row)) + 0.5
+    })
+
+    look(tab)
+    clean = on_top.map(at => brightness(color_at(tab, at)))
+    for at in on_top { tap(tab, at - vec2(0, 5)) }
+    run_for(tab, 1s)
+    look(tab)
+    changes = List.filled_by(16, k => (brightness(color_at(tab, on_top[k])) - clean[k]).abs())
+    expect changes.count(change => change > 30) > 8
+  }
+}
+
 test "the ring in the sky and the sliders both set the sun's path" {
   set_time_limit(480s)
   tab = open_page()
