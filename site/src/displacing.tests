@@ -3,7 +3,6 @@ import ./dice { Dice }
 import ./grid { cell_at, rows }
 import ./helpers { add_block, hidden_grains }
 import ./slab { Pose }
-import ./snow
 import ./toppling
 
 // Puts a stone down, with this many grains in each of its cells.

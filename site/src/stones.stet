@@ -46,6 +46,8 @@ pub fn Stones.new() -> Stones {
 
 pub fn only(id: StoneId) -> StoneSet { 1 << id }
 
+pub fn set_of(stone: StoneId?) -> StoneSet { if stone is some(id) { only(id) } else { 0 } }
+
 pub fn Stones.covers(self, cell: Cell) -> Bool {
   claim result == any stone in @all {
     stone.pose is some(pose) and stone.shape.footprint(pose).has(cell)
@@ -58,7 +60,7 @@ pub fn Stones.covers(self, cell: Cell) -> Bool {
 pub fn Stones.covers_without(self, cell: Cell, held: StoneId?) -> Bool {
   claim result == any id in 0..count { held != id and @all[id].footprint.has(cell) }
 
-  @covering[cell] & ~(held.map(only) else 0) != 0
+  @covering[cell] & ~set_of(held) != 0
 }
 
 // Puts a stone somewhere on the field, or back in the pile if the pose is none.

@@ -3,7 +3,7 @@ import shading { Quad, Rgba, Vec2, direction, modulo, noise, rgb, saturate, smoo
 import ../dust { Mote }
 import ../grid { columns }
 import ../slab { Pose, Shape }
-import ../stones { Stones }
+import ../stones { StoneSet, Stones, only }
 import ./maps { Maps, read }
 import ./patterns { facet_at, rough }
 import ./sky { Sky }
@@ -41,8 +41,14 @@ pub fn mote_color(sky: Sky, uv: Vec2) -> Rgba {
 
 pub data Placed { shape: Shape, pose: Pose }
 
-pub fn placed(stones: Stones) -> List<Placed> {
-  stones.all.filter_map(stone => Placed { shape: stone.shape, pose: try stone.pose })
+pub fn placed(stones: Stones, wanted: StoneSet) -> List<Placed> {
+  var all = List<Placed>()
+  for id, stone in stones.all {
+    pose = stone.pose else continue
+    if wanted & only(id) != 0 { all.push(Placed { shape: stone.shape, pose }) }
+  }
+
+  all
 }
 
 pub fn Placed.quad(self) -> Quad {

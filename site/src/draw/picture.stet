@@ -3,10 +3,10 @@ import browser
 import gpu
 import graphics { Frame, RenderPass }
 import shading { Camera2d, black, transparent }
-import ../field { Field }
 import ../framing
 import ../hand { Tool }
 import ../snow
+import ../stones
 import ../world { World }
 import ./debris
 import ./film
@@ -26,13 +26,7 @@ pub fn draw(world: World, canvas: HTMLCanvasElement, camera: Camera2d, tool: Too
   scene = frame.render_to_texture(frame.width, frame.height, transparent, (edit pass) => {
     pass.camera = camera
     pass.fill(pixel => scenery.color_at(sky, pixel.position_2d()))
-    draw_cells(edit pass, maps, sky)
-    for lap in framing.laps(camera) {
-      pass.camera = lap
-      draw_debris(edit pass, world.field, maps, sky)
-      sparks.draw(edit pass, world.traces.all, maps, sky)
-    }
-
+    draw_field(edit pass, world, camera, maps, sky)
     pass.camera = camera
     weather.draw_flakes(edit pass, sky)
     guides.draw(edit pass, world, tool, sky)
@@ -52,28 +46,43 @@ pub fn draw(world: World, canvas: HTMLCanvasElement, camera: Camera2d, tool: Too
   }))
 }
 
-fn draw_cells(edit pass: RenderPass, maps: Maps, sky: Sky) {
+// A stone is drawn larger than its cells, so it goes under the dust, or it would hide a thin layer.
+// The one in the hand goes over it.
+fn draw_field(edit pass: RenderPass, world: World, camera: Camera2d, maps: Maps, sky: Sky) {
+  held = stones.set_of(world.hand.held_stone())
+  pass.camera = camera
   pass.fill_with_alpha(
     :alpha,
     pixel => ice.color_at(maps, sky, pixel.position_2d()) else transparent,
   )
+  for lap in framing.laps(camera) {
+    pass.camera = lap
+    draw_stones(edit pass, debris.placed(world.field.stones, ~held), maps, sky)
+  }
+
+  pass.camera = camera
   pass.fill_with_alpha(
     :alpha,
     pixel => debris.dust_at(maps, sky, pixel.position_2d()) else transparent,
   )
+  for lap in framing.laps(camera) {
+    pass.camera = lap
+    draw_stones(edit pass, debris.placed(world.field.stones, held), maps, sky)
+    pass.draw_quads(
+      gpu.Buffer.of(world.field.dust.motes),
+      :alpha,
+      mote => debris.mote_quad(mote),
+      (pixel, _) => debris.mote_color(sky, pixel.uv),
+    )
+    sparks.draw(edit pass, world.traces.all, maps, sky)
+  }
 }
 
-fn draw_debris(edit pass: RenderPass, field: Field, maps: Maps, sky: Sky) {
+fn draw_stones(edit pass: RenderPass, placed: [debris.Placed], maps: Maps, sky: Sky) {
   pass.draw_quads(
-    gpu.Buffer.of(debris.placed(field.stones)),
+    gpu.Buffer.of(placed),
     :alpha,
     stone => stone.quad(),
     (pixel, stone) => stone.color_at(maps, sky, pixel.position_2d()),
-  )
-  pass.draw_quads(
-    gpu.Buffer.of(field.dust.motes),
-    :alpha,
-    mote => debris.mote_quad(mote),
-    (pixel, _) => debris.mote_color(sky, pixel.uv),
   )
 }
