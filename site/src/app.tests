@@ -1,5 +1,5 @@
 import shading { Vec2, direction, vec2 }
-import test_tabs { BrowserTab, css, open_tab, role, wait }
+import test_tabs { BrowserTab, becomes_true, css, open_tab, role, wait }
 import ./framing
 import ./grid { cell_at, column_of, row_of, rows, whole }
 import ./hand { Pointer }
@@ -372,6 +372,31 @@ test "a storm hides the sun, fills the air with flakes and brings the snow back"
 fn white_pixels(tab: BrowserTab) -> Int {
   List.filled_by(150, k => color_at(tab, vec2(50 + F32(k), -55))).count(color => color.r > 150)
 }
+
+const too_high = "A stone was stacked too high, so it went back to the pile."
+
+test "when a storm lifts a stone off the top of a stack, the page says why and where it went" {
+  set_time_limit(480s)
+  tab = open_page()
+  tab.click("Hurry the days")
+  run_for(tab, 30s)
+  tab.click("Pause")
+  tab.click("Stone")
+  for _ in 0..8 {
+    tap(tab, vec2(320, -10))
+    run_for(tab, 2s)
+  }
+
+  expect tab.is_visible("Day 6") and pile(tab) == "6" and not tab.is_visible(too_high)
+  tab.click("Bring fresh snow")
+  tab.set_frame_rate(15)
+  expect becomes_true(14s, () => pile(tab) != "6")
+  expect tab.has_text(role(:status), "A storm") and tab.has_text(css("[aria-live]"), too_high)
+  run_for(tab, 4s)
+  expect tab.is_visible(too_high)
+}
+
+fn pile(tab: BrowserTab) -> Text { tab.texts(css(".dock small"))[1] }
 
 test "the sculpture outlasts the loss of the GPU" {
   set_time_limit(480s)
