@@ -109,6 +109,11 @@ fn marked(set: StoneSet, id: StoneId, is_covered: Bool) -> StoneSet {
   if is_covered { set | only(id) } else { set & ~only(id) }
 }
 
+// Some stone that was on the field is now in the pile.
+pub spec fn is_one_gone(before: Stones, after: Stones) -> Bool {
+  any id in 0..count { before.all[id].pose is not none and after.all[id].pose is none }
+}
+
 pub fn Stones.in_pile(self) -> Int { @all.count(stone => stone.pose is none) }
 
 pub fn Stones.next_in_pile(self) -> StoneId? {

@@ -8,6 +8,7 @@ import ./hand { Hand, Pointer, Tool }
 import ./opening
 import ./sliding
 import ./snow
+import ./stones
 import ./storm { Storm }
 import ./sun { Sun, SunPath }
 import ./toppling
@@ -22,12 +23,14 @@ const least_snow = snow.supply / 8
 // How fast the sun moves and carves. Dust and stones always move at their own speed.
 pub type Pace = Int where 0 <= it <= 8
 
+// `stacked_too_high` counts the times that a stone has gone back to the pile by itself.
 pub type World {
   pub readonly field: Field,
   pub path: SunPath = sun.usual_path,
   pub readonly steps: Int = steps_per_day / 6,
   pub readonly traces: Traces = Traces(),
   pub readonly hand: Hand = Hand(),
+  pub readonly stacked_too_high: Int = 0,
   storm: Storm? = none,
   dice: Dice,
 }
@@ -110,6 +113,13 @@ pub fn World.step(edit self, pace: Pace) {
   claim if @is_snowing() { old @is_storm_due() }
 
   claim @hand.accounts_for(old @field, @field)
+
+  // No stone leaves the field unannounced, except under the brush, and there's no false alarm.
+  claim if stones.is_one_gone(old @field.stones, @field.stones) {
+    @hand.grip is :brushing or @stacked_too_high > old @stacked_too_high
+  } else {
+    @stacked_too_high == old @stacked_too_high
+  }
 
   @steps += pace
   if pace > 0 { @follow_weather() }

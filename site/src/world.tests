@@ -318,6 +318,26 @@ fn step_watching_stones(edit world: World, pace: Pace) {
   }
 }
 
+test "each stone that a storm lifts off a stack is counted, and one that's brushed away isn't" {
+  set_time_limit(240s)
+  var world = World.new(1)
+  while world.day() < 6 { world.step(8) }
+  for _ in 0..8 {
+    drag(edit world, :stone, vec2(320, -10), vec2(320, -10))
+    rest(edit world, 120)
+  }
+
+  // The stack can be too high already.
+  drag(edit world, :brush, center_of(world, 1), center_of(world, 1))
+  before = world.stacked_too_high
+  expect world.field.stones.in_pile() == 7 + before
+
+  sit_out_a_storm(edit world)
+  expect world.stacked_too_high > before
+  expect world.field.stones.in_pile() == 7 + world.stacked_too_high
+  expect world.field.stones.all.count(stone => stone.pose is not none) == 9 - world.stacked_too_high
+}
+
 fn play(edit world: World, move: Move) {
   match move {
     :press(tool, x, y) => world.point(Pointer { at: vec2(F32(x), F32(y)), is_pressed: true }, tool)
