@@ -14,6 +14,9 @@ canvas:focus-visible { outline: none }
 
 .alert { position: fixed; inset: 45% auto auto 50%; translate: -50% }
 
+/* Notices lie over the deep snow, clear of the stones that they're about and of the controls. */
+.toasts { --toasts-inset: auto 1rem 28% auto }
+
 /* The words lie over the sky, and let presses through to it. */
 header {
   position: fixed; inset: 0 0 auto; display: flex; justify-content: space-between; gap: 0.7rem 2rem;

@@ -1,5 +1,6 @@
 // The page: a picture that fills the window, with the controls over it.
 import widgets/shortcuts { Command }
+import widgets/toasts
 import widgets/tooltips
 import ./controls { Dock, Heading, Ledger }
 import ./hand { Tool }
@@ -39,6 +40,7 @@ view Page() {
     <header><Heading/><Ledger/></header>
     if session.has_gpu == false { <p class="alert">"This page needs WebGPU."</p> }
     <Dock/>
+    <toasts.ToastList/>
     <tooltips.Tooltips/>
   </main>
 }

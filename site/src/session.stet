@@ -3,6 +3,7 @@ import browser
 import gpu
 import graphics
 import shading { Camera2d, Vec2, saturate }
+import widgets/toasts
 import ./draw/picture
 import ./framing
 import ./hand { Pointer, Tool }
@@ -73,9 +74,14 @@ task play {
     @readout = Readout.of(world)
     if @has_gpu != true { continue }
 
+    announced = world.stacked_too_high
     while unspent >= step_seconds {
       world.step(@pace)
       unspent -= step_seconds
+    }
+
+    for _ in announced..world.stacked_too_high {
+      toasts.show("A stone was stacked too high, so it went back to the pile.", duration: 6s)
     }
 
     // The time starts again each hour, since shaders can't count finely for longer.

@@ -46,7 +46,9 @@ pub fn Stones.new() -> Stones {
 
 pub fn only(id: StoneId) -> StoneSet { 1 << id }
 
-pub fn set_of(stone: StoneId?) -> StoneSet { if stone is some(id) { only(id) } else { 0 } }
+pub fn set_of(stone: StoneId?) -> StoneSet {
+  if stone is some(id) { only(id) } else { 0 }
+}
 
 pub fn Stones.covers(self, cell: Cell) -> Bool {
   claim result == any stone in @all {
@@ -111,7 +113,9 @@ fn marked(set: StoneSet, id: StoneId, is_covered: Bool) -> StoneSet {
 
 // Some stone that was on the field is now in the pile.
 pub spec fn is_one_gone(before: Stones, after: Stones) -> Bool {
-  any id in 0..count { before.all[id].pose is not none and after.all[id].pose is none }
+  any id in 0..count {
+    before.all[id].pose is not none and after.all[id].pose is none
+  }
 }
 
 pub fn Stones.in_pile(self) -> Int { @all.count(stone => stone.pose is none) }

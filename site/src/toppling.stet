@@ -23,8 +23,9 @@ const firm: F32 = 0.6
 const slides: [F32; 5] = [0, -0.3, 0.3, -0.9, 0.9]
 const turns: [F32; 3] = [0, -0.02, 0.02]
 
-// The stone that the viewer is holding stays where it is.
-pub fn step(edit field: Field, held: StoneId?, edit dice: Dice) {
+// The stone that the viewer is holding stays where it is. Returns how many went back to the pile.
+pub fn step(edit field: Field, held: StoneId?, edit dice: Dice) -> ignorable Size {
+  claim (result > 0) == stones.is_one_gone(old field.stones, field.stones)
   claim identical(field, Field { ..old field, stones: field.stones })
   claim every id in 0..stones.count {
     if held == id or (old field.stones.all)[id].pose is none {
@@ -32,6 +33,7 @@ pub fn step(edit field: Field, held: StoneId?, edit dice: Dice) {
     }
   }
 
+  var returned: Size = 0
   for id in 0..stones.count {
     pose = field.stones.all[id].pose else continue
 
@@ -43,10 +45,13 @@ pub fn step(edit field: Field, held: StoneId?, edit dice: Dice) {
     // pile.
     if next.center.y < field.stones.all[id].shape.reach(next.angle).y {
       field.stones.put(id, none)
+      returned += 1
     } else if next != pose {
       field.stones.put(id, next)
     }
   }
+
+  returned
 }
 
 fn next_pose(field: Field, id: StoneId, pose: Pose) -> Pose? {

@@ -127,7 +127,7 @@ pub fn World.step(edit self, pace: Pace) {
   @traces.step(@field, journeys, @sun().power() * (1 - @overcast()))
   @hand.work(edit @field, edit @path, edit @dice)
   sliding.step(edit @field, edit @dice, held: @hand.held_stone())
-  toppling.step(edit @field, @hand.held_stone(), edit @dice)
+  @stacked_too_high += toppling.step(edit @field, @hand.held_stone(), edit @dice)
   displacing.step(edit @field, @hand.held_stone())
 }
 
