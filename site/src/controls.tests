@@ -1,7 +1,49 @@
+import codec
+import colors
+import palette
+import test_tabs { BrowserTab, TestColor, css }
+import ./looking { look, open_page, run_for }
+
 test "the hint says so when the chosen tool has run out" {
   empty = Readout { dust_left: 0, stones_left: 0 }
   expect hint(:dust, empty).contains("pouch is empty")
     and hint(:stone, empty).contains("Every stone")
   expect hint(:dust, Readout { ..empty, dust_left: 1 }).contains("Sweep dust")
   expect hint(:stone, Readout { ..empty, stones_left: 1 }).contains("set down a stone")
+}
+
+const style_sheet: [u8] = embed "../style.css"
+
+// The channels of the color that follows these words in the style sheet.
+fn styled(words: Str) -> List<u8> {
+  rest = style_sheet.cut_bytes("{words} #").1 else panic("The style sheet has no such color.")
+  digits = rest[..rest.find_where(c => c.to_digit(16) is none) else rest.size]
+  codec.from_hex(digits) else panic("That isn't a color.")
+}
+
+// The least contrast of any of the header's words, where the picture behind has this color.
+fn least_contrast(tab: BrowserTab, picture: TestColor) -> F64 {
+  var behind = [picture.r, picture.g, picture.b]
+  if tab.count(css("header.stormy")) == 1 {
+    backing = styled("--backing:")
+    for k in 0..3 {
+      behind[k] += (Int(backing[k]) - behind[k]) * backing[3] / 255
+    }
+  }
+
+  ground = colors.rgb(u8(behind[0]), u8(behind[1]), u8(behind[2]))
+  inks = ["--pale:", "--faint:", "--gold:", ".water \{ color:"].map(styled)
+  inks.map(ink => palette.contrast(colors.rgb(ink[0], ink[1], ink[2]), ground)).min() else 0.0
+}
+
+test "the hint and the counts can be read against a storm's cloud" with test_tabs {
+  set_time_limit(480s)
+  tab = open_page()
+  tab.click("Bring fresh snow")
+  run_for(tab, 3s)
+  look(tab)
+  for box in tab.bounding_boxes(css("header p, header li")) {
+    cloud = tab.color_at(css("canvas"), box.x + 10.0, box.y + 8.0)
+    expect least_contrast(tab, cloud) > 4.5
+  }
 }
