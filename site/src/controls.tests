@@ -47,3 +47,19 @@ test "the hint and the counts can be read against a storm's cloud" with test_tab
     expect least_contrast(tab, cloud) > 4.5
   }
 }
+
+test "from a storm's start to its end, the words could be read even over pure white"
+    with test_tabs {
+  set_time_limit(480s)
+  tab = open_page()
+  tab.click("Bring fresh snow")
+  run_for(tab, 100ms)
+  var looks = 0
+  while tab.attribute("Bring fresh snow", "aria-pressed") == "true" {
+    expect least_contrast(tab, TestColor { r: 255, g: 255, b: 255 }) > 4.5
+    run_for(tab, 500ms)
+    looks += 1
+  }
+
+  expect looks >= 28 and tab.count(css("header.stormy")) == 0
+}
