@@ -1,7 +1,7 @@
 @import "stet/look";
 @palette { color: #ffd27a; gray: cool }
 
-:root { --gold: #ffd27a; --pale: #e4f0ff; --faint: #b4cdee; --radius: 0.7rem }
+:root { --gold: #ffd27a; --pale: #e4f0ff; --faint: #b4cdee; --backing: #071433d9; --radius: 0.7rem }
 html, body { margin: 0; height: 100%; overflow: hidden; background: #0d2552 }
 main { color: var(--pale); user-select: none; -webkit-user-select: none }
 canvas { position: fixed; inset: 0; width: 100%; height: 100%; touch-action: none; cursor: crosshair }
@@ -25,6 +25,10 @@ header {
 h1, h2 { margin: 0; font-family: "Iowan Old Style", Palatino, Georgia, serif; font-weight: 400; color: inherit }
 h1 { font-size: 1.5rem; letter-spacing: 0.01em }
 header hgroup p { margin: 0.2rem 0 0; max-width: 19rem; font-size: 0.85rem; color: var(--faint) }
+
+/* A storm's cloud and flakes are pale, so the words get a backing, well before those arrive. */
+header > * { height: fit-content; border-radius: 0.3rem; transition: background 0.3s, box-shadow 0.3s }
+header.stormy > * { background: var(--backing); box-shadow: 0 0 0 0.35rem var(--backing) }
 
 .ledger { flex: none; width: 15.5rem; font-variant-numeric: tabular-nums }
 .ledger h2 { font-size: 1.15rem; text-align: right }

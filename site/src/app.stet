@@ -37,7 +37,7 @@ view Page() {
     }
   >
     <Picture/>
-    <header><Heading/><Ledger/></header>
+    <header class.stormy={session.readout.is_snowing}><Heading/><Ledger/></header>
     if session.has_gpu == false { <p class="alert">"This page needs WebGPU."</p> }
     <Dock/>
     <toasts.ToastList/>
