@@ -17,6 +17,11 @@ pub fn camera(aspect: F32) -> Camera2d {
   }
 }
 
+// The camera for a field that's been slid this many columns to the left. The sky keeps the first one.
+pub fn panned(fixed: Camera2d, pan: F32) -> Camera2d {
+  Camera2d { ..fixed, top_left: fixed.top_left + vec2(pan, 0) }
+}
+
 // The field's ends are joined, so a wide window shows it more than once. This is the camera again
 // for each lap of it, and one more on each side, for whatever sticks out past an end.
 pub fn laps(shown: Camera2d) -> List<Camera2d> {

@@ -12,8 +12,9 @@ import ./sun { SunPath }
 
 pub type Tool = dust | stone | brush
 
-// `at` is a place in the world.
-pub data Pointer { at: Vec2, is_pressed: Bool }
+// `at` is a place against the sky, which stays put. The field has been slid `pan` columns to the left
+// under it.
+pub data Pointer { at: Vec2, is_pressed: Bool, pan: F32 = 0 }
 
 // What a press has taken hold of, which lasts until it's let go. `offset` goes from the pointer to
 // the stone's center.
@@ -23,8 +24,8 @@ pub const brush_radius: F32 = 9
 pub const noon_radius: F32 = 14
 const grains_per_step = 7
 
-// `at` is where the pointer was last seen.
-pub type Hand { pub readonly grip: Grip = :open, pub readonly at: Vec2? = none }
+// `at` and `pan` are the pointer's, when it was last seen.
+pub type Hand { pub readonly grip: Grip = :open, pub readonly at: Vec2? = none, pan: F32 = 0 }
 
 pub fn Hand.new() -> Hand { Hand {} }
 
@@ -33,18 +34,19 @@ pub fn Hand.held_stone(self) -> StoneId? {
 }
 
 pub fn Hand.follow(edit self, pointer: Pointer?, tool: Tool, field: Field, path: SunPath) {
-  @at = pointer?.at
+  (@at, @pan) = (pointer?.at, pointer?.pan else 0)
   if pointer is some(seen) and seen.is_pressed {
-    if @grip is :open { @grip = take_hold(seen.at, tool, field, path) }
+    if @grip is :open { @grip = take_hold(seen, tool, field, path) }
   } else {
     @grip = :open
   }
 }
 
 // Any tool can drag the sun's noon, and any but the brush can move a stone.
-fn take_hold(at: Vec2, tool: Tool, field: Field, path: SunPath) -> Grip {
-  if (at - framing.origin - path.noon()).length() < noon_radius { return :noon }
+fn take_hold(pointer: Pointer, tool: Tool, field: Field, path: SunPath) -> Grip {
+  if (pointer.at - framing.origin - path.noon()).length() < noon_radius { return :noon }
   if tool is :brush { return :brushing }
+  at = pointer.at + vec2(pointer.pan, 0)
   if field.stones.near(at, 1) is some(id) and field.stones.all[id].pose is some(pose) {
     return :stone(id, -pose.to_local(at).rotate(direction(pose.angle)))
   }
@@ -74,12 +76,13 @@ pub fn Hand.work(self, edit field: Field, edit path: SunPath, edit dice: Dice) {
     field.stones.all[id].pose is not none or (old field.stones.all)[id].pose is none
   }
 
-  at = @at else return
+  in_sky = @at else return
+  at = in_sky + vec2(@pan, 0)
   match @grip {
     :pouring => pour(edit field, at, edit dice)
     :brushing => brush(edit field, at)
     :stone(id, offset) => carry(edit field, id, at + offset)
-    :noon => path = SunPath.through(at - framing.origin)
+    :noon => path = SunPath.through(in_sky - framing.origin)
     :open | :nothing => {}
   }
 }

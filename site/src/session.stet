@@ -2,11 +2,12 @@
 import browser
 import gpu
 import graphics
-import shading { Camera2d, Vec2, saturate }
+import shading { Camera2d, Vec2 }
 import widgets/toasts
 import ./draw/picture
 import ./framing
-import ./hand { Pointer, Tool }
+import ./hand { Tool }
+import ./panning { Panning }
 import ./readout { Readout }
 import ./world { Pace, World }
 
@@ -14,8 +15,14 @@ const step_seconds = 1.0 / 60.0
 const fast_pace = 4
 
 // The world belongs to the loop, so the controls leave orders for it. `uv` runs from (0, 0) to
-// (1, 1) across the window.
-pub type Order = point(uv: Vec2, is_pressed: Bool) | leave | lean(F32) | breadth(F32) | storm
+// (1, 1) across the window, and `slide` looks further right by a share of its width.
+pub type Order =
+  | point(uv: Vec2, is_pressed: Bool)
+  | leave
+  | slide(F32)
+  | lean(F32)
+  | breadth(F32)
+  | storm
 
 pub var has_gpu: Bool? = none
 pub var tool = Tool.dust
@@ -59,7 +66,7 @@ task play {
   // The rules are proved of one world's steps, so it's never swapped for a new one.
   claim World.new.calls.size <= 1
 
-  var world = World.new(1)
+  var world = World.new(1), pan = Panning()
   var last_frame = await Window.next_frame(), unspent = step_seconds / 4.0
   loop {
     now = await Window.next_frame()
@@ -70,7 +77,7 @@ task play {
     canvas = @screen else continue
     graphics.resize_to_display(canvas, most_pixels: 2_200_000)
     camera = framing.camera(F32(max(canvas.width, 1)) / F32(max(canvas.height, 1)))
-    for next in replace(edit @orders, []) { obey(edit world, next, @tool, camera) }
+    for next in replace(edit @orders, []) { obey(edit world, edit pan, next, @tool, camera) }
     @readout = Readout.of(world)
     if @has_gpu != true { continue }
 
@@ -85,19 +92,30 @@ task play {
     }
 
     // The time starts again each hour, since shaders can't count finely for longer.
-    picture.draw(world, canvas, camera, @tool, F32((now / 1000.0).floor_mod(3600)))
+    picture.draw(world, canvas, camera, pan.offset, @tool, F32((now / 1000.0).floor_mod(3600)))
   }
 }
 
-fn obey(edit world: World, next: Order, held: Tool, camera: Camera2d) {
+fn obey(edit world: World, edit pan: Panning, next: Order, held: Tool, camera: Camera2d) {
+  // Sliding the picture changes nothing in the world, unless a tool is being pressed meanwhile.
+  claim if next is :point(_, _) | :slide(_) and pan.press is not :for_tool {
+    world.is_untouched_since(old world) and world.hand.grip is :open
+  }
+
   match next {
     :point(uv, is_pressed) => {
-      // A drag can go past the window's edge, but what's left out there would be out of reach.
-      at = framing.place_of(camera, uv.map(saturate))
-      world.point(Pointer { at, is_pressed }, held)
+      pan.follow(uv, is_pressed, camera)
+      world.point(pan.pointer(camera), held)
+    }
+    :slide(share) => {
+      pan.slide(share, camera)
+      world.point(pan.pointer(camera), held)
+    }
+    :leave => {
+      pan.leave()
+      world.point(none, held)
     }
     :storm => world.call_storm()
-    :leave => world.point(none, held)
     :lean(lean) => world.path.lean = lean
     :breadth(breadth) => world.path.breadth = breadth
   }

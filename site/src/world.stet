@@ -78,11 +78,17 @@ fn World.follow_weather(edit self) {
   }
 }
 
+// Nothing but the hand has changed, not even the dice.
+pub spec fn World.is_untouched_since(self, before: World) -> Bool {
+  identical(self, World { ..before, hand: @hand })
+}
+
 // The pointer is none when it's off the picture. A press acts at once, so that a quick tap counts.
 pub fn World.point(edit self, pointer: Pointer?, tool: Tool) {
   // Pointing never brings a storm, and only the hand's grip moves dust or stones in or out.
   claim @is_snowing() == old @is_snowing()
   claim @hand.accounts_for(old @field, @field)
+  claim pointer?.is_pressed == true or @is_untouched_since(old self)
 
   was_open = @hand.grip is :open
   @hand.follow(pointer, tool, @field, @path)

@@ -19,14 +19,14 @@ import ./sparks
 import ./tarn
 import ./weather
 
-pub fn draw(world: World, canvas: HTMLCanvasElement, camera: Camera2d, tool: Tool, time: F32) {
+pub fn draw(world: World, canvas: HTMLCanvasElement, camera: Camera2d, pan: F32, tool: Tool, time: F32) {
   var frame = Frame.new(canvas)
   sky = Sky.new(world, time, camera, camera.size.y / F32(frame.height))
   maps = Maps.new(edit frame, world.field, sky)
   scene = frame.render_to_texture(frame.width, frame.height, transparent, (edit pass) => {
     pass.camera = camera
     pass.fill(pixel => scenery.color_at(sky, pixel.position_2d()))
-    draw_field(edit pass, world, camera, maps, sky)
+    draw_field(edit pass, world, framing.panned(camera, pan), maps, sky)
     pass.camera = camera
     weather.draw_flakes(edit pass, sky)
     guides.draw(edit pass, world, tool, sky)
