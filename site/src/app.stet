@@ -35,6 +35,7 @@ view Page() {
     on.keydown={
       if not event.repeat and @listener.press(event, commands) is some(chosen) { run(chosen) }
     }
+    on.wheel={surface.turn_wheel(event)}
   >
     <Picture/>
     <header class.stormy={session.readout.is_snowing}><Heading/><Ledger/></header>

@@ -4,7 +4,7 @@ import ./framing
 import ./grid { cell_at, column_of, row_of, rows, whole }
 import ./hand { Pointer }
 import ./looking {
-  brightness, color_at, great_width, is_blue, is_brown, is_gold, look, open_page, point_at, run_for,
+  brightness, color_at, great_width, is_blue, is_brown, is_gold, look, open_page, pile, point_at, run_for,
   tap,
 }
 import ./opening
@@ -395,8 +395,6 @@ test "when a storm lifts a stone off the top of a stack, the page says why and w
   run_for(tab, 4s)
   expect tab.is_visible(too_high)
 }
-
-fn pile(tab: BrowserTab) -> Text { tab.texts(css(".dock small"))[1] }
 
 test "the sculpture outlasts the loss of the GPU" {
   set_time_limit(480s)

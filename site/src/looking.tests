@@ -55,6 +55,8 @@ pub fn tap(tab: BrowserTab, place: Vec2) {
   wait(50ms)
 }
 
+pub fn pile(tab: BrowserTab) -> Text { tab.texts(css(".dock small"))[1] }
+
 pub fn brightness(color: TestColor) -> Int { Int(color.r) + color.g + color.b }
 
 // Anything from deep ice to the pale crust.

@@ -1,9 +1,25 @@
 // The canvas, and the two ways to work on it: with a pointer, or with the arrows and the space bar.
 import browser
 import shading { vec2 }
+import extra/gestures
 import ./session
 
 type Presser = pointer(Int) | space_bar
+
+pub fn turn_wheel(event: PointerEvent) {
+  share = slide_for(event) else return
+  event.prevent_default()
+  session.order(:slide(share))
+}
+
+// The wheel slides the picture whichever way it's turned. With Ctrl or Command, which is also how a
+// trackpad's pinch arrives, it's left for the browser to zoom.
+fn slide_for(turn: PointerEvent) -> F32? {
+  if turn.ctrl or turn.meta { return none }
+  motion = gestures.wheel(turn)
+  pixels = if motion.dx.abs() > motion.dy.abs() { motion.dx } else { motion.dy }
+  F32(-pixels / max(turn.width, 1.0))
+}
 
 pub view Picture() {
   // Only the finger, button or key that pressed first is followed.
@@ -36,11 +52,20 @@ pub view Picture() {
     session.order(:point(vec2(F32(@across), F32(@down)) / 100, @pressed is not none))
   }
 
+  // At the window's edge the mark stays, and the picture slides instead.
+  fn move_across(step: Int) {
+    if 0 <= @across + step <= 100 {
+      @across += step
+    } else {
+      session.order(:slide(F32(step) / 100))
+    }
+  }
+
   fn press_key(event: KeyEvent) {
     if @pressed is some(:pointer(_)) or event.ctrl or event.alt or event.meta { return }
     match event.key {
-      "ArrowLeft" => @across = max(@across - 1, 0)
-      "ArrowRight" => @across = min(@across + 1, 100)
+      "ArrowLeft" => move_across(-1)
+      "ArrowRight" => move_across(1)
       "ArrowUp" => @down = max(@down - 1, 0)
       "ArrowDown" => @down = min(@down + 1, 100)
       " " => @pressed = :space_bar
@@ -81,6 +106,8 @@ pub view Picture() {
   ></canvas>
   if @is_aiming {
     <div class="aim" style.left="{@across}%" style.top="{@down}%"></div>
-    <p class="aim-help">"The arrows move the mark. Hold the space bar to press there."</p>
+    <p class="aim-help">
+      "The arrows move the mark, and slide the field at either edge. Hold the space bar to press there."
+    </p>
   }
 }

@@ -1,0 +1,96 @@
+import test_tabs { BrowserTab, css, open_blank_tab, wait }
+import ./looking { brightness, is_blue, is_brown, look, open_page, pile, run_for, tap }
+
+with test_tabs
+
+// A paused page on an upright phone.
+fn open_phone() -> BrowserTab {
+  tab = open_blank_tab()
+  tab.add_gpu()
+  tab.add_touch_screen()
+  tab.resize(390, 780)
+  tab.visit("/")
+  tab.set_gpu_drawing(false)
+  tab.press("p")
+  wait(50ms)
+  tab
+}
+
+// The brightness of every sixth pixel in some rows of a phone's picture.
+fn shades(tab: BrowserTab, heights: [F64]) -> List<Int> {
+  heights.flat_map(
+    y => List.filled_by(65, k => brightness(tab.color_at(css("canvas"), F64(k * 6), y)))
+  )
+}
+
+test "a finger slides the far stone to the middle of a phone, and the sun and its ring stay put" {
+  set_time_limit(480s)
+  (tab, canvas) = (open_phone(), css("canvas"))
+  look(tab)
+  sky = shades(tab, [207.0, 283.0])
+  expect is_blue(tab.color_at(canvas, 195.0, 352.0))
+
+  tab.finger_down(canvas, 330.0, 615.0)
+  tab.finger_move(canvas, 62.0, 615.0)
+  tab.finger_up()
+  look(tab)
+  expect is_brown(tab.color_at(canvas, 195.0, 352.0)) and shades(tab, [207.0, 283.0]) == sky
+  expect tab.texts(css(".dock small")) == ["92%", "14"]
+
+  tab.tap("Brush")
+  tab.finger_down(canvas, 195.0, 352.0)
+  tab.finger_up()
+  wait(50ms)
+  expect pile(tab) == "15"
+}
+
+test "the keys alone can reach the far stone and brush it, going either way" {
+  set_time_limit(480s)
+  tab = open_phone()
+
+  // Each press is 2.3 columns, and the first fifty take the mark to the edge.
+  (key, presses) = each(("right", 69), ("left", 210))
+  tab.press("3")
+  tab.press("tab")
+  for _ in 0..16 { tab.press("down") }
+  for _ in 0..presses { tab.press(key) }
+  tab.press("space")
+  wait(50ms)
+  expect pile(tab) == "15"
+}
+
+test "the wheel and a trackpad slide the picture, in a storm and over the controls too" {
+  set_time_limit(480s)
+  tab = open_page()
+  tab.click("Bring fresh snow")
+  tab.click("Brush")
+  tab.scroll_by(css("canvas"), 158.0, 0.0)
+  tap(tab, vec2(320, 50))
+  expect pile(tab) == "15"
+
+  tab.scroll_by("Brush", 0.0, -232.0)
+  tap(tab, vec2(320, 50))
+  expect pile(tab) == "16"
+}
+
+// A test's tab can't turn the wheel with a key held.
+test "the wheel is left for the browser to zoom while Ctrl or Command is held" {
+  turn = PointerEvent { dy: 100.0, width: 400.0 }
+  expect slide_for(turn) == 0.25
+  expect slide_for(PointerEvent { ..turn, ctrl: true }) is none
+  expect slide_for(PointerEvent { ..turn, meta: true }) is none
+}
+
+test "after a lap either way, or 200 of them, the picture is as it was" {
+  set_time_limit(480s)
+  tab = open_phone()
+  run_for(tab, 3s)
+  look(tab)
+  heights = [355.0, 400.0, 440.0]
+  before = shades(tab, heights)
+  for laps in [1.0, -2.0, 200.0] {
+    tab.scroll_by(css("canvas"), laps * 640.0 * 390.0 / 230.0, 0.0)
+    look(tab)
+    for k, shade in shades(tab, heights) { expect (shade - before[k]).abs() < 25 }
+  }
+}
