@@ -94,3 +94,15 @@ test "after a lap either way, or 200 of them, the picture is as it was" {
     for k, shade in shades(tab, heights) { expect (shade - before[k]).abs() < 25 }
   }
 }
+
+test "the ice's grain moves with the field, and doesn't jump when the pan drops a lap" {
+  set_time_limit(480s)
+  tab = open_phone()
+  run_for(tab, 3s)
+  look(tab)
+  before = shades(tab, [520.0])
+  tab.scroll_by(css("canvas"), -6.0, 0.0)
+  look(tab)
+  after = shades(tab, [520.0])
+  for k in 1..after.size { expect (after[k] - before[k - 1]).abs() < 6 }
+}

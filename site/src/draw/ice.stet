@@ -1,7 +1,7 @@
 // The snow, which is drawn as old, glassy ice: blue in its depths, and gold where the sun is on it.
 import shading { Rgb, Rgba, Vec2, direction, exp, rgb, saturate, sin, smoothstep, vec2 }
 import ./maps { Maps, ground, outline, read }
-import ./patterns { Facet, facet_at, rough, speck_near }
+import ./patterns { Facet, joined, lap, repeating_facet_at, rough, speck_near }
 import ./sky { Sky }
 
 // Facets are this many cells across and down.
@@ -12,7 +12,7 @@ pub fn color_at(maps: Maps, sky: Sky, at: Vec2) -> Rgba? {
   coverage = sky.coverage(max((outline - fill) * 2.5, at.y - ground))
   if coverage == 0 { return none }
 
-  facet = facet_at(at / facet_size)
+  facet = repeating_facet_at(at / facet_size, lap / facet_size.x)
   blurs = read(maps.blurs, at)
   thinness = saturate((1 - blurs.g) * 1.6)
   facing = facing_at(maps, at) + direction(facet.tone * 40) * 0.25
@@ -60,8 +60,11 @@ fn shafts(maps: Maps, sky: Sky, at: Vec2) -> F32 {
 
 // Each year's snow left a band, and the lowest have been pressed into dark ice.
 fn body_color(at: Vec2, facet: Facet, thinness: F32, facing: Vec2) -> Rgb {
-  layer = at.y + (rough(at * vec2(0.012, 0.02)) - 0.5) * 9 + facet.tone * 1.2
-  bands = rough(vec2(at.x * 0.003, layer * 0.17))
+  bands = joined(at.x, x => {
+    layer = at.y + (rough(vec2(x * 0.012, at.y * 0.02)) - 0.5) * 9 + facet.tone * 1.2
+    rough(vec2(x * 0.003, layer * 0.17))
+  })
+
   deep = rgb(0.035, 0.17, 0.5).mix(rgb(0.005, 0.04, 0.19), smoothstep(70, 190, at.y))
   turned = smoothstep(-0.8, 0.8, facing.x * 0.7 - facing.y)
   carved = rgb(0.04, 0.17, 0.62).mix(rgb(0.26, 0.56, 1.05), turned)

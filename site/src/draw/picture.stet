@@ -13,6 +13,7 @@ import ./film
 import ./guides
 import ./ice
 import ./maps { Maps, ground }
+import ./patterns { in_first_lap }
 import ./scenery
 import ./sky { Sky }
 import ./sparks
@@ -37,7 +38,7 @@ pub fn draw(world: World, canvas: HTMLCanvasElement, camera: Camera2d, pan: F32,
   frame.render_to_screen(black, (edit pass) => pass.fill(pixel => {
     at = framing.place_of(camera, pixel.uv)
     light = if at.y > ground {
-      tarn.color_at(scene, sky, meltwater, at)
+      tarn.color_at(scene, sky, meltwater, pan, at)
     } else {
       scene.sample(pixel.uv).rgb()
     }
@@ -53,7 +54,7 @@ fn draw_field(edit pass: RenderPass, world: World, camera: Camera2d, maps: Maps,
   pass.camera = camera
   pass.fill_with_alpha(
     :alpha,
-    pixel => ice.color_at(maps, sky, pixel.position_2d()) else transparent,
+    pixel => ice.color_at(maps, sky, in_first_lap(pixel.position_2d())) else transparent,
   )
   for lap in framing.laps(camera) {
     pass.camera = lap
@@ -63,7 +64,7 @@ fn draw_field(edit pass: RenderPass, world: World, camera: Camera2d, maps: Maps,
   pass.camera = camera
   pass.fill_with_alpha(
     :alpha,
-    pixel => debris.dust_at(maps, sky, pixel.position_2d()) else transparent,
+    pixel => debris.dust_at(maps, sky, in_first_lap(pixel.position_2d())) else transparent,
   )
   for lap in framing.laps(camera) {
     pass.camera = lap

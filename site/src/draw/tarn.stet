@@ -3,24 +3,28 @@ import graphics { Texture }
 import shading { Rgb, Vec2, exp, mix, noise, rgb, saturate, smoothstep, sqrt, vec2 }
 import ../framing
 import ./maps { ground }
-import ./patterns { facet_at, rough }
+import ./patterns { facet_at, in_first_lap, joined, rough }
 import ./sky { Sky }
 
 // The mirror image is squeezed, so that a strip of water has room for the blades.
 const foreshortening: F32 = 3
 
 // `meltwater` is the share of all the snow that has run off as water.
-pub fn color_at(scene: Texture, sky: Sky, meltwater: F32, at: Vec2) -> Rgb {
+pub fn color_at(scene: Texture, sky: Sky, meltwater: F32, pan: F32, at: Vec2) -> Rgb {
   out = max(at.y - ground, 0)
 
-  // The ground is seen from a low angle, so whatever is nearer looks larger.
+  // The ground is seen from a low angle, so whatever is nearer looks larger, and slides faster.
   nearness = 1 + out / 45
-  on_ground = vec2((at.x - framing.origin.x) / nearness, shading.ln(nearness) * 150)
+  middle = framing.origin.x
+  place = in_first_lap(vec2((at.x - middle) / nearness + middle + pan, shading.ln(nearness) * 150))
+  on_ground = place - vec2(middle, 0)
   pebble = facet_at(on_ground / 2.6)
-  land = rough(on_ground / vec2(60, 26)) + smoothstep(5, 0, out) * 0.3 + (pebble.tone - 0.5) * 0.07
+  swell = joined(place.x, x => rough(vec2(x - middle, place.y) / vec2(60, 26)))
+  land = swell + smoothstep(5, 0, out) * 0.3 + (pebble.tone - 0.5) * 0.07
   depth = mix(0.36, 0.95, sqrt(meltwater)) - land
 
-  ripple = noise(on_ground * vec2(0.07, 0.55) + vec2(sky.time * 0.25, -sky.time * 0.7)) - 0.5
+  drift = vec2(sky.time * 0.25, -sky.time * 0.7)
+  ripple = joined(place.x, x => noise(vec2(x - middle, place.y) * vec2(0.07, 0.55) + drift)) - 0.5
   mirrored = vec2(at.x + ripple * (0.8 + out * 0.07), ground - out * foreshortening + ripple * 3)
   reflection = scene.sample(framing.uv_of(sky.camera, mirrored)).rgb()
   water = reflection * rgb(0.42, 0.5, 0.6) * (0.9 + ripple * 0.4) * exp(-out / 90)
