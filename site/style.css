@@ -5,12 +5,21 @@
 html, body { margin: 0; height: 100%; overflow: hidden; background: #0d2552 }
 main { color: var(--pale); user-select: none; -webkit-user-select: none }
 canvas { position: fixed; inset: 0; width: 100%; height: 100%; touch-action: none; cursor: crosshair }
+canvas.slidable { cursor: ew-resize }
+
+/* This lies just under the bedrock's line, whose height is set by the camera in framing.stet. */
+.slide-help {
+  --foreground: max(15.48dvh, 40dvh - 33.05vw);
+  position: fixed; inset: calc(100% - var(--foreground)) 0 auto; height: clamp(0.8rem, 4vh - 0.4rem, 2rem); margin: 0;
+  display: flex; align-items: center; justify-content: center; gap: 0.4rem;
+  font-size: 0.8rem; line-height: 1; text-shadow: 0 0 4px #06143a, 0 0 8px #06143a; pointer-events: none;
+}
 
 /* The keys' mark shows that the picture has the focus, in place of a frame around the whole window. */
 canvas:focus-visible { outline: none }
 .aim, .aim-help { position: fixed; margin: 0; translate: -50% -50%; pointer-events: none }
 .aim { width: 0.9rem; height: 0.9rem; border: 2px solid white; border-radius: 50%; box-shadow: 0 0 0 2px #071433 }
-.aim-help { left: 50%; top: 75%; padding: 0.2rem 0.7rem; border-radius: var(--radius); background: #071433e0; font-size: 0.85rem; text-align: center }
+.aim-help { left: 50%; top: 70%; width: max-content; max-width: 90%; padding: 0.2rem 0.7rem; border-radius: var(--radius); background: #071433e0; font-size: 0.85rem; text-align: center }
 
 .alert { position: fixed; inset: 45% auto auto 50%; translate: -50% }
 
@@ -64,5 +73,17 @@ header.stormy > * { background: var(--backing); box-shadow: 0 0 0 0.35rem var(--
 @media (max-height: 26rem) {
   header { padding: 0.4rem 0.8rem }
   h1 { font-size: 1.1rem }
-  .dock { bottom: 0.1rem; flex-wrap: nowrap; gap: 0.4rem; padding: 0.1rem; zoom: 0.7 }
+}
+
+/* The dock shrinks wherever it would leave no strip of the foreground to drag. */
+@media (max-height: 35rem), (max-width: 22rem),
+  (max-width: 53rem) and (max-height: 45rem),
+  (max-width: 53rem) and (max-height: 58rem) and (min-aspect-ratio: 54/100) {
+  .dock { bottom: 0.1rem; gap: 0 0.4rem; padding: 0.1rem; zoom: 0.7 }
+}
+
+@media (max-width: 34.9rem) and (min-aspect-ratio: 7/10) {
+  .dock { flex-wrap: nowrap; zoom: 0.6 }
+  .dock button > span, .sun > svg { display: none }
+  .sun input { width: 12vw }
 }

@@ -97,7 +97,7 @@ view ToolButton(tool: Tool, label: Str, keys: Str, icon: icons.Drawing, left: St
     on.click={session.choose(tool)}
   >
     <Icon name={icon}/>
-    {label}
+    <span>{label}</span>
     if not left.is_empty() { <small>{left}</small> }
   </button>
 }

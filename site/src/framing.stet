@@ -36,4 +36,7 @@ pub fn laps(shown: Camera2d) -> List<Camera2d> {
 // The place for a point that runs from (0, 0) to (1, 1) across the window.
 pub fn place_of(camera: Camera2d, uv: Vec2) -> Vec2 { camera.top_left + uv * camera.size }
 
+// Whether a point of the window is below the bedrock's line.
+pub fn is_foreground(camera: Camera2d, uv: Vec2) -> Bool { place_of(camera, uv).y > F32(rows) }
+
 pub fn uv_of(camera: Camera2d, place: Vec2) -> Vec2 { (place - camera.top_left) / camera.size }

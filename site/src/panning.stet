@@ -2,7 +2,7 @@
 // the field the pointer is.
 import shading { Camera2d, Vec2, modulo, saturate }
 import ./framing
-import ./grid { columns, rows }
+import ./grid { columns }
 import ./hand { Pointer }
 
 // Where a press begins decides what it's for, until it's let go.
@@ -31,7 +31,7 @@ pub fn Panning.follow(edit self, uv: Vec2, is_pressed: Bool, camera: Camera2d) {
   if not is_pressed {
     @press = :lifted
   } else if @press is :lifted {
-    @press = if framing.place_of(camera, uv).y > F32(rows) { :for_sliding } else { :for_tool }
+    @press = if framing.is_foreground(camera, uv) { :for_sliding } else { :for_tool }
   } else if @press is :for_sliding and @uv is some(last) {
     @slide(last.x - uv.x, camera)
   }

@@ -1,7 +1,9 @@
 // The canvas, and the two ways to work on it: with a pointer, or with the arrows and the space bar.
 import browser
+import icons { Icon }
 import shading { vec2 }
 import extra/gestures
+import ./framing
 import ./session
 
 type Presser = pointer(Int) | space_bar
@@ -24,6 +26,7 @@ fn slide_for(turn: PointerEvent) -> F32? {
 pub view Picture() {
   // Only the finger, button or key that pressed first is followed.
   var pressed: Presser? = none
+  var can_slide = false
 
   // Where the keys are aimed, in hundredths of the window. It's marked while they're in use.
   var across = 50
@@ -34,6 +37,11 @@ pub view Picture() {
     if @pressed is some(presser) and presser != :pointer(event.id) { return }
     @is_aiming = false
     uv = vec2(F32(event.x / max(event.width, 1.0)), F32(event.y / max(event.height, 1.0)))
+    if @pressed is none {
+      camera = framing.camera(F32(max(event.width, 1.0) / max(event.height, 1.0)))
+      @can_slide = framing.is_foreground(camera, uv)
+    }
+
     session.order(:point(uv, @pressed is not none))
   }
 
@@ -93,6 +101,7 @@ pub view Picture() {
   <canvas
     role="application"
     tabindex="0"
+    class.slidable={@can_slide}
     aria-label="A snowfield in profile, which the sun is carving into blades, pits and pedestals."
     on.mount={session.draw_on(element)}
     on.pointerdown={press(event)}
@@ -104,6 +113,11 @@ pub view Picture() {
     on.keyup={release_key(event)}
     on.blur={stop_aiming()}
   ></canvas>
+  <p class="slide-help">
+    <Icon name={icons.chevrons_left}/>
+    "Drag here to slide the field"
+    <Icon name={icons.chevrons_right}/>
+  </p>
   if @is_aiming {
     <div class="aim" style.left="{@across}%" style.top="{@down}%"></div>
     <p class="aim-help">

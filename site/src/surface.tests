@@ -106,3 +106,25 @@ test "the ice's grain moves with the field, and doesn't jump when the pan drops 
   after = shades(tab, [520.0])
   for k in 1..after.size { expect (after[k] - before[k - 1]).abs() < 6 }
 }
+
+test "in any window, the words that invite a drag lie on the foreground, clear of the controls" {
+  set_time_limit(480s)
+  tab = open_blank_tab()
+  if each(true, false) { tab.add_touch_screen() }
+  tab.visit("/")
+  for width in [320, 375, 412, 500, 560, 700, 850, 1900] {
+    for height in [320, 417, 480, 561, 664, 721, 780, 865, 929] {
+      tab.resize(width, height)
+      help = tab.bounding_box(css(".slide-help", text: "Drag here to slide the field"))
+      camera = framing.camera(F32(width) / F32(height))
+      expect framing.is_foreground(camera, vec2(0.5, F32(help.y + 0.1) / F32(height)))
+      for box in tab.bounding_boxes(css(".dock, .dock button")) {
+        expect box.y > help.y + help.height - 1.0
+        expect box.x >= 0.0 and box.x + box.width <= F64(width)
+      }
+
+      // This fails unless a press there reaches the picture.
+      tab.point_at(css("canvas"), F64(width) / 2.0, help.y + help.height / 2.0)
+    }
+  }
+}
