@@ -10,12 +10,16 @@ runs its tests.
 - **Dust** (key 1). A thin sweep darkens the snow and digs pits. A thick heap protects it, and is
   left on a cone. As slopes steepen, dust slides off into the pits.
 - **Stone** (2). Set down any of sixteen stones, or drag one. Its shade leaves it on a stalk, and it
-  tips off if that wears away from under it.
+  tips off if that wears away from under it. One that's stacked above the top of the grid, as a storm
+  can do, would cast no shade. It goes back to the pile, and a notice says so for six seconds.
 - **Brush** (3) takes back stones and loose dust.
 - **The sun.** Drag the ring in the sky, or use the sliders. Blades lean toward noon. A narrow arch
   cuts tall ones, and a broad arch undercuts stones.
+- **Slide the field,** without end, by dragging the foreground or with the wheel or a trackpad. The
+  sky, the mountains and the sun stay put. A press that begins below the bedrock's line works no tool.
 - Pause the sun (P), hurry the days (F), or call the storm (S).
 - **With no mouse,** Tab to the picture. The arrows move a mark, and the space bar presses there.
+  Push the mark against the left or right edge to slide the field.
 
 **A reload or a storm loses the sculpture.** Nothing is saved. S calls a storm without asking, and
 one comes by itself after some minutes unless the sun is paused.
@@ -36,12 +40,24 @@ These are proved, of the field on the CPU. Each says where its proof stops.
 - **Dust is never lost** (dust.stet, hand.stet, world.stet). The grains in the pouch, the air and the
   cells always add up to 40,000. The pouch empties only by pouring, and fills only by brushing. Which
   of those a press starts, and where the grains go on the field, are only tested.
+- **A stone pushes loose dust out** (displacing.stet), once it's let go. That takes grains only from
+  cells that such a stone covers and that have no snow, so frozen dust stays. It puts them only where
+  there's no snow or stone, and never in the pouch. The rest is only tested: every grain that has a
+  way out takes it in the same step, to the nearest room beside or on that stone or one that it
+  touches, and never through snow. Stones touch if no more than a cell lies between them. If a heap
+  fills all of that room, the grains raise the heap, and if the only opening is underneath, they
+  wait. Falling dust passes a stone in the hand.
 - **Stones are never lost** (stones.stet, hand.stet, world.stet). There are always sixteen, each with
   the shape that it began with, and moving one changes no other. The cells in which stones cast shade
   are just their footprints where they lie now, so none leaves its shade behind. A stone leaves the
-  pile only in the hand, and the hand puts one back only with the brush. It's only tested that a
-  footprint is the cells inside a stone's corners, that stones stay within the field, and that one
-  goes back by itself only from the top of the grid.
+  pile only in the hand, and the hand puts one back only with the brush. While the brush isn't
+  pressed, the count of stones that were stacked too high rises in just the steps in which one leaves
+  the field. It's only tested that the page then says so, that a footprint is the cells inside a
+  stone's corners, that stones stay within the field, and that one goes back by itself only from the
+  top of the grid.
+- **Sliding the picture changes nothing in the world** (session.stet, panning.stet) but the hand,
+  which stays open. The exception is a tool that's pressed meanwhile, which goes on working under the
+  pointer. Which presses slide, how far, and that tools act under the pointer, are only tested.
 - **A shaded cell gets no direct sunlight** (field.stet, ray.stet, light.stet, carving.stet). Shade is
   cast by snow, stone or 8 grains of dust in a cell, and by nothing else. Each beam that strikes
   anything starts above the grid and goes the sun's way, along a straight line that skips no cell,
@@ -87,7 +103,10 @@ and two blades' outlines on the seventh day.
 The rest is only tested: that blades, pits and pedestals form, that blades lean toward the sun, how
 dust slides and stones topple, the opening field, and the controls. Tests on many drawn cases check
 that stones come to rest apart, never hang in the air and never sink over packed snow, that dust
-which is poured in the open goes only down and sideways, and that a storm lifts it only on snow.
+which is poured in the open goes only down and sideways, that it slides across the join as it does
+anywhere, and that a storm lifts it only on snow. The words' contrast in a storm is worked out from
+the style sheet's colors. A strip of the foreground is checked to be clear of the controls in 72
+sizes of window, from 320 by 320 up.
 
 The page's tests look in the picture for the sun, stars, sunlit and shaded snow, stones, dust,
 glints, wisps, drips, flakes, storm cloud, mountains and the reflection. The distant blades, the
@@ -97,16 +116,18 @@ checked at run time, but none of the rules above is.
 
 Where the brief is silent, I chose these. The field's two ends are joined, so a wide window shows it
 again. Snow never slides or falls, since then it would leave a cell as neither water nor vapor. Dust
-that's poured inside snow, a stone or a heap comes out on top. The meltwater is a count, which the
-pool shows, and it doesn't flow.
+that's poured inside snow, a stone or a heap comes out on top, or beside the stone or heap if snow
+hangs over it. The meltwater is a count, which the pool shows, and it doesn't flow.
 
 ## The code
 
 It's all in site/src. Start with world.stet, which takes one step of everything, on the CPU and
-without the page. The files named above keep the rules, and carving, sliding, toppling, storm and
-hand change the field through them. proofs/ has the lemmas for carving.stet. draw/ has the shaders,
-beginning with draw/picture.stet. The page is app.stet, surface.stet, controls.stet and
-session.stet.
+without the page. The files named above keep the rules, and carving, sliding, toppling, displacing,
+storm and hand change the field through them. proofs/ has the lemmas for carving.stet. draw/ has the
+shaders, beginning with draw/picture.stet. The page is app.stet, surface.stet, controls.stet and
+session.stet. Sliding the picture is called panning there, since sliding.stet is about dust.
 
-The controls use Stet's look, icons, tooltips and shortcuts. There are no tables, lists or dialogs,
-so no other part fits, and the two sliders have one thumb each, so they're the browser's own.
+The controls use Stet's look, icons, tooltips, toasts and shortcuts, and extra/gestures reads the
+wheel. Its drags wait to rule out a tap and follow every finger, so they aren't used, and
+extra/zoomable is for a picture that has edges. There are no tables, lists or dialogs, so no other
+part fits, and the two sliders have one thumb each, so they're the browser's own.
