@@ -4,8 +4,8 @@ import ./framing
 import ./grid { cell_at, column_of, row_of, rows, whole }
 import ./hand { Pointer }
 import ./looking {
-  brightness, color_at, great_width, is_blue, is_brown, is_gold, look, open_page, pile, point_at, run_for,
-  tap,
+  brightness, color_at, great_width, is_blue, is_brown, is_gold, look, open_page, pile, point_at,
+  run_for, tap,
 }
 import ./opening
 import ./ray { Ray }

@@ -12,8 +12,8 @@ import ./sun { SunPath }
 
 pub type Tool = dust | stone | brush
 
-// `at` is a place against the sky, which stays put. The field has been slid `pan` columns to the left
-// under it.
+// `at` is a place against the sky, which stays put. The field has been slid `pan` columns to the
+// left under it.
 pub data Pointer { at: Vec2, is_pressed: Bool, pan: F32 = 0 }
 
 // What a press has taken hold of, which lasts until it's let go. `offset` goes from the pointer to

@@ -121,7 +121,8 @@ pub view Picture() {
   if @is_aiming {
     <div class="aim" style.left="{@across}%" style.top="{@down}%"></div>
     <p class="aim-help">
-      "The arrows move the mark, and slide the field at either edge. Hold the space bar to press there."
+      "The arrows move the mark, and slide the field at either edge. "
+      "Hold the space bar to press there."
     </p>
   }
 }

@@ -20,7 +20,14 @@ import ./sparks
 import ./tarn
 import ./weather
 
-pub fn draw(world: World, canvas: HTMLCanvasElement, camera: Camera2d, pan: F32, tool: Tool, time: F32) {
+pub fn draw(
+  world: World,
+  canvas: HTMLCanvasElement,
+  camera: Camera2d,
+  pan: F32,
+  tool: Tool,
+  time: F32,
+) {
   var frame = Frame.new(canvas)
   sky = Sky.new(world, time, camera, camera.size.y / F32(frame.height))
   maps = Maps.new(edit frame, world.field, sky)
