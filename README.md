@@ -12,6 +12,7 @@ runs its tests.
 - **Stone** (2). Set down any of sixteen stones, or drag one. Its shade leaves it on a stalk, and it
   tips off if that wears away from under it. One that's stacked above the top of the grid, as a storm
   can do, would cast no shade. It goes back to the pile, and a notice says so for six seconds.
+  If more follow meanwhile, that one notice counts them.
 - **Brush** (3) takes back stones and loose dust.
 - **The sun.** Drag the ring in the sky, or use the sliders. Blades lean toward noon. A narrow arch
   cuts tall ones, and a broad arch undercuts stones.
@@ -21,8 +22,26 @@ runs its tests.
 - **With no mouse,** Tab to the picture. The arrows move a mark, and the space bar presses there.
   Push the mark against the left or right edge to slide the field.
 
-**A reload or a storm loses the sculpture.** Nothing is saved. S calls a storm without asking, and
-one comes by itself after some minutes unless the sun is paused.
+S calls a storm without asking, and one comes by itself after some minutes unless the sun is paused.
+
+## Going back, and keeping
+
+A *world* is the snow, water and vapor, every grain and stone, the pouch, the sun's path, the day and
+hour, and any storm. When one is brought back, the sun is paused, any press ends, a stone that was in
+the hand is let go where it was, and everything holds still. Unpausing, hurrying, calling a storm,
+using a tool or changing the sun's path goes on from there. Sliding the picture doesn't.
+
+- **Back** (Z) and **Forward** (X) go through the latest 50 *moments*, until a reload. There's one
+  when the page opens, at each dawn, and just before each storm, each press that pours, brushes or
+  takes hold of a stone, each sculpture that's opened and each start over. Forward ends at the world
+  that you left. Going on, opening a sculpture or starting over drops any later moments.
+- **Keep** (K) puts the world on a **shelf** in this browser, which all of its tabs share. It holds
+  twelve. Opening a sculpture also slides the picture as it was, and deleting one asks first.
+- **A reload** brings back the world that was in view, slid as it was. With several tabs, it's the one
+  that was saved last. **Start over** brings back the opening field, and leaves the shelf alone.
+- **A saved world that's cut short, or breaks a rule,** is called damaged and is never opened. On the
+  shelf it stays until it's deleted, and at a reload the opening field takes its place. If the browser
+  won't store something the page says so, at each Keep and once for the reload's copy.
 
 ## The rules
 
