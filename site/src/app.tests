@@ -392,8 +392,12 @@ test "when a storm lifts a stone off the top of a stack, the page says why and w
   tab.set_frame_rate(15)
   expect becomes_true(14s, () => pile(tab) != "6")
   expect tab.has_text(role(:status), "A storm") and tab.has_text(css("[aria-live]"), too_high)
-  run_for(tab, 4s)
-  expect tab.is_visible(too_high)
+
+  // The others follow within seconds, and one notice counts them all.
+  always(() => tab.count(css(".toast")) == 1, () => run_for(tab, 5s))
+  returned = (pile(tab).to_int() else 0) - 6
+  expect returned >= 2
+  expect tab.is_visible("{returned} stones were stacked too high, so they went back to the pile.")
 }
 
 test "the sculpture outlasts the loss of the GPU" {

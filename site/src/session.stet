@@ -3,10 +3,10 @@ import browser
 import gpu
 import graphics
 import shading { Camera2d, Vec2 }
-import widgets/toasts
 import ./draw/picture
 import ./framing
 import ./hand { Tool }
+import ./news
 import ./panning { Panning }
 import ./readout { Readout }
 import ./world { Pace, World }
@@ -87,8 +87,8 @@ task play {
       unspent -= step_seconds
     }
 
-    for _ in announced..world.stacked_too_high {
-      toasts.show("A stone was stacked too high, so it went back to the pile.", duration: 6s)
+    if world.stacked_too_high > announced {
+      news.tell_of_stones(world.stacked_too_high - announced)
     }
 
     // The time starts again each hour, since shaders can't count finely for longer.
