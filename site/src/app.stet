@@ -21,9 +21,9 @@ const commands: List<Command<Action>> = [
 fn run(chosen: Action) {
   match chosen {
     :choose(tool) => session.choose(tool)
-    :pause => session.toggle_pause()
-    :hurry => session.toggle_speed()
-    :storm => session.call_storm()
+    :pause => session.order(:toggle_pause)
+    :hurry => session.order(:toggle_speed)
+    :storm => session.order(:storm)
   }
 }
 

@@ -67,21 +67,21 @@ pub view Dock() {
         keys="P"
         icon={icons.pause}
         is_on={session.is_paused}
-        on.press={session.toggle_pause()}
+        on.press={session.order(:toggle_pause)}
       />
       <Toggle
         label="Hurry the days"
         keys="F"
         icon={icons.fast_forward}
         is_on={session.is_fast}
-        on.press={session.toggle_speed()}
+        on.press={session.order(:toggle_speed)}
       />
       <Toggle
         label="Bring fresh snow"
         keys="S"
         icon={icons.cloud_snow}
         is_on={session.readout.is_snowing}
-        on.press={session.call_storm()}
+        on.press={session.order(:storm)}
       />
     </div>
   </div>
