@@ -83,6 +83,15 @@ pub spec fn World.is_untouched_since(self, before: World) -> Bool {
   identical(self, World { ..before, hand: @hand })
 }
 
+// Whether a viewer would call these one world. The dice go on rolling while the sun is paused, so
+// they don't count, and nor do the hand and the traces.
+pub fn World.is_same_as(self, other: World) -> Bool {
+  @steps == other.steps and @path == other.path and @storm == other.storm and @field == other.field
+}
+
+// The world as it's remembered, with no hand in it and no traces in the air.
+pub fn World.let_go(self) -> World { World { ..self, hand: Hand(), traces: Traces() } }
+
 // The pointer is none when it's off the picture. A press acts at once, so that a quick tap counts.
 pub fn World.point(edit self, pointer: Pointer?, tool: Tool) {
   // Pointing never brings a storm, and only the hand's grip moves dust or stones in or out.
