@@ -43,7 +43,7 @@ pub fn Hand.follow(edit self, pointer: Pointer?, tool: Tool, field: Field, path:
 }
 
 // Any tool can drag the sun's noon, and any but the brush can move a stone.
-fn take_hold(pointer: Pointer, tool: Tool, field: Field, path: SunPath) -> Grip {
+pub fn take_hold(pointer: Pointer, tool: Tool, field: Field, path: SunPath) -> Grip {
   if (pointer.at - framing.origin - path.noon()).length() < noon_radius { return :noon }
   if tool is :brush { return :brushing }
   at = pointer.at + vec2(pointer.pan, 0)

@@ -5,8 +5,9 @@ import ./framing
 import ./grid { columns }
 import ./hand { Pointer }
 
-// Where a press begins decides what it's for, until it's let go.
-pub type Press = lifted | for_tool | for_sliding
+// Where a press begins decides what it's for, until it's let go. One that has been `ended`
+// does nothing more, though it's still held.
+pub type Press = lifted | for_tool | for_sliding | ended
 
 // The field has been slid `offset` columns to the left. `uv` is where the pointer was last seen.
 pub type Panning {
@@ -37,6 +38,10 @@ pub fn Panning.follow(edit self, uv: Vec2, is_pressed: Bool, camera: Camera2d) {
   }
 
   @uv = uv
+}
+
+pub fn Panning.end_press(edit self) {
+  if @press is not :lifted { @press = :ended }
 }
 
 pub fn Panning.leave(edit self) { (@uv, @press) = (none, :lifted) }

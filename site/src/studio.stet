@@ -1,8 +1,9 @@
-// The world as the viewer works on it: how fast it goes, and how far the picture has been slid. The
-// page changes this only by orders and steps.
+// The world as the viewer works on it: how fast it goes, how far the picture has been slid, and the
+// moments that it can go back to. The page changes this only by orders and steps.
 import shading { Camera2d, Vec2 }
 import ./hand { Tool }
 import ./panning { Panning }
+import ./timeline { Occasion, Snapshot, Timeline }
 import ./world { Pace, World }
 
 const fast_pace = 4
@@ -18,21 +19,36 @@ pub type Order =
   | toggle_pause
   | toggle_speed
   | storm
+  | back
+  | forward
+  | start_over
 
+// A world that's been `brought_back` holds still until the viewer goes on from it.
 pub type Studio {
   pub readonly world: World,
   pub readonly pan: Panning = Panning(),
   pub readonly is_paused: Bool = false,
   pub readonly is_fast: Bool = false,
+  pub readonly timeline: Timeline,
+  pub readonly brought_back: Occasion? = none,
+  opening: World,
 }
 
-pub fn Studio.new(take opening: World) -> Studio { Studio { world: opening } }
+pub fn Studio.new(take opening: World) -> Studio {
+  Studio { world: opening, timeline: Timeline(:opening, opening), opening }
+}
 
 fn Studio.pace(self) -> Pace {
   if @is_paused { 0 } else if @is_fast { fast_pace } else { 1 }
 }
 
-pub fn Studio.step(edit self) { @world.step(@pace()) }
+pub fn Studio.step(edit self) {
+  if @brought_back is not none { return }
+  if @world.is_storm_next(@pace()) { @timeline.remember(:storm, @world) }
+  day = @world.day()
+  @world.step(@pace())
+  if @world.day() > day { @timeline.remember(:dawn, @world) }
+}
 
 pub fn Studio.obey(edit self, order: Order, held: Tool, camera: Camera2d) {
   // Sliding the picture changes nothing in the world, unless a tool is being pressed meanwhile.
@@ -53,17 +69,61 @@ pub fn Studio.obey(edit self, order: Order, held: Tool, camera: Camera2d) {
       @pan.leave()
       @move_hand(held, camera)
     }
-    :lean(lean) => @world.path.lean = lean
-    :breadth(breadth) => @world.path.breadth = breadth
-    :toggle_pause => @is_paused = not @is_paused
-    :toggle_speed => (@is_fast, @is_paused) = (not @is_fast, false)
+    :lean(lean) => {
+      @go_on()
+      @world.path.lean = lean
+    }
+    :breadth(breadth) => {
+      @go_on()
+      @world.path.breadth = breadth
+    }
+    :toggle_pause => if @is_paused { @unpause() } else { @is_paused = true }
+    :toggle_speed => {
+      @unpause()
+      @is_fast = not @is_fast
+    }
     :storm => {
+      @unpause()
+      if not @world.is_snowing() { @timeline.remember(:storm, @world) }
       @world.call_storm()
-      @is_paused = false
+    }
+    :back => if @timeline.back(@world) is some(moment) { @bring_back(moment, held, camera) }
+    :forward => if @timeline.forward() is some(moment) { @bring_back(moment, held, camera) }
+    :start_over => {
+      @timeline.remember(:start_over, @world)
+      @bring_back(Snapshot { occasion: :opening, world: @opening }, held, camera)
     }
   }
 }
 
 fn Studio.move_hand(edit self, held: Tool, camera: Camera2d) {
+  pointer = @pan.pointer(camera)
+  if @world.new_grip(pointer, held) is some(grip) {
+    @go_on()
+    match grip {
+      :pouring => @timeline.remember(:pouring, @world)
+      :brushing => @timeline.remember(:brushing, @world)
+      :stone(_, _) => @timeline.remember(:stone, @world)
+      :noon | :nothing | :open => {}
+    }
+  }
+
+  @world.point(pointer, held)
+}
+
+fn Studio.bring_back(edit self, take moment: Snapshot, held: Tool, camera: Camera2d) {
+  Snapshot { occasion, world } = take moment
+  (@world, @brought_back, @is_paused) = (world, occasion, true)
+  @pan.end_press()
   @world.point(@pan.pointer(camera), held)
+}
+
+fn Studio.go_on(edit self) {
+  @timeline.go_on()
+  @brought_back = none
+}
+
+fn Studio.unpause(edit self) {
+  @go_on()
+  @is_paused = false
 }

@@ -1,6 +1,7 @@
 import random
 import shading { vec2 }
 import ./grid { columns }
+import ./readout { Readout }
 import ./sun
 import ./framing
 
@@ -123,4 +124,213 @@ test "a world that's slid to and fro goes just as one that's left alone, in sun 
 
   expect phone.studio.pan.offset != 0
   expect phone.studio.world.field == alone.field and phone.studio.world.sun() == alone.sun()
+}
+
+fn Phone.run(edit self, seconds: Int) {
+  for _ in 0..seconds * 60 { @studio.step() }
+}
+
+fn Phone.tap(edit self, tool: Tool, x: F32, y: F32) {
+  @held = tool
+  @drag(vec2(x, y), vec2(x, y))
+}
+
+fn Phone.can_go_back(self) -> Bool { @studio.timeline.can_go_back(@studio.world) }
+
+// The day, the name and the share of snow of each moment, going back as far as there are any.
+fn Phone.go_all_the_way_back(edit self) -> List<(Int, Occasion?, Int)> {
+  var seen = List<(Int, Occasion?, Int)>()
+  while @can_go_back() {
+    @send(:back)
+    seen.push((@studio.world.day(), @studio.brought_back, Readout.of(@studio.world).snow))
+  }
+
+  seen
+}
+
+// Compares every part of two worlds, even the dice, once the hand has left them.
+fn is_just_like(world: World, other: World) -> Bool { world.let_go() == other.let_go() }
+
+test "Back undoes a stone and then a pour, Forward redoes both, and fifty presses are remembered" {
+  set_time_limit(120s)
+  var phone = Phone()
+  phone.send(:toggle_pause)
+  phone.touch(195, 300)
+  phone.run(10)
+  phone.touch(195, 300, is_pressed: false)
+  poured = phone.studio.world
+  phone.tap(:stone, 300, 300)
+  phone.run(1)
+  left = phone.studio.world
+  expect left.field.stones.in_pile() == 13 and left.field.dust.pouch == 32_270
+
+  phone.send(:back)
+  expect phone.studio.world.field.stones.in_pile() == 14
+    and is_just_like(phone.studio.world, poured)
+  phone.send(:back)
+  expect phone.studio.world.field.dust.pouch == 36_477 and not phone.can_go_back()
+  for _ in 0..2 { phone.send(:forward) }
+  expect is_just_like(phone.studio.world, left) and not phone.studio.timeline.can_go_forward()
+
+  for _ in 0..60 { phone.tap(:dust, 195, 300) }
+  expect phone.go_all_the_way_back().size == 50
+  expect phone.studio.world.field.dust.pouch == 32_270 - 10 * 7
+}
+
+// The opening field, left alone until the middle of day 5.
+fn watched() -> Phone {
+  var phone = Phone()
+  phone.run(104)
+  phone
+}
+
+test "each dawn is remembered, and then the opening" {
+  set_time_limit(240s)
+  var phone = watched()
+  expect phone.go_all_the_way_back() == [
+    (5, some(Occasion.dawn), 53),
+    (4, :dawn, 61),
+    (3, :dawn, 67),
+    (2, :dawn, 75),
+    (1, :opening, 82),
+  ]
+}
+
+test "each dawn is there once, however the days are hurried" {
+  set_time_limit(240s)
+  var phone = Phone(), rng = random.new(each(0..3))
+  while phone.studio.world.day() < 5 {
+    if rng.below(7) == 0 { phone.send(:toggle_speed) }
+    phone.studio.step()
+  }
+
+  phone.run(1)
+  expect phone.go_all_the_way_back().map(seen => (seen.0, seen.1))
+    == [(5, some(Occasion.dawn)), (4, :dawn), (3, :dawn), (2, :dawn), (1, :opening)]
+}
+
+test "sliding keeps the later moments, but a stone drops them, and its dawn isn't listed twice" {
+  set_time_limit(240s)
+  var phone = watched()
+  for _ in 0..3 { phone.send(:back) }
+  dawn = phone.studio.world
+  phone.held = :stone
+  phone.drag(vec2(300, 620), vec2(100, 620))
+  phone.send(:slide(0.1))
+  offset = phone.studio.pan.offset
+  phone.send(:forward)
+  expect phone.studio.world.day() == 4
+  phone.send(:back)
+
+  phone.tap(:stone, 195, 300)
+  phone.run(1)
+  expect phone.studio.world.field.stones.in_pile() == 13 and phone.studio.is_paused
+  expect not phone.studio.timeline.can_go_forward()
+  phone.send(:back)
+  expect phone.studio.brought_back == :dawn and is_just_like(phone.studio.world, dawn)
+  phone.send(:back)
+  expect phone.studio.brought_back == :dawn and phone.studio.world.day() == 2
+  expect phone.studio.pan.offset == offset
+}
+
+fn Phone.sit_out_a_storm(edit self) {
+  while not @studio.world.is_snowing() { @studio.step() }
+  while @studio.world.is_snowing() { @studio.step() }
+}
+
+test "the moment before a storm that comes by itself holds still, and then the storm comes again" {
+  set_time_limit(240s)
+  var phone = Phone()
+  phone.send(:toggle_speed)
+  phone.sit_out_a_storm()
+  after = phone.studio.world
+  while phone.studio.brought_back != :storm { phone.send(:back) }
+  before = phone.studio.world
+  expect before.day() == 12 and before.overcast() == 0 and not before.is_snowing()
+  expect Readout.of(before).snow == 13
+  phone.run(60)
+  expect phone.studio.world == before
+
+  phone.send(:toggle_pause)
+  phone.sit_out_a_storm()
+  expect is_just_like(phone.studio.world, after)
+  expect phone.go_all_the_way_back().count(seen => seen.1 == :storm) == 1
+}
+
+test "each way of going on lets the dust fall and drops the later moments" {
+  var phone = Phone()
+  phone.tap(:dust, 195, 300)
+  phone.tap(:dust, 195, 300)
+  phone.send(:back)
+  hanging = phone.studio.world.field.dust.motes[0]
+  phone.run(1)
+  expect phone.studio.world.field.dust.motes[0] == hanging
+    and phone.studio.timeline.can_go_forward()
+
+  // The first press is on the sun's ring, and the second is in the open sky.
+  (order, stays_paused) = each(
+    (Order.toggle_pause, false),
+    (Order.toggle_speed, false),
+    (Order.storm, false),
+    (Order.lean(0), true),
+    (Order.breadth(0), true),
+    (Order.point(vec2(283.0 / 390, 214.0 / 780), true), true),
+    (Order.point(vec2(0.1, 0.1), true), true),
+  )
+
+  phone.send(order)
+  phone.studio.step()
+  expect phone.studio.world.field.dust.motes[0] != hanging
+  expect phone.studio.is_paused == stays_paused and not phone.studio.timeline.can_go_forward()
+}
+
+test "bringing a world back ends a press, however long it's still held" {
+  var phone = Phone(held: each(Tool.all))
+  phone.run(1)
+  y: F32 = each(300, 620)
+  phone.touch(195, y)
+  phone.send(each(Order.back, Order.start_over))
+  (world, offset) = (phone.studio.world, phone.studio.pan.offset)
+  phone.touch(250, y)
+  phone.run(1)
+  phone.touch(250, y, is_pressed: false)
+  expect is_just_like(phone.studio.world, world) and phone.studio.pan.offset == offset
+
+  phone.touch(250, 300)
+  expect phone.studio.brought_back is none
+}
+
+test "a press that changes nothing makes no second moment, and Back passes over the one in view" {
+  set_time_limit(120s)
+  var phone = Phone()
+  phone.run(1)
+  phone.send(:toggle_pause)
+
+  // The last few grains cling to the slopes for a minute or two.
+  loop {
+    before = phone.studio.world.field
+    phone.run(25)
+    if phone.studio.world.field == before { break }
+  }
+
+  for _ in 0..3 {
+    phone.tap(:brush, 100, 100)
+    phone.run(1)
+  }
+
+  expect phone.go_all_the_way_back() == [(1, some(Occasion.opening), 82)]
+}
+
+test "Start over brings back the opening field where the picture is, and Back undoes it" {
+  var phone = Phone()
+  phone.send(:lean(-1))
+  phone.send(:slide(0.5))
+  phone.tap(:stone, 195, 300)
+  phone.send(:storm)
+  phone.run(3)
+  left = phone.studio.world
+  for _ in 0..2 { phone.send(:start_over) }
+  expect is_just_like(phone.studio.world, World.new(1)) and phone.studio.is_paused
+  phone.send(:back)
+  expect is_just_like(phone.studio.world, left) and phone.studio.pan.offset == 115
 }

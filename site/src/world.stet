@@ -4,7 +4,7 @@ import ./dice { Dice }
 import ./displacing
 import ./field { Field }
 import ./grid { cell_count }
-import ./hand { Hand, Pointer, Tool }
+import ./hand { Grip, Hand, Pointer, Tool }
 import ./opening
 import ./sliding
 import ./snow
@@ -67,11 +67,18 @@ spec fn World.is_storm_due(self) -> Bool {
   @is_snowing() or @field.snow.cells.sum() * 8 < snow.supply
 }
 
+fn World.is_worn_out(self) -> Bool { snow.supply - @field.snow.water - @field.snow.vapor < least_snow }
+
+// Whether the next step will start a storm that nobody called.
+pub fn World.is_storm_next(self, pace: Pace) -> Bool {
+  pace > 0 and not @is_snowing() and @is_worn_out()
+}
+
 fn World.follow_weather(edit self) {
   claim snow.is_topped_up(old @field.snow, @field.snow)
   claim old @is_storm_due() or identical(self, old self)
 
-  if snow.supply - @field.snow.water - @field.snow.vapor < least_snow { @call_storm() }
+  if @is_worn_out() { @call_storm() }
   if edit @storm is some(storm) {
     storm.step(edit @field)
     if storm.is_over() { @storm = none }
@@ -91,6 +98,12 @@ pub fn World.is_same_as(self, other: World) -> Bool {
 
 // The world as it's remembered, with no hand in it and no traces in the air.
 pub fn World.let_go(self) -> World { World { ..self, hand: Hand(), traces: Traces() } }
+
+// What the hand would take hold of, if this were the start of a press.
+pub fn World.new_grip(self, pointer: Pointer?, tool: Tool) -> Grip? {
+  if @hand.grip is not :open or pointer?.is_pressed != true { return none }
+  hand.take_hold(try pointer, tool, @field, @path)
+}
 
 // The pointer is none when it's off the picture. A press acts at once, so that a quick tap counts.
 pub fn World.point(edit self, pointer: Pointer?, tool: Tool) {
