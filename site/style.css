@@ -33,14 +33,15 @@ header {
 }
 h1, h2 { margin: 0; font-family: "Iowan Old Style", Palatino, Georgia, serif; font-weight: 400; color: inherit }
 h1 { font-size: 1.5rem; letter-spacing: 0.01em }
+header strong { color: var(--gold) }
 header hgroup p { margin: 0.2rem 0 0; max-width: 19rem; font-size: 0.85rem; color: var(--faint) }
 
 /* A storm's cloud and flakes are pale, so the words get a backing, well before those arrive. */
 header > * { height: fit-content; border-radius: 0.3rem; transition: background 0.3s, box-shadow 0.3s }
 header.stormy > * { background: var(--backing); box-shadow: 0 0 0 0.35rem var(--backing) }
 
-.ledger { flex: none; width: 15.5rem; font-variant-numeric: tabular-nums }
-.ledger h2 { font-size: 1.15rem; text-align: right }
+.ledger { flex: none; width: 16.5rem; font-variant-numeric: tabular-nums }
+.ledger h2 { font-size: 1.15rem }
 .ledger ul { display: flex; justify-content: space-between; margin: 0; padding: 0; list-style: none; font-size: 0.8rem }
 .ledger li { margin: 0 }
 .shares { display: flex; height: 4px; margin: 0.4rem 0; overflow: hidden; border-radius: 2px }
@@ -48,6 +49,15 @@ header.stormy > * { background: var(--backing); box-shadow: 0 0 0 0.35rem var(--
 .snow { color: white }
 .water { color: #74c4ff }
 .vapor { color: var(--gold) }
+
+/* These keep to the window's top edge, above the highest place of the sun's ring. */
+:root { --button: clamp(1.625rem, 8vh, 2.25rem); --toolbar: calc(5 * var(--button)) }
+.toolbar {
+  position: fixed; inset: 0.25rem 1.4rem auto auto; display: flex;
+  border-radius: var(--radius); outline: 1px solid #9cc4ff26; background: #071433e0;
+}
+.toolbar button { width: var(--button); height: var(--button); min-width: 0; min-height: 0; padding: 0; color: var(--pale) }
+.toolbar button[aria-disabled=true] { opacity: 0.35 }
 
 .dock {
   position: fixed; inset: auto 0 0.6rem; box-sizing: border-box; width: fit-content; max-width: calc(100% - 1rem);
@@ -64,15 +74,17 @@ header.stormy > * { background: var(--backing); box-shadow: 0 0 0 0.35rem var(--
 .sun input { width: 5.5rem }
 
 @media (max-width: 36rem) {
-  header { flex-direction: column; padding: 0.8rem 1rem }
+  header { flex-direction: column; padding: 0.4rem 1rem }
+  h1 { margin-right: var(--toolbar); min-height: var(--button); align-content: center; font-size: 1.1rem; line-height: 1.1; text-wrap: balance }
+  .toolbar { right: 0.5rem }
   header hgroup p { max-width: none }
   .ledger { width: auto }
-  .ledger h2 { text-align: left }
 }
 
 @media (max-height: 26rem) {
   header { padding: 0.4rem 0.8rem }
   h1 { font-size: 1.1rem }
+  .toolbar { top: 0.15rem; right: 0.5rem }
 }
 
 /* The dock shrinks wherever it would leave no strip of the foreground to drag. */

@@ -2,28 +2,29 @@
 import widgets/shortcuts { Command }
 import widgets/toasts
 import widgets/tooltips
-import ./controls { Dock, Heading, Ledger }
+import ./controls { Dock, Heading, Ledger, Toolbar }
 import ./hand { Tool }
 import ./session
+import ./studio { Order }
 import ./surface { Picture }
 
-type Action = choose(Tool) | pause | hurry | storm
+type Action = choose(Tool) | order(Order)
 
 const commands: List<Command<Action>> = [
   Command { id: :choose(:dust), label: "Dust", keys: "1" },
   Command { id: :choose(:stone), label: "Stone", keys: "2" },
   Command { id: :choose(:brush), label: "Brush", keys: "3" },
-  Command { id: :pause, label: "Pause", keys: "p" },
-  Command { id: :hurry, label: "Hurry the days", keys: "f" },
-  Command { id: :storm, label: "Bring fresh snow", keys: "s" },
+  Command { id: :order(:toggle_pause), label: "Pause", keys: "p" },
+  Command { id: :order(:toggle_speed), label: "Hurry the days", keys: "f" },
+  Command { id: :order(:storm), label: "Bring fresh snow", keys: "s" },
+  Command { id: :order(:back), label: "Back", keys: "z" },
+  Command { id: :order(:forward), label: "Forward", keys: "x" },
 ]
 
 fn run(chosen: Action) {
   match chosen {
     :choose(tool) => session.choose(tool)
-    :pause => session.order(:toggle_pause)
-    :hurry => session.order(:toggle_speed)
-    :storm => session.order(:storm)
+    :order(order) => session.order(order)
   }
 }
 
@@ -41,6 +42,7 @@ view Page() {
     <header class.stormy={session.readout.is_snowing}><Heading/><Ledger/></header>
     if session.has_gpu == false { <p class="alert">"This page needs WebGPU."</p> }
     <Dock/>
+    <Toolbar/>
     <toasts.ToastList/>
     <tooltips.Tooltips/>
   </main>

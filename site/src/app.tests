@@ -4,8 +4,8 @@ import ./framing
 import ./grid { cell_at, column_of, row_of, rows, whole }
 import ./hand { Pointer }
 import ./looking {
-  brightness, color_at, great_width, is_blue, is_brown, is_gold, look, open_page, pile, point_at,
-  run_for, tap,
+  brightness, color_at, great_width, is_blue, is_brown, is_gold, look, open_page, moment, pile,
+  point_at, press, run_for, tap,
 }
 import ./opening
 import ./ray { Ray }
@@ -398,6 +398,22 @@ test "when a storm lifts a stone off the top of a stack, the page says why and w
   returned = (pile(tab).to_int() else 0) - 6
   expect returned >= 2
   expect tab.is_visible("{returned} stones were stacked too high, so they went back to the pile.")
+
+  // The notice goes with its world, and doesn't come back with it.
+  tab.press("z")
+  wait(100ms)
+  expect tab.count(css(".toast")) == 0
+  always(
+    () => tab.count(css(".toast")) == 0,
+    () => {
+      while moment(tab) != "Day 6, before the storm" { press(tab, "z") }
+      expect pile(tab) == "6"
+      while tab.is_enabled("Forward") { press(tab, "x") }
+      run_for(tab, 1s)
+    },
+  )
+
+  expect pile(tab) == "{6 + returned}"
 }
 
 test "the sculpture outlasts the loss of the GPU" {
@@ -433,9 +449,9 @@ test "the keys work the controls" {
   expect tab.attribute("Pause", "aria-pressed") == "false"
 }
 
-test "a key that's held down acts once" {
+test "a tool's or a toggle's key that's held down acts once" {
   tab = open_tab("/")
-  command = commands[each(0..commands.size)]
+  command = commands[each(0..6)]
   tab.key_down(command.keys)
   for _ in 0..3 {
     wait(100ms)
@@ -447,7 +463,7 @@ test "a key that's held down acts once" {
 test "every tooltip is shown to someone who tabs through the page" {
   tab = open_tab("/")
   var shown = Set<Text>()
-  for _ in 0..12 {
+  for _ in 0..16 {
     tab.press("tab")
     wait(1s)
     for tip in tab.texts(role(:tooltip)) { shown.add(tip) }

@@ -1,4 +1,4 @@
-// The count of the snow, and the buttons and sliders along the bottom.
+// The count of the snow, the buttons and sliders along the bottom, and the buttons in the corner.
 import icons { Icon }
 import ./hand { Tool }
 import ./readout { Readout }
@@ -21,7 +21,14 @@ fn hint(tool: Tool, readout: Readout) -> Str {
 pub view Heading() {
   <hgroup>
     <h1>"Sculpting Ice With Shade"</h1>
-    <p role="status">{hint(session.tool, session.readout)}</p>
+    <p role="status">
+      if session.brought_back is some(occasion) {
+        <strong>"Day {session.readout.day}, {occasion.words}"</strong>
+        ". All is still. Unpause or use a tool to go on."
+      } else {
+        {hint(session.tool, session.readout)}
+      }
+    </p>
   </hgroup>
 }
 
@@ -87,6 +94,47 @@ pub view Dock() {
   </div>
 }
 
+pub view Toolbar() {
+  <div class="toolbar" role="group" aria-label="Going back and keeping">
+    <Button
+      label="Back"
+      keys="Z"
+      icon={icons.undo_2}
+      is_disabled={not session.can_go_back}
+      on.press={session.order(:back)}
+    />
+    <Button
+      label="Forward"
+      keys="X"
+      icon={icons.redo_2}
+      is_disabled={not session.can_go_forward}
+      on.press={session.order(:forward)}
+    />
+    <Button label="Start over" icon={icons.refresh_ccw} on.press={session.order(:start_over)}/>
+  </div>
+}
+
+// One that has nowhere to go keeps the focus, so that someone who uses keys doesn't lose their
+// place.
+view Button(
+  label: Str,
+  keys: Str? = none,
+  icon: icons.Drawing,
+  is_disabled: Bool = false,
+  on.press,
+) {
+  <button
+    class="ghost icon"
+    aria-label={label}
+    data-tip={label}
+    data-tip-keys={keys}
+    aria-disabled={is_disabled}
+    on.click={on.press()}
+  >
+    <Icon name={icon}/>
+  </button>
+}
+
 view ToolButton(tool: Tool, label: Str, keys: Str, icon: icons.Drawing, left: Str) {
   <button
     class="ghost"
@@ -124,15 +172,29 @@ view SunSliders() {
 
 // The label has the tip for the mouse, and the input has it for the keyboard.
 view Slider(label: Str, tip: Str, least: Int, hundredths: Int, on.slide: F32) {
+  var is_dragged = false
+  var drags_ended = 0
+
+  // A drag can only be ended by replacing the input.
+  task end_drag {
+    restart on session.swaps
+
+    if @is_dragged { (@is_dragged, @drags_ended) = (false, @drags_ended + 1) }
+  }
+
   <label data-tip={tip}>
     {label}
     <input
+      key={@drags_ended}
       type="range"
       data-tip={tip}
       min={least}
       max="100"
       value={hundredths}
       on.input={on.slide(F32(value) / 100)}
+      on.pointerdown={@is_dragged = true}
+      on.pointerup={@is_dragged = false}
+      on.pointercancel={@is_dragged = false}
     />
   </label>
 }

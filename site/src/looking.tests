@@ -55,6 +55,20 @@ pub fn tap(tab: BrowserTab, place: Vec2) {
   wait(50ms)
 }
 
+// The loop obeys a key at its next frame.
+pub fn press(tab: BrowserTab, key: Str) {
+  tab.press(key)
+  wait(70ms)
+}
+
+pub fn click(tab: BrowserTab, target: Str) {
+  tab.click(target)
+  wait(70ms)
+}
+
+// The name of the world that has been brought back, or nothing while one is going on.
+pub fn moment(tab: BrowserTab) -> Text { tab.texts(css("header strong")).join("") }
+
 pub fn pile(tab: BrowserTab) -> Text { tab.texts(css(".dock small"))[1] }
 
 pub fn brightness(color: TestColor) -> Int { Int(color.r) + color.g + color.b }

@@ -18,3 +18,9 @@ pub action tell_of_stones(returned: Size) {
   _ = await toasts.show_with_button(text, "OK", duration: 6s)
   @stones_told = 0
 }
+
+// Once another world is in view, the notice would be about stones that aren't there.
+pub fn forget_stones() {
+  tell_of_stones.stop()
+  @stones_told = 0
+}

@@ -8,6 +8,7 @@ import ./hand { Tool }
 import ./news
 import ./readout { Readout }
 import ./studio { Order, Studio }
+import ./timeline { Occasion }
 import ./world { World }
 
 const step_seconds = 1.0 / 60.0
@@ -16,6 +17,10 @@ pub var has_gpu: Bool? = none
 pub var tool = Tool.dust
 pub var is_paused = false
 pub var is_fast = false
+pub var can_go_back = false
+pub var can_go_forward = false
+pub var brought_back: Occasion? = none
+pub var swaps = 0
 pub var readout = Readout {}
 var screen: HTMLCanvasElement? = none
 var orders: List<Order> = []
@@ -41,23 +46,26 @@ task find_gpu {
 }
 
 task play {
-  // The rules are proved of one world's steps, so it's never swapped for a new one.
-  claim World.new.calls.size <= 1
+  // The rules are proved of one studio's orders and steps, so it's never swapped for a new one.
+  claim World.new.calls.size <= 1 and Studio.new.calls.size <= 1
 
   var studio = Studio(World.new(1))
   var last_frame = await Window.next_frame(), unspent = step_seconds / 4.0
+
+  // The clouds, flakes and ripples go by this, which stops while the world holds still.
+  var milliseconds = last_frame
   loop {
     now = await Window.next_frame()
 
     // Steps are all the same length. A hidden tab gets no frames, so the gap is limited.
     unspent = min(unspent + (now - last_frame) / 1000.0, 4.25 * step_seconds)
+    if studio.brought_back is none { milliseconds += now - last_frame }
     last_frame = now
     canvas = @screen else continue
     graphics.resize_to_display(canvas, most_pixels: 2_200_000)
     camera = framing.camera(F32(max(canvas.width, 1)) / F32(max(canvas.height, 1)))
     for next in replace(edit @orders, []) { studio.obey(next, @tool, camera) }
-    @readout = Readout.of(studio.world)
-    (@is_paused, @is_fast) = (studio.is_paused, studio.is_fast)
+    publish(studio)
     if @has_gpu != true { continue }
 
     announced = studio.world.stacked_too_high
@@ -71,7 +79,16 @@ task play {
     }
 
     // The time starts again each hour, since shaders can't count finely for longer.
-    time = F32((now / 1000.0).floor_mod(3600))
+    time = F32((milliseconds / 1000.0).floor_mod(3600))
     picture.draw(studio.world, canvas, camera, studio.pan.offset, @tool, time)
   }
+}
+
+fn publish(studio: Studio) {
+  if studio.swaps != @swaps { news.forget_stones() }
+  @readout = Readout.of(studio.world)
+  (@is_paused, @is_fast) = (studio.is_paused, studio.is_fast)
+  (@brought_back, @swaps) = (studio.brought_back, studio.swaps)
+  @can_go_back = studio.timeline.can_go_back(studio.world)
+  @can_go_forward = studio.timeline.can_go_forward()
 }

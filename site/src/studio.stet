@@ -23,7 +23,8 @@ pub type Order =
   | forward
   | start_over
 
-// A world that's been `brought_back` holds still until the viewer goes on from it.
+// A world that's been `brought_back` holds still until the viewer goes on from it. `swaps` counts
+// those worlds.
 pub type Studio {
   pub readonly world: World,
   pub readonly pan: Panning = Panning(),
@@ -31,6 +32,7 @@ pub type Studio {
   pub readonly is_fast: Bool = false,
   pub readonly timeline: Timeline,
   pub readonly brought_back: Occasion? = none,
+  pub readonly swaps: Int = 0,
   opening: World,
 }
 
@@ -114,6 +116,7 @@ fn Studio.move_hand(edit self, held: Tool, camera: Camera2d) {
 fn Studio.bring_back(edit self, take moment: Snapshot, held: Tool, camera: Camera2d) {
   Snapshot { occasion, world } = take moment
   (@world, @brought_back, @is_paused) = (world, occasion, true)
+  @swaps += 1
   @pan.end_press()
   @world.point(@pan.pointer(camera), held)
 }

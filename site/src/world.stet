@@ -67,7 +67,9 @@ spec fn World.is_storm_due(self) -> Bool {
   @is_snowing() or @field.snow.cells.sum() * 8 < snow.supply
 }
 
-fn World.is_worn_out(self) -> Bool { snow.supply - @field.snow.water - @field.snow.vapor < least_snow }
+fn World.is_worn_out(self) -> Bool {
+  snow.supply - @field.snow.water - @field.snow.vapor < least_snow
+}
 
 // Whether the next step will start a storm that nobody called.
 pub fn World.is_storm_next(self, pace: Pace) -> Bool {
