@@ -1,9 +1,14 @@
 // Random numbers that a seed repeats. The standard generator works in 64 bits, which is slow in a
 // browser, and light needs thousands of these for each frame. This is Marsaglia's xorshift.
+import json { Json }
 
 pub type Dice { state: u32 }
+pub Dice is Json
 
 pub fn Dice.new(seed: u32) -> Dice { Dice { state: (seed *% 2_654_435_761) | 1 } }
+
+// No seed leads to this state, from which every roll would be 0.
+pub fn Dice.is_stuck(self) -> Bool { @state == 0 }
 
 // At least 0, and less than 1.
 pub fn Dice.roll(edit self) -> F32 {

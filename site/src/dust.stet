@@ -24,6 +24,12 @@ pub fn Dust.new() -> Dust {
   Dust { cells: List.filled(cell_count, 0), motes: [], pouch: supply }
 }
 
+// Dust that was saved. It's refused unless it has every grain, and no more.
+pub fn Dust.restore(take cells: List<Grains>, take motes: List<Mote>, pouch: Size) -> Dust? {
+  if cells.size != cell_count or pouch != supply - cells.sum() - motes.size { return none }
+  Dust { cells, motes, pouch }
+}
+
 pub fn Dust.room_in(self, cell: Cell) -> Grains { capacity - @cells[cell] }
 
 // Throws a grain from the pouch into the air, unless the pouch is empty.

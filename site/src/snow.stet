@@ -33,6 +33,16 @@ pub fn Snowpack.new() -> Snowpack {
   Snowpack { cells: List.filled(cell_count, 0), water: 0, vapor: supply }
 }
 
+// Snow that was saved. It's refused if it breaks either rule.
+pub fn Snowpack.restore(take cells: List<Amount>, water: Total, vapor: Total) -> Snowpack? {
+  if cells.size != cell_count or cells.sum() + water + vapor != supply { return none }
+  for cell in 0..cell_count {
+    if cells[cell] > 0 and not is_held(cells, cell) { return none }
+  }
+
+  Snowpack { cells, water, vapor }
+}
+
 pub fn Snowpack.has(self, cell: Cell) -> Bool {
   claim result == (@cells[cell] != 0)
 

@@ -44,6 +44,14 @@ pub fn Stones.new() -> Stones {
   Stones { all, covering: List.filled(cell_count, 0) }
 }
 
+// Stones that were saved as their poses alone. They're refused unless all sixteen are there.
+pub fn Stones.restore(poses: [Pose?]) -> Stones? {
+  if poses.size != count { return none }
+  var restored = Stones()
+  for id in 0..count { restored.put(id, poses[id]) }
+  restored
+}
+
 pub fn only(id: StoneId) -> StoneSet { 1 << id }
 
 pub fn set_of(stone: StoneId?) -> StoneSet {

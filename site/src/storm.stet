@@ -1,5 +1,6 @@
 // A storm brings the water and vapor back as fresh snow, which drifts in from the bottom up and
 // buries the old sculpture. Loose dust rides up on the drifts, as the stones do.
+import json { Json }
 import shading { mix, saturate, smoothstep }
 import ./drifts
 import ./dust
@@ -9,11 +10,17 @@ import ./snow
 
 pub const duration = 840
 
-pub type Storm { surface: List<F32>, age: Int = 0 }
+pub type Storm { surface: List<F32>, age: Int }
+pub Storm is Json
 
-pub fn Storm.new(seed: u32) -> Storm { Storm { surface: drifts.surface(seed, 6) } }
+pub fn Storm.new(seed: u32) -> Storm { Storm { surface: drifts.surface(seed, 6), age: 0 } }
 
 pub fn Storm.is_over(self) -> Bool { @age >= duration }
+
+// Whether a storm that was saved can run to its end.
+pub fn Storm.is_sound(self) -> Bool {
+  0 <= @age < duration and @surface.size == columns and @surface.all(top => 0 <= top <= F32(rows))
+}
 
 // How thick the cloud is, from 0 to 1.
 pub fn Storm.overcast(self) -> F32 {

@@ -9,7 +9,7 @@ import ./snow
 import ./stones { StoneId, StoneSet }
 
 const gravity: F32 = 0.05
-const top_speed: F32 = 1.5
+pub const top_speed: F32 = 1.5
 const rising_speed: F32 = 0.7
 
 // A stone has to sink this far for each cell that it slides, and for each radian that it tips.

@@ -31,8 +31,8 @@ pub type World {
   pub readonly traces: Traces = Traces(),
   pub readonly hand: Hand = Hand(),
   pub readonly stacked_too_high: Int = 0,
-  storm: Storm? = none,
-  dice: Dice,
+  pub readonly storm: Storm? = none,
+  pub readonly dice: Dice,
 }
   // Only time changes the snow. Other modules can't write the field, except by these methods.
   claim every pub method except [step] { identical(@field.snow, old @field.snow) }
@@ -41,6 +41,16 @@ pub fn World.new(seed: u32) -> World {
   var dice = Dice(seed)
   field = opening.old_snow(seed, edit dice)
   World { field, dice }
+}
+
+pub fn World.restore(
+  take field: Field,
+  path: SunPath,
+  steps: Int,
+  take storm: Storm?,
+  dice: Dice,
+) -> World {
+  World { field, path, steps, storm, dice }
 }
 
 pub fn World.day(self) -> Int { @steps / steps_per_day + 1 }
