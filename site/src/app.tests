@@ -486,7 +486,8 @@ data Stroke { tool: Str, to: (Int, Int), is_pressed: Bool }
 // Makes the strokes by one means or the other, and returns what the dock says after each.
 fn sculpt(strokes: [Stroke], by_keys: Bool) -> List<List<Text>> {
   // In this window each hundredth is a whole pixel, so the mouse can go just where the keys do.
-  tab = open_page()
+  // Each means has a browser to itself, so that it starts from the opening field.
+  tab = open_page(browser: if by_keys { "keys" } else { "mouse" })
   tab.resize(500, 300)
   tab.press("p")
   tab.press("tab")

@@ -1,6 +1,6 @@
 // Helpers for the tests that open the page and look at its picture.
 import shading { Vec2, vec2 }
-import test_tabs { BrowserTab, TestColor, css, open_blank_tab, wait }
+import test_tabs { BrowserTab, TestColor, css, open_blank_tab, open_tab, wait }
 import ./framing
 
 // In a window of this height, a pixel is one cell.
@@ -11,8 +11,8 @@ const usual_width = 560
 pub const great_width = 1550
 
 // Drawing in software is slow, so it's only turned on by `look`.
-pub fn open_page(width: Int = usual_width) -> BrowserTab {
-  tab = open_blank_tab()
+pub fn open_page(width: Int = usual_width, browser: Str = "tab") -> BrowserTab {
+  tab = open_blank_tab(browser: browser)
   tab.add_gpu()
   tab.resize(width, height)
   tab.visit("/")
@@ -64,6 +64,20 @@ pub fn press(tab: BrowserTab, key: Str) {
 pub fn click(tab: BrowserTab, target: Str) {
   tab.click(target)
   wait(70ms)
+}
+
+// With no GPU the world takes no steps, but the tools work, and such a test needs no Chromium.
+pub fn open_without_gpu() -> BrowserTab {
+  tab = open_tab("/")
+  wait(50ms)
+  tab
+}
+
+// Sets down a stone at the keys' mark.
+pub fn set_down_a_stone(tab: BrowserTab) {
+  tab.press("2")
+  tab.press_in(css("canvas"), "space")
+  wait(50ms)
 }
 
 // The name of the world that has been brought back, or nothing while one is going on.

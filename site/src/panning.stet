@@ -40,6 +40,8 @@ pub fn Panning.follow(edit self, uv: Vec2, is_pressed: Bool, camera: Camera2d) {
   @uv = uv
 }
 
+pub fn Panning.slide_to(edit self, offset: F32) { @offset = offset }
+
 pub fn Panning.end_press(edit self) {
   if @press is not :lifted { @press = :ended }
 }

@@ -7,11 +7,13 @@ import ./framing
 import ./hand { Tool }
 import ./news
 import ./readout { Readout }
+import ./reloading
 import ./studio { Order, Studio }
 import ./timeline { Occasion }
 import ./world { World }
 
 const step_seconds = 1.0 / 60.0
+const milliseconds_between_saves = 5000.0
 
 pub var has_gpu: Bool? = none
 pub var tool = Tool.dust
@@ -49,13 +51,21 @@ task play {
   // The rules are proved of one studio's orders and steps, so it's never swapped for a new one.
   claim World.new.calls.size <= 1 and Studio.new.calls.size <= 1
 
-  var studio = Studio(World.new(1))
+  var studio = Studio(World.new(1), last_saved: reloading.last_saved())
   var last_frame = await Window.next_frame(), unspent = step_seconds / 4.0
 
   // The clouds, flakes and ripples go by this, which stops while the world holds still.
-  var milliseconds = last_frame
+  var milliseconds = last_frame, last_save = last_frame
   loop {
-    now = await Window.next_frame()
+    now = await next_frame() else {
+      reloading.save(studio.world, studio.pan.offset)
+      continue
+    }
+
+    if now - last_save >= milliseconds_between_saves {
+      reloading.save(studio.world, studio.pan.offset)
+      last_save = now
+    }
 
     // Steps are all the same length. A hidden tab gets no frames, so the gap is limited.
     unspent = min(unspent + (now - last_frame) / 1000.0, 4.25 * step_seconds)
@@ -82,6 +92,17 @@ task play {
     time = F32((milliseconds / 1000.0).floor_mod(3600))
     picture.draw(studio.world, canvas, camera, studio.pan.offset, @tool, time)
   }
+}
+
+// The time of the next frame, or none if the tab is hidden, closed or shown first.
+fn next_frame() -> F64? {
+  await race(
+    () => some(await Window.next_frame()),
+    () => {
+      await Window.wait_for(["visibilitychange"])
+      none
+    },
+  )
 }
 
 fn publish(studio: Studio) {

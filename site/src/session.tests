@@ -1,24 +1,11 @@
 import shading { vec2 }
-import test_tabs { BrowserTab, css, open_blank_tab, open_tab, role, wait }
+import test_tabs { BrowserTab, css, role, wait }
 import ./looking {
-  brightness, click, color_at, look, moment, open_page, pile, point_at, press, run_for, tap,
+  brightness, click, color_at, look, moment, open_page, open_without_gpu, set_down_a_stone, pile,
+  point_at, press, run_for, tap,
 }
 
 with test_tabs
-
-// With no GPU the world takes no steps, but the tools work, and such a test needs no Chromium.
-fn open_without_gpu() -> BrowserTab {
-  tab = open_tab("/")
-  wait(50ms)
-  tab
-}
-
-// Sets down a stone at the keys' mark.
-fn set_down_a_stone(tab: BrowserTab) {
-  tab.press("2")
-  tab.press_in(css("canvas"), "space")
-  wait(50ms)
-}
 
 fn ways_to_go(tab: BrowserTab) -> (Bool, Bool) {
   (tab.is_enabled("Back"), tab.is_enabled("Forward"))

@@ -3,6 +3,7 @@
 import shading { Camera2d, Vec2 }
 import ./hand { Tool }
 import ./panning { Panning }
+import ./saved { Sculpture }
 import ./timeline { Occasion, Snapshot, Timeline }
 import ./world { Pace, World }
 
@@ -36,8 +37,20 @@ pub type Studio {
   opening: World,
 }
 
-pub fn Studio.new(take opening: World) -> Studio {
-  Studio { world: opening, timeline: Timeline(:opening, opening), opening }
+// The page opens on the world that was saved last, if there is one.
+pub fn Studio.new(take opening: World, last_saved: Sculpture? = none) -> Studio {
+  last = last_saved
+    else return Studio { world: opening, timeline: Timeline(:opening, opening), opening }
+  var pan = Panning()
+  pan.slide_to(last.offset)
+  Studio {
+    world: last.world.let_go(),
+    pan,
+    is_paused: true,
+    timeline: Timeline(:last_visit, last.world),
+    brought_back: :last_visit,
+    opening,
+  }
 }
 
 fn Studio.pace(self) -> Pace {

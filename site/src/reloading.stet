@@ -1,0 +1,33 @@
+// The copy of the world that a reload brings back. Every tab writes over the same one.
+import widgets/toasts
+import ./saved { Sculpture }
+import ./world { World }
+
+const key = "world"
+
+var has_warned = false
+
+// It's none on a first visit, and if the copy is damaged.
+pub fn last_saved() -> Sculpture? {
+  found = saved.read(try Storage.get(:local, key))
+  if found is none {
+    toasts.show(
+      "The world that was saved is damaged, so here's the opening field.",
+      kind: :warning,
+      duration: 10s,
+    )
+  }
+
+  found
+}
+
+// This doesn't wait, so it can be done as the tab closes.
+pub fn save(world: World, offset: F32) {
+  if Storage.set(:local, key, saved.write(world, offset)) or @has_warned { return }
+  @has_warned = true
+  toasts.show(
+    "This browser won't store the world, so a reload won't bring it back as it is.",
+    kind: :warning,
+    duration: 10s,
+  )
+}

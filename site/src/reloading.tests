@@ -1,0 +1,124 @@
+import shading { vec2 }
+import test_tabs { BrowserTab, css, open_blank_tab, wait }
+import ./looking {
+  click, color_at, is_brown, look, moment, open_page, open_without_gpu, pile, press, run_for,
+  set_down_a_stone,
+}
+
+with test_tabs
+
+fn stored(tab: BrowserTab) -> Sculpture {
+  saved.read(tab.stored(:local, key) else "") else panic("No sound world is stored.")
+}
+
+fn reload(tab: BrowserTab) {
+  tab.reload()
+  wait(50ms)
+}
+
+test "a reload brings back the world and the view, and Start over can be undone" {
+  set_time_limit(480s)
+  tab = open_page()
+  expect moment(tab) == "" and tab.attribute("Pause", "aria-pressed") == "false"
+  tab.click("Hurry the days")
+  run_for(tab, 6s)
+  set_down_a_stone(tab)
+  tab.type("Arch", "80")
+  tab.click("Pause")
+  tab.scroll_by(css("canvas"), 158.0, 0.0)
+  run_for(tab, 10s)
+  (before, counts) = (stored(tab), tab.texts(css(".ledger li")))
+  expect (before.offset - 158).abs() < 0.01 and before.world.day() == 2
+
+  tab.reload()
+  tab.set_gpu_drawing(false)
+  run_for(tab, 1s)
+  expect moment(tab) == "Day 2, from your last visit" and tab.is_disabled("Back")
+  expect tab.attribute("Pause", "aria-pressed") == "true" and tab.value("Arch") == "80"
+  expect tab.texts(css(".ledger li")) == counts and pile(tab) == "13"
+  reloaded = stored(tab)
+  expect reloaded.world.field.snow == before.world.field.snow
+  pose = before.world.field.stones.all[1].pose else panic("The stone is in the pile.")
+  look(tab)
+  expect is_brown(color_at(tab, pose.center - vec2(158, 3)))
+
+  click(tab, "Start over")
+  expect tab.is_visible("Day 1") and tab.is_visible("82% snow") and pile(tab) == "14"
+  run_for(tab, 6s)
+  expect stored(tab).world.field.dust.pouch == 36_477
+  press(tab, "z")
+  run_for(tab, 6s)
+  expect stored(tab) == reloaded and reloaded.offset == before.offset
+}
+
+test "the copy is never ten seconds old, and is brought up to date when the tab is hidden" {
+  set_time_limit(120s)
+  tab = open_without_gpu()
+  tab.set_frame_rate(15)
+  for lean in [10, 20, 30] {
+    tab.type("Lean", "{lean}")
+    wait(9s)
+    expect stored(tab).world.path.lean == F32(lean) / 100
+  }
+
+  tab.type("Lean", "40")
+  wait(100ms)
+  tab.hide()
+  expect stored(tab).world.path.lean == 0.4
+}
+
+test "with several tabs, a reload gives the world that was saved last" {
+  set_time_limit(120s)
+  (first, second) = (open_without_gpu(), open_without_gpu())
+  first.hide()
+  set_down_a_stone(second)
+  wait(6s)
+  second.close()
+  third = open_without_gpu()
+  expect pile(third) == "13" and pile(first) == "14"
+}
+
+const damaged = "The world that was saved is damaged, so here's the opening field."
+
+test "a damaged copy is said to be, and the opening field takes its place" {
+  set_time_limit(120s)
+  var world = World.new(1)
+  world.path.lean = -0.5
+  text = saved.write(world, 0)
+  (copy_text, is_damaged) = each(
+    (text, false),
+    (Text(text[..text.size / 2]), true),
+    (text.replace(`"pouch":36477`, `"pouch":36478`), true),
+    ("", true),
+  )
+
+  tab = open_blank_tab()
+  tab.store(:local, key, copy_text)
+  tab.visit("/")
+  wait(50ms)
+  expect tab.is_visible(damaged) == is_damaged
+  expect tab.value("Lean") == if is_damaged { "42" } else { "-50" }
+}
+
+test "if the copy can't be stored the page says so once, and play and Back still work" {
+  set_time_limit(120s)
+  tab = open_without_gpu()
+  tab.set_storage_full(true)
+  tab.set_frame_rate(15)
+  wait(6s)
+  expect tab.has_text(css(".toast"), "won't store the world")
+  wait(10s)
+  always(() => tab.count(css(".toast")) == 0, () => wait(11s))
+  tab.set_frame_rate(60)
+  set_down_a_stone(tab)
+  expect pile(tab) == "13"
+  press(tab, "z")
+  expect pile(tab) == "14"
+
+  // It goes on trying.
+  tab.set_storage_full(false)
+  press(tab, "x")
+  wait(6s)
+  reload(tab)
+  expect pile(tab) == "13"
+}
