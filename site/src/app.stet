@@ -19,6 +19,7 @@ const commands: List<Command<Action>> = [
   Command { id: :order(:storm), label: "Bring fresh snow", keys: "s" },
   Command { id: :order(:back), label: "Back", keys: "z" },
   Command { id: :order(:forward), label: "Forward", keys: "x" },
+  Command { id: :order(:keep), label: "Keep", keys: "k" },
 ]
 
 fn run(chosen: Action) {

@@ -110,6 +110,7 @@ pub view Toolbar() {
       is_disabled={not session.can_go_forward}
       on.press={session.order(:forward)}
     />
+    <Button label="Keep" keys="K" icon={icons.bookmark_plus} on.press={session.order(:keep)}/>
     <Button label="Start over" icon={icons.refresh_ccw} on.press={session.order(:start_over)}/>
   </div>
 }

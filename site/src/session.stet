@@ -8,6 +8,8 @@ import ./hand { Tool }
 import ./news
 import ./readout { Readout }
 import ./reloading
+import ./saved
+import ./shelf
 import ./studio { Order, Studio }
 import ./timeline { Occasion }
 import ./world { World }
@@ -74,7 +76,11 @@ task play {
     canvas = @screen else continue
     graphics.resize_to_display(canvas, most_pixels: 2_200_000)
     camera = framing.camera(F32(max(canvas.width, 1)) / F32(max(canvas.height, 1)))
-    for next in replace(edit @orders, []) { studio.obey(next, @tool, camera) }
+    for next in replace(edit @orders, []) {
+      studio.obey(next, @tool, camera)
+      if next is :keep { shelf.keep(saved.write(studio.world, studio.pan.offset)) }
+    }
+
     publish(studio)
     if @has_gpu != true { continue }
 

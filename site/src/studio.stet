@@ -10,7 +10,8 @@ import ./world { Pace, World }
 const fast_pace = 4
 
 // `uv` runs from (0, 0) to (1, 1) across the window, and `slide` looks further right by a share of
-// its width.
+// its width. The page carries out `keep`, which is an order so that it keeps what the earlier ones
+// have left.
 pub type Order =
   | point(uv: Vec2, is_pressed: Bool)
   | leave
@@ -23,6 +24,7 @@ pub type Order =
   | back
   | forward
   | start_over
+  | keep
 
 // A world that's been `brought_back` holds still until the viewer goes on from it. `swaps` counts
 // those worlds.
@@ -108,6 +110,7 @@ pub fn Studio.obey(edit self, order: Order, held: Tool, camera: Camera2d) {
       @timeline.remember(:start_over, @world)
       @bring_back(Snapshot { occasion: :opening, world: @opening }, held, camera)
     }
+    :keep => {}
   }
 }
 

@@ -1,0 +1,52 @@
+// The sculptures that are kept in this browser. Each is a file of its own, which is written once,
+// so no tab can write over what another has kept.
+import browser
+import page
+import widgets/toasts
+import ./saved { Sculpture }
+
+pub const prefix = "shelf/"
+const capacity = 12
+
+type Outcome = kept | full | refused
+
+pub action keep(text: Text) {
+  queue if running
+
+  // Tabs take turns, or two could both take the last place.
+  _ = await navigator.locks.request(prefix, _ => tell_of(await store(text))) catch _ {
+    tell_of(:refused)
+  }
+}
+
+fn store(text: Str) -> Outcome {
+  files = await Storage.files(prefix) else return :refused
+  if files.size >= capacity { return :full }
+  key = next_key(files.map(file => file.0), page.uuid())
+  file = Files.from_bytes("sculpture.json", "application/json", text)
+  if await Storage.set_file(key, file) { :kept } else { :refused }
+}
+
+// Keys sort from the oldest to the newest, even if the clock is changed. The id tells a sculpture
+// from a deleted one that had its number.
+fn next_key(keys: [Text], id: Str) -> Text {
+  numbers = keys.filter_map(key => u32.of(try (try key.strip_prefix(prefix)).cut('-').0.to_int()))
+  "{prefix}{(Int(numbers.max() else 0) + 1).zero_pad(10)}-{id}"
+}
+
+expect next_key([], "a") == "shelf/0000000001-a"
+
+expect next_key(["shelf/0000000002-z", "shelf/0000000009-y", "shelf/x"], "a")
+  == "shelf/0000000010-a"
+
+table words_for(outcome: Outcome) -> Str {
+  :kept    => "Kept on the shelf."
+  :full    => "The shelf is full, with twelve sculptures. Delete one to keep another."
+  :refused => "This browser couldn't store the sculpture, so it isn't on the shelf."
+}
+
+action tell_of(outcome: Outcome) {
+  restart if running
+
+  _ = await toasts.show_with_button(words_for(outcome), "OK", duration: 6s)
+}
