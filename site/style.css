@@ -26,6 +26,9 @@ canvas:focus-visible { outline: none }
 /* Notices lie over the deep snow, clear of the stones that they're about and of the controls. */
 .toasts { --toasts-inset: auto 1rem 28% auto }
 
+/* One way to dismiss a notice is enough, and leaves its words more room on a phone. */
+.toast kbd, .toast:has(kbd) [aria-label=Dismiss] { display: none }
+
 /* The words lie over the sky, and let presses through to it. */
 header {
   position: fixed; inset: 0 0 auto; display: flex; justify-content: space-between; gap: 0.7rem 2rem;
@@ -72,6 +75,22 @@ header.stormy > * { background: var(--backing); box-shadow: 0 0 0 0.35rem var(--
 .sun > svg { color: var(--gold) }
 .sun label { display: flex; align-items: center; gap: 0.45rem; font-size: 0.85rem }
 .sun input { width: 5.5rem }
+
+dialog { border-color: #9cc4ff26; background: #0a1a40; color: var(--pale) }
+dialog.confirm h2 { margin-bottom: 1rem }
+.shelf { width: min(52rem, 100vw - 1rem); max-width: none }
+.shelf .top { display: flex; justify-content: space-between; align-items: center }
+.shelf ul { display: grid; grid-template-columns: repeat(auto-fill, minmax(14rem, 1fr)); gap: 0.8rem; margin: 0; padding: 0; list-style: none; outline: none }
+.shelf li { position: relative; display: grid; margin: 0; border-radius: var(--radius); background: #9cc4ff14 }
+.shelf .open { display: grid; grid-template-columns: 100%; gap: 0; padding: 0; border-radius: inherit; text-align: left }
+.shelf .open:hover { background: #9cc4ff26 }
+.shelf .open svg { width: 100%; height: auto; border-radius: var(--radius) var(--radius) 0 0; background: linear-gradient(#123572, #2f6aa8) }
+.shelf .open span { padding: 0 0.7rem; line-height: 2.75rem }
+.shelf .ice { stroke: #d3ebff }
+.shelf .stones { stroke: #b9763f }
+.shelf .dust { stroke: #6b3413 }
+.shelf .unsound { margin: 0; padding: 0.7rem 0.7rem 2.75rem; color: var(--gold) }
+.shelf .delete { position: absolute; inset: auto 0 0 auto; width: 2.75rem; height: 2.75rem }
 
 @media (max-width: 36rem) {
   header { flex-direction: column; padding: 0.4rem 1rem }

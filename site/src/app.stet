@@ -1,8 +1,10 @@
 // The page: a picture that fills the window, with the controls over it.
+import widgets/dialog
 import widgets/shortcuts { Command }
 import widgets/toasts
 import widgets/tooltips
 import ./controls { Dock, Heading, Ledger, Toolbar }
+import ./gallery { Gallery }
 import ./hand { Tool }
 import ./session
 import ./studio { Order }
@@ -44,6 +46,8 @@ view Page() {
     if session.has_gpu == false { <p class="alert">"This page needs WebGPU."</p> }
     <Dock/>
     <Toolbar/>
+    // The wheel scrolls a dialog, and doesn't slide the picture behind it.
+    <div on.wheel={event.stop_propagation()}><Gallery/><dialog.ConfirmDialog/></div>
     <toasts.ToastList/>
     <tooltips.Tooltips/>
   </main>

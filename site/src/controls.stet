@@ -1,5 +1,6 @@
 // The count of the snow, the buttons and sliders along the bottom, and the buttons in the corner.
 import icons { Icon }
+import ./gallery
 import ./hand { Tool }
 import ./readout { Readout }
 import ./session
@@ -111,6 +112,7 @@ pub view Toolbar() {
       on.press={session.order(:forward)}
     />
     <Button label="Keep" keys="K" icon={icons.bookmark_plus} on.press={session.order(:keep)}/>
+    <Button label="Shelf" icon={icons.images} on.press={gallery.show()}/>
     <Button label="Start over" icon={icons.refresh_ccw} on.press={session.order(:start_over)}/>
   </div>
 }

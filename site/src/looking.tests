@@ -2,6 +2,7 @@
 import shading { Vec2, vec2 }
 import test_tabs { BrowserTab, TestColor, css, open_blank_tab, open_tab, wait }
 import ./framing
+import ./saved { Sculpture }
 
 // In a window of this height, a pixel is one cell.
 const height = 310
@@ -82,6 +83,26 @@ pub fn set_down_a_stone(tab: BrowserTab) {
 
 // The name of the world that has been brought back, or nothing while one is going on.
 pub fn moment(tab: BrowserTab) -> Text { tab.texts(css("header strong")).join("") }
+
+// Whether this is the only notice.
+pub fn says(tab: BrowserTab, words: Str) -> Bool {
+  tab.count(css(".toast")) == 1 and tab.has_text(css(".toast"), words)
+}
+
+pub fn keep_one(tab: BrowserTab) {
+  press(tab, "k")
+  expect says(tab, "Kept on the shelf.")
+}
+
+// The copy that a reload would bring back.
+pub fn stored(tab: BrowserTab) -> Sculpture {
+  saved.read(tab.stored(:local, "world") else "") else panic("No sound world is stored.")
+}
+
+pub fn reload(tab: BrowserTab) {
+  tab.reload()
+  wait(50ms)
+}
 
 pub fn pile(tab: BrowserTab) -> Text { tab.texts(css(".dock small"))[1] }
 

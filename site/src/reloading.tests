@@ -1,20 +1,11 @@
 import shading { vec2 }
-import test_tabs { BrowserTab, css, open_blank_tab, wait }
+import test_tabs { css, open_blank_tab, wait }
 import ./looking {
   click, color_at, is_brown, look, moment, open_page, open_without_gpu, pile, press, run_for,
-  set_down_a_stone,
+  set_down_a_stone, stored, reload,
 }
 
 with test_tabs
-
-fn stored(tab: BrowserTab) -> Sculpture {
-  saved.read(tab.stored(:local, key) else "") else panic("No sound world is stored.")
-}
-
-fn reload(tab: BrowserTab) {
-  tab.reload()
-  wait(50ms)
-}
 
 test "a reload brings back the world and the view, and Start over can be undone" {
   set_time_limit(480s)

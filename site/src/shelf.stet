@@ -2,11 +2,15 @@
 // so no tab can write over what another has kept.
 import browser
 import page
+import widgets/dialog
 import widgets/toasts
 import ./saved { Sculpture }
 
 pub const prefix = "shelf/"
-const capacity = 12
+pub const capacity = 12
+
+// How many times this tab has changed the shelf.
+pub var changes = 0
 
 type Outcome = kept | full | refused
 
@@ -17,6 +21,8 @@ pub action keep(text: Text) {
   _ = await navigator.locks.request(prefix, _ => tell_of(await store(text))) catch _ {
     tell_of(:refused)
   }
+
+  @changes += 1
 }
 
 fn store(text: Str) -> Outcome {
@@ -49,4 +55,42 @@ action tell_of(outcome: Outcome) {
   restart if running
 
   _ = await toasts.show_with_button(words_for(outcome), "OK", duration: 6s)
+}
+
+pub fn dismiss_notice() { tell_of.stop() }
+
+// It's none if the browser refuses.
+pub fn newest_first() -> List<Text>? {
+  (try await Storage.files(prefix)).map(file => file.0).reversed()
+}
+
+pub type Found = sound(Sculpture) | damaged | missing | unreadable
+
+pub fn read(key: Str) -> Found {
+  match await Storage.get_file(key) {
+    :found(file) => {
+      bytes = await Files.read_bytes(file) else return :unreadable
+      :sound(saved.read(bytes.utf8() else return :damaged) else return :damaged)
+    }
+    :missing => :missing
+    :failed(_) => :unreadable
+  }
+}
+
+pub action ask_to_delete(key: Text, name: Text) {
+  overlap if running
+
+  is_sure = await dialog.confirm(
+    "Delete this sculpture?",
+    detail: "{name}. This can't be undone.",
+    accept: "Delete",
+    is_destructive: true,
+  )
+
+  if not is_sure { return }
+  if not await Storage.set_file(key, none) {
+    toasts.show("This browser couldn't delete the sculpture.", kind: :warning)
+  }
+
+  @changes += 1
 }

@@ -1,17 +1,7 @@
-import test_tabs { BrowserTab, becomes_true, css, wait }
-import ./looking { open_without_gpu, pile, press, set_down_a_stone }
+import test_tabs { css, wait }
+import ./looking { keep_one, open_without_gpu, press, says }
 
 with test_tabs
-
-// Whether this is the only notice.
-fn says(tab: BrowserTab, words: Str) -> Bool {
-  tab.count(css(".toast")) == 1 and tab.has_text(css(".toast"), words)
-}
-
-fn keep_one(tab: BrowserTab) {
-  press(tab, "k")
-  expect says(tab, "Kept on the shelf.")
-}
 
 test "when tabs reach for the last place at once, just one gets it" {
   set_time_limit(240s)

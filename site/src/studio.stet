@@ -24,6 +24,7 @@ pub type Order =
   | back
   | forward
   | start_over
+  | open(Frozen<Sculpture>)
   | keep
 
 // A world that's been `brought_back` holds still until the viewer goes on from it. `swaps` counts
@@ -109,6 +110,11 @@ pub fn Studio.obey(edit self, order: Order, held: Tool, camera: Camera2d) {
     :start_over => {
       @timeline.remember(:start_over, @world)
       @bring_back(Snapshot { occasion: :opening, world: @opening }, held, camera)
+    }
+    :open(sculpture) => {
+      @timeline.remember(:sculpture, @world)
+      @pan.slide_to(sculpture.offset)
+      @bring_back(Snapshot { occasion: :kept, world: sculpture.world }, held, camera)
     }
     :keep => {}
   }
