@@ -1,8 +1,12 @@
 import codec
 import colors
 import palette
-import test_tabs { BrowserTab, TestColor, css }
-import ./looking { look, open_page, run_for }
+import shading { vec2 }
+import test_tabs { BrowserTab, TestColor, css, open_blank_tab }
+import ./framing
+import ./hand
+import ./looking { click, look, open_page, run_for }
+import ./sun { SunPath }
 
 test "the hint says so when the chosen tool has run out" {
   empty = Readout { dust_left: 0, stones_left: 0 }
@@ -62,4 +66,30 @@ test "from a storm's start to its end, the words could be read even over pure wh
   }
 
   expect looks >= 28 and tab.count(css("header.stormy")) == 0
+}
+
+test "in any window, the corner's buttons are clear of the words, the foreground and the sun's ring"
+    with test_tabs {
+  set_time_limit(480s)
+  tab = open_blank_tab()
+  if each(true, false) { tab.add_touch_screen() }
+  tab.visit("/")
+  click(tab, "Start over")
+  for width in [320, 375, 412, 500, 560, 700, 850, 1900] {
+    for height in [320, 417, 480, 561, 664, 721, 780, 865, 929] {
+      tab.resize(width, height)
+      (window, bar) = (vec2(F32(width), F32(height)), tab.bounding_box(css(".toolbar")))
+      expect bar.x >= 0.0 and bar.y >= 0.0 and bar.x + bar.width <= F64(width)
+      expect tab.bounding_boxes(css(".toolbar button"))
+        .all(box => min(box.width, box.height) >= 26.0)
+      for box in tab.bounding_boxes(css("h1, header p, .shares, .ledger ul, .slide-help, .dock")) {
+        expect not box.overlaps(bar)
+      }
+
+      // The ring is highest when the arch is narrowest, and even then it can be taken hold of.
+      highest = framing.origin + SunPath { lean: 0, breadth: 0 }.noon() + vec2(0, hand.noon_radius)
+      reach = framing.uv_of(framing.camera(window.x / window.y), highest) * window
+      expect F64(reach.y) > bar.y + bar.height + 5.0
+    }
+  }
 }
