@@ -3,12 +3,14 @@ import icons { Icon }
 import storage
 import widgets/dialog
 import widgets/toasts
+import ./background
 import ./grid
+import ./saved
 import ./session
-import ./shelf { Found }
+import ./shelf { Trouble }
 import ./thumbnail { Thumbnail }
 
-type Face = sound(Thumbnail) | unsound(words: Text)
+type Face = sound(Thumbnail) | unsound(Trouble)
 data Tile { key key: Text, face: Face }
 type Listing = loading | refused | tiles(List<Tile>)
 
@@ -48,9 +50,7 @@ view Tiles() {
     }
 
     var tiles = List<Tile>()
-    for key in keys {
-      tiles.push(Tile { key, face: face_of(await shelf.read(key)) })
-    }
+    for key in keys { tiles.push(Tile { key, face: await face_of(key) }) }
 
     @listing = :tiles(tiles)
   }
@@ -73,18 +73,15 @@ view Tiles() {
   }
 }
 
-fn face_of(found: Found) -> Face {
-  if found is :sound(sculpture) {
-    :sound(Thumbnail.of(sculpture.world))
-  } else {
-    :unsound(trouble(found))
-  }
+fn face_of(key: Str) -> Face {
+  text = await shelf.read(key) catch Trouble(trouble) { return :unsound(trouble) }
+  :sound(await background.thumbnail_of(text) else return :unsound(:damaged))
 }
 
-table trouble(found: Found) -> Str {
-  :damaged => "This sculpture is damaged, and can't be opened."
-  :missing => "This sculpture has been deleted."
-  else     => "This browser couldn't read this sculpture."
+table words_for(trouble: Trouble) -> Str {
+  :damaged    => "This sculpture is damaged, and can't be opened."
+  :missing    => "This sculpture has been deleted."
+  :unreadable => "This browser couldn't read this sculpture."
 }
 
 view TileView(tile: Tile) {
@@ -102,8 +99,8 @@ view TileView(tile: Tile) {
         </button>
         <Delete key_to_delete={tile.key} name={name}/>
       }
-      :unsound(words) => {
-        <p class="unsound">{words}</p>
+      :unsound(trouble) => {
+        <p class="unsound">{words_for(trouble)}</p>
         <Delete key_to_delete={tile.key} name="One that can't be opened"/>
       }
     }
@@ -122,11 +119,10 @@ view Delete(key_to_delete: Str, name: Str) {
 
 // It's read afresh, since it may have been damaged or deleted since it was listed.
 fn open(key: Str) {
-  found = await shelf.read(key)
-  if found is :sound(sculpture) {
-    session.order(:open(Frozen.of(sculpture)))
-    @is_open = false
-  } else {
-    toasts.show(trouble(found), kind: :warning)
+  sculpture = (saved.read(await shelf.read(key)) else fail Trouble.damaged) catch Trouble(trouble) {
+    return toasts.show(words_for(trouble), kind: :warning)
   }
+
+  session.order(:open(Frozen.of(sculpture)))
+  @is_open = false
 }

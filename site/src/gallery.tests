@@ -11,6 +11,12 @@ with test_tabs
 
 fn tiles(tab: BrowserTab) -> List<Text> { tab.texts(css(".shelf li")) }
 
+// The pictures are made one at a time.
+fn show_shelf(tab: BrowserTab) {
+  tab.click("Shelf")
+  wait(200ms)
+}
+
 // Tiles are counted from 1.
 fn open_tile(tab: BrowserTab, place: Int) { click(tab, css(".shelf li:nth-child({place}) .open")) }
 
@@ -33,11 +39,11 @@ fn keep_leaning(tab: BrowserTab, lean: Int) {
 
 // Opens each sculpture in turn.
 fn leans_on_the_shelf(tab: BrowserTab) -> List<Int> {
-  click(tab, "Shelf")
+  show_shelf(tab)
   count = tiles(tab).size
   click(tab, "Close")
   List.filled_by(count, k => {
-    click(tab, "Shelf")
+    show_shelf(tab)
     open_tile(tab, k + 1)
     tab.value("Lean").to_int() else panic("The slider has no number.")
   })
@@ -46,7 +52,7 @@ fn leans_on_the_shelf(tab: BrowserTab) -> List<Int> {
 test "two tabs fill one shelf, newest first, and it takes no more until one is deleted" {
   set_time_limit(480s)
   (first, second) = (open_without_gpu(), open_without_gpu())
-  click(second, "Shelf")
+  show_shelf(second)
   expect second.has_text(role(:dialog), "Nothing is here yet")
   keep_leaning(first, 1)
   expect tiles(second) == ["Day 1, 82% snow"]
@@ -62,12 +68,13 @@ test "two tabs fill one shelf, newest first, and it takes no more until one is d
   click(first, "Start over")
   expect leans_on_the_shelf(first) == [12, 11, 10, 9, 8, 7, 6, 5, 4, 3, 2, 1]
 
-  click(second, "Shelf")
+  show_shelf(second)
   ask_to_delete_tile(second, 3)
   click(second, "Cancel")
   expect tiles(second).size == 12
   ask_to_delete_tile(second, 3)
-  click(second, "Delete")
+  second.click("Delete")
+  wait(200ms)
   expect tiles(second).size == 11
   click(second, "Close")
   keep_leaning(first, 14)
@@ -92,7 +99,7 @@ test "damaged sculptures are called so and stay until they're deleted, and the o
   set_down_a_stone(tab)
   before = in_view(tab)
   reload(tab)
-  click(tab, "Shelf")
+  show_shelf(tab)
   expect tiles(tab) == ["Day 1, 82% snow", damaged, damaged, damaged]
   expect tab.count(css(".shelf .open")) == 1 and in_view(tab) == before
   click(tab, "Close")
@@ -100,16 +107,29 @@ test "damaged sculptures are called so and stay until they're deleted, and the o
   tab.set_storage_full(true)
   press(tab, "k")
   expect says(tab, "couldn't store the sculpture")
-  click(tab, "Shelf")
+  show_shelf(tab)
   expect tiles(tab).size == 4
   open_tile(tab, 1)
   expect moment(tab) == "Day 1, from the shelf" and pile(tab) == "14" and tab.value("Lean") == "4"
 
-  click(tab, "Shelf")
+  show_shelf(tab)
   ask_to_delete_tile(tab, 2)
-  click(tab, "Delete")
+  tab.click("Delete")
+  wait(200ms)
   expect tiles(tab).size == 3 and tab.stored_file("shelf/0000000002-x") is none
   expect tab.stored_file("shelf/0000000000-x")?.text() == text[..text.size - 300]
+}
+
+test "a sculpture that's damaged after it was listed isn't opened" {
+  set_time_limit(240s)
+  text = saved.write(World.new(1), 0)
+  tab = open_without_gpu()
+  set_down_a_stone(tab)
+  tab.store_file("shelf/0000000001-x", text.bytes)
+  show_shelf(tab)
+  tab.store_file("shelf/0000000001-x", text.bytes[..100])
+  open_tile(tab, 1)
+  expect says(tab, damaged) and tiles(tab) == [damaged] and pile(tab) == "13" and moment(tab) == ""
 }
 
 // Moves one of the last cells' snow to the first cell, in the top corner of the sky.
@@ -147,7 +167,7 @@ test "a sculpture that's kept in the thick of things opens just so, again and ag
   reload(tab)
   tab.set_gpu_drawing(false)
 
-  click(tab, "Shelf")
+  show_shelf(tab)
   open_tile(tab, 1)
   run_for(tab, 1s)
   first = in_view(tab)
@@ -161,7 +181,7 @@ test "a sculpture that's kept in the thick of things opens just so, again and ag
   expect later.day() == 6 and not later.is_snowing() and later.field.dust.motes.is_empty()
   expect (later.field.stones.all[2].pose?.center.y else 0) > 40
 
-  click(tab, "Shelf")
+  show_shelf(tab)
   open_tile(tab, 1)
   expect in_view(tab) == first
   press(tab, "z")
@@ -176,7 +196,7 @@ test "each picture on the shelf is of its own sculpture's whole field" {
   tab = open_without_gpu()
   tab.store_file("shelf/0000000001-x", saved.write(world, 200).bytes)
   keep_one(tab)
-  click(tab, "Shelf")
+  show_shelf(tab)
   expect tiles(tab) == ["Day 1, 82% snow", "Day 3, 67% snow"]
   path = tab.attribute(css(".shelf li:nth-child(2) .ice"), "d") else ""
   lengths = path.split('M').list().filter_map(stroke => (try stroke.cut('v').1).to_int())
@@ -189,7 +209,7 @@ test "the wheel scrolls a full shelf to its last sculpture, and doesn't slide th
   tab = open_without_gpu()
   tab.resize(320, 320)
   for _ in 0..12 { keep_one(tab) }
-  click(tab, "Shelf")
+  show_shelf(tab)
   expect not tab.overflows_horizontally(css(".shelf")) and tab.count(css(".toast")) == 0
   tab.scroll_by(css(".shelf li:nth-child(1)"), 0.0, 5000.0)
   wait(500ms)

@@ -1,5 +1,6 @@
 // The copy of the world that a reload brings back. Every tab writes over the same one.
 import widgets/toasts
+import ./background
 import ./saved { Sculpture }
 import ./world { World }
 
@@ -21,9 +22,21 @@ pub fn last_saved() -> Sculpture? {
   found
 }
 
+pub action save_soon(world: World, offset: F32) {
+  skip if running
+
+  store(await background.text_of(world, offset))
+}
+
 // This doesn't wait, so it can be done as the tab closes.
-pub fn save(world: World, offset: F32) {
-  if Storage.set(:local, key, saved.write(world, offset)) or @has_warned { return }
+pub fn save_now(world: World, offset: F32) {
+  // An older world mustn't arrive after this one.
+  save_soon.stop()
+  store(saved.write(world, offset))
+}
+
+fn store(text: Str) {
+  if Storage.set(:local, key, text) or @has_warned { return }
   @has_warned = true
   toasts.show(
     "This browser won't store the world, so a reload won't bring it back as it is.",

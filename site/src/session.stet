@@ -8,7 +8,6 @@ import ./hand { Tool }
 import ./news
 import ./readout { Readout }
 import ./reloading
-import ./saved
 import ./shelf
 import ./studio { Order, Studio }
 import ./timeline { Occasion }
@@ -60,12 +59,12 @@ task play {
   var milliseconds = last_frame, last_save = last_frame
   loop {
     now = await next_frame() else {
-      reloading.save(studio.world, studio.pan.offset)
+      reloading.save_now(studio.world, studio.pan.offset)
       continue
     }
 
     if now - last_save >= milliseconds_between_saves {
-      reloading.save(studio.world, studio.pan.offset)
+      reloading.save_soon(studio.world, studio.pan.offset)
       last_save = now
     }
 
@@ -78,7 +77,7 @@ task play {
     camera = framing.camera(F32(max(canvas.width, 1)) / F32(max(canvas.height, 1)))
     for next in replace(edit @orders, []) {
       studio.obey(next, @tool, camera)
-      if next is :keep { shelf.keep(saved.write(studio.world, studio.pan.offset)) }
+      if next is :keep { shelf.keep(studio.world, studio.pan.offset) }
     }
 
     publish(studio)

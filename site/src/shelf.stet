@@ -4,7 +4,8 @@ import browser
 import page
 import widgets/dialog
 import widgets/toasts
-import ./saved { Sculpture }
+import ./background
+import ./world { World }
 
 pub const prefix = "shelf/"
 pub const capacity = 12
@@ -14,8 +15,10 @@ pub var changes = 0
 
 type Outcome = kept | full | refused
 
-pub action keep(text: Text) {
+pub action keep(world: World, offset: F32) {
   queue if running
+
+  text = await background.text_of(world, offset)
 
   // Tabs take turns, or two could both take the last place.
   _ = await navigator.locks.request(prefix, _ => tell_of(await store(text))) catch _ {
@@ -64,16 +67,16 @@ pub fn newest_first() -> List<Text>? {
   (try await Storage.files(prefix)).map(file => file.0).reversed()
 }
 
-pub type Found = sound(Sculpture) | damaged | missing | unreadable
+pub type Trouble = damaged | missing | unreadable
 
-pub fn read(key: Str) -> Found {
+pub fn read(key: Str) -> Text {
   match await Storage.get_file(key) {
     :found(file) => {
-      bytes = await Files.read_bytes(file) else return :unreadable
-      :sound(saved.read(bytes.utf8() else return :damaged) else return :damaged)
+      bytes = await Files.read_bytes(file) else fail Trouble.unreadable
+      bytes.utf8() else fail Trouble.damaged
     }
-    :missing => :missing
-    :failed(_) => :unreadable
+    :missing => fail Trouble.missing
+    :failed(_) => fail Trouble.unreadable
   }
 }
 
