@@ -5,7 +5,6 @@ import widgets/dialog
 import widgets/toasts
 import ./background
 import ./grid
-import ./saved
 import ./session
 import ./shelf { Trouble }
 import ./thumbnail { Thumbnail }
@@ -119,10 +118,10 @@ view Delete(key_to_delete: Str, name: Str) {
 
 // It's read afresh, since it may have been damaged or deleted since it was listed.
 fn open(key: Str) {
-  sculpture = (saved.read(await shelf.read(key)) else fail Trouble.damaged) catch Trouble(trouble) {
-    return toasts.show(words_for(trouble), kind: :warning)
-  }
-
-  session.order(:open(Frozen.of(sculpture)))
+  text = await shelf.read(key) catch Trouble(trouble) { return warn(trouble) }
+  if await background.thumbnail_of(text) is none { return warn(:damaged) }
+  session.order(:open(text))
   @is_open = false
 }
+
+fn warn(trouble: Trouble) { toasts.show(words_for(trouble), kind: :warning) }

@@ -11,7 +11,9 @@ const fast_pace = 4
 
 // `uv` runs from (0, 0) to (1, 1) across the window, and `slide` looks further right by a share of
 // its width. The page carries out `keep`, which is an order so that it keeps what the earlier ones
-// have left.
+// have left. `open` has a saved world's text. Orders wait in a var, and if a var could hold a
+// World, the page would use lists that are copied on write, which makes every step half again as
+// slow.
 pub type Order =
   | point(uv: Vec2, is_pressed: Bool)
   | leave
@@ -24,7 +26,7 @@ pub type Order =
   | back
   | forward
   | start_over
-  | open(Frozen<Sculpture>)
+  | open(Text)
   | keep
 
 // A world that's been `brought_back` holds still until the viewer goes on from it. `swaps` counts
@@ -111,7 +113,8 @@ pub fn Studio.obey(edit self, order: Order, held: Tool, camera: Camera2d) {
       @timeline.remember(:start_over, @world)
       @bring_back(Snapshot { occasion: :opening, world: @opening }, held, camera)
     }
-    :open(sculpture) => {
+    :open(text) => {
+      sculpture = saved.read(text) else return
       @timeline.remember(:sculpture, @world)
       @pan.slide_to(sculpture.offset)
       @bring_back(Snapshot { occasion: :kept, world: sculpture.world }, held, camera)

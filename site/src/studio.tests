@@ -255,7 +255,7 @@ test "the moment before a storm that comes by itself holds still, and then the s
   phone.send(:toggle_pause)
   phone.sit_out_a_storm()
   expect is_just_like(phone.studio.world, after)
-  phone.send(:open(Frozen.of(saved.read(kept) else panic("It's called damaged."))))
+  phone.send(:open(kept))
   expect phone.studio.world.is_same_as(before) and phone.studio.pan.offset == 7
   expect phone.go_all_the_way_back().count(seen => seen.1 == :storm) == 1
 }
