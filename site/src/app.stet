@@ -7,8 +7,13 @@ import ./controls { Dock, Heading, Ledger, Toolbar }
 import ./gallery { Gallery }
 import ./hand { Tool }
 import ./session
+import ./shelf
 import ./studio { Order }
 import ./surface { Picture }
+
+// A sculpture leaves the shelf only after the viewer has said yes, and nothing else writes there.
+claim before Storage.set_file(_, file) { file is not none or dialog.confirm returned true }
+claim never uses Storage.set_file except [shelf.keep, shelf.ask_to_delete]
 
 type Action = choose(Tool) | order(Order)
 

@@ -40,6 +40,21 @@ pub fn write(world: World, offset: F32) -> Text { json.encode(Saved.of(world, of
 
 pub fn read(text: Str) -> Sculpture? { (try json.try_decode<Saved>(text)).restore() }
 
+// Unless one of its numbers is out of range, a world is read back just as it was written.
+pub proof fn reads_back(world: World, offset: F32) {
+  require Saved.of(world, offset).is_in_range()
+
+  claim read(write(world, offset)) is some(back)
+    and identical(back.offset, offset)
+    and identical((back.world.steps, back.world.path), (world.steps, world.path))
+    and identical((back.world.storm, back.world.dice), (world.storm, world.dice))
+    and identical(back.world.field.snow, world.field.snow)
+    and identical(back.world.field.dust, world.field.dust)
+    and every id in 0..stones.count {
+      identical(back.world.field.stones.all[id].pose, world.field.stones.all[id].pose)
+    }
+}
+
 fn Saved.of(world: World, offset: F32) -> Saved {
   field = world.field
   Saved {
@@ -96,9 +111,19 @@ fn is_within(vector: Vec2, reach: F32) -> Bool {
   vector.x.abs() <= reach and vector.y.abs() <= reach
 }
 
+spec fn spelled_out<T: Copy>(runs: [(T, Size)]) -> [T] {
+  runs.flat_map(((value, count)) => range_list(0, count).map(_ => value))
+}
+
 fn runs_of<T: Equal + Copy>(cells: [T]) -> List<(T, Size)> {
+  claim spelled_out(result) == cells
+
   var runs = List<(T, Size)>(), start = 0
   for end in 1..=cells.size {
+    invariant 0 <= start < end and start <= cells.size and spelled_out(runs) == cells[..start]
+    invariant every k in start..min(end, cells.size) { cells[k] == cells[start] }
+    invariant start == cells.size or end <= cells.size
+
     if end == cells.size or cells[end] != cells[start] {
       runs.push((cells[start], end - start))
       start = end
@@ -110,6 +135,12 @@ fn runs_of<T: Equal + Copy>(cells: [T]) -> List<(T, Size)> {
 
 // Runs that would overfill the field are refused before any room is made for them.
 fn cells_of<T: Copy>(runs: [(T, Size)]) -> List<T>? {
+  claim if spelled_out(runs).size <= cell_count {
+    result == spelled_out(runs)
+  } else {
+    result is none
+  }
+
   var cells = List<T>()
   for (value, count) in runs {
     if count > cell_count - cells.size { return none }

@@ -48,11 +48,15 @@ task find_gpu {
   }
 }
 
-task play {
-  // The rules are proved of one studio's orders and steps, so it's never swapped for a new one.
-  claim World.new.calls.size <= 1 and Studio.new.calls.size <= 1
+task start {
+  await play(Studio(World.new(1), last_saved: reloading.last_saved()))
+}
 
-  var studio = Studio(World.new(1), last_saved: reloading.last_saved())
+fn play(take studio: Studio) {
+  // The rules are proved of one studio's orders and steps, so it's never swapped for a new one.
+  claim never uses World.new
+  claim never uses Studio.new
+
   var last_frame = await Window.next_frame(), unspent = step_seconds / 4.0
 
   // The clouds, flakes and ripples go by this, which stops while the world holds still.

@@ -29,6 +29,11 @@ pub action keep(world: World, offset: F32) {
 }
 
 fn store(text: Str) -> Outcome {
+  claim (result is :kept) == Storage.set_file returned true
+  claim before Storage.set_file(_, file) {
+    file is not none and any Storage.files(_) returned some(files) { files.size < 12 }
+  }
+
   files = await Storage.files(prefix) else return :refused
   if files.size >= capacity { return :full }
   key = next_key(files.map(file => file.0), page.uuid())

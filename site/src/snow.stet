@@ -35,6 +35,10 @@ pub fn Snowpack.new() -> Snowpack {
 
 // Snow that was saved. It's refused if it breaks either rule.
 pub fn Snowpack.restore(take cells: List<Amount>, water: Total, vapor: Total) -> Snowpack? {
+  claim every pack: Snowpack {
+    if pack.cells == cells and pack.water == water and pack.vapor == vapor { result == pack }
+  }
+
   if cells.size != cell_count or cells.sum() + water + vapor != supply { return none }
   for cell in 0..cell_count {
     if cells[cell] > 0 and not is_held(cells, cell) { return none }

@@ -46,6 +46,11 @@ pub fn Stones.new() -> Stones {
 
 // Stones that were saved as their poses alone. They're refused unless all sixteen are there.
 pub fn Stones.restore(poses: [Pose?]) -> Stones? {
+  claim (result is none) == (poses.size != 16)
+  claim if result is some(stones) {
+    every id in 0..count { identical(stones.all[id].pose, poses[id]) }
+  }
+
   if poses.size != count { return none }
   var restored = Stones()
   for id in 0..count { restored.put(id, poses[id]) }

@@ -41,9 +41,17 @@ pub type Studio {
   pub readonly swaps: Int = 0,
   opening: World,
 }
+  claim if @brought_back is not none { @is_paused and @world.hand.grip is :open }
+  claim every pub method { identical(@opening, old @opening) }
 
 // The page opens on the world that was saved last, if there is one.
 pub fn Studio.new(take opening: World, last_saved: Sculpture? = none) -> Studio {
+  claim if last_saved is some(last) {
+    result.is_holding(last.world.let_go()) and identical(result.pan.offset, last.offset)
+  } else {
+    identical(result.world, opening) and not result.is_paused
+  }
+
   last = last_saved
     else return Studio { world: opening, timeline: Timeline(:opening, opening), opening }
   var pan = Panning()
@@ -63,6 +71,13 @@ fn Studio.pace(self) -> Pace {
 }
 
 pub fn Studio.step(edit self) {
+  // A world that's been brought back holds still. Any other takes one step, and nothing else is
+  // done to it, so remembering doesn't change how it's carved.
+  claim if old @brought_back is not none { identical(self, old self) }
+  claim World.step.calls.size == if old @brought_back is none { 1 } else { 0 }
+  claim before World.step(world, _) { identical(world, old @world) }
+  claim every World.step(world, _) returned _ { identical(@world, world) }
+
   if @brought_back is not none { return }
   if @world.is_storm_next(@pace()) { @timeline.remember(:storm, @world) }
   day = @world.day()
@@ -73,7 +88,42 @@ pub fn Studio.step(edit self) {
 pub fn Studio.obey(edit self, order: Order, held: Tool, camera: Camera2d) {
   // Sliding the picture changes nothing in the world, unless a tool is being pressed meanwhile.
   claim if order is :point(_, _) | :slide(_) and @pan.press is not :for_tool {
-    @world.is_untouched_since(old @world) and @world.hand.grip is :open
+    @world.is_untouched_since(old @world)
+      and @world.hand.grip is :open
+      and identical(@timeline, old @timeline)
+      and @brought_back == old @brought_back
+  }
+
+  claim if order is :keep { identical(self, old self) }
+
+  // Only these four swap the world. The rest change it no more than the hand could.
+  claim order is :back | :forward | :start_over | :open(_)
+    or identical(@world.field.snow, old @world.field.snow)
+      and @world.steps == old @world.steps
+      and @world.hand.accounts_for(old @world.field, @world.field)
+
+  // Back and Forward show just what was remembered, unless there's nowhere to go.
+  spec can_go = if order is :back {
+    old @timeline.can_go_back(@world)
+  } else {
+    old @timeline.can_go_forward()
+  }
+
+  claim if order is :back | :forward and not can_go { identical(self, old self) }
+  claim if order is :back | :forward and can_go {
+    @timeline.in_view() is some(moment)
+      and @is_holding(moment.world)
+      and identical(@timeline.moments, old @timeline.moments)
+      and identical(@pan.offset, old @pan.offset)
+  }
+
+  claim if order is :start_over { @has_swapped_for(old self, @opening) }
+  claim if order is :open(text) {
+    if saved.read(text) is some(sculpture) {
+      @has_swapped_for(old self, sculpture.world) and identical(@pan.offset, sculpture.offset)
+    } else {
+      identical(self, old self)
+    }
   }
 
   match order {
@@ -121,6 +171,18 @@ pub fn Studio.obey(edit self, order: Order, held: Tool, camera: Camera2d) {
     }
     :keep => {}
   }
+}
+
+// `wanted` is in view and holding still, and any press has ended.
+spec fn Studio.is_holding(self, wanted: World) -> Bool {
+  @world.is_untouched_since(wanted) and @brought_back is not none and @pan.press is :lifted | :ended
+}
+
+// The world that `wanted` has replaced is the latest moment.
+spec fn Studio.has_swapped_for(self, before: Studio, wanted: World) -> Bool {
+  latest = @timeline.moments[@timeline.moments.size - 1].world
+  @is_holding(wanted)
+    and (identical(latest, before.world.let_go()) or latest.is_same_as(before.world))
 }
 
 fn Studio.move_hand(edit self, held: Tool, camera: Camera2d) {

@@ -40,13 +40,29 @@ pub fn Timeline.new(occasion: Occasion, world: World) -> Timeline {
   Timeline { moments: [Snapshot { occasion, world: world.let_go() }] }
 }
 
+// The moments up to the one in view.
+spec fn Timeline.so_far(self) -> [Snapshot] {
+  if @shown is some(place) and place < @moments.size { @moments[..place + 1] } else { @moments }
+}
+
 // Drops whatever comes after the moment in view.
 pub fn Timeline.go_on(edit self) {
+  claim @shown is none and identical(@moments, old @so_far())
+
   if @shown is some(place) { @moments.truncate(min(place + 1, @moments.size)) }
   (@shown, @left) = (none, none)
 }
 
 pub fn Timeline.remember(edit self, occasion: Occasion, world: World) {
+  spec was = old @so_far()
+  spec is_new = not was[was.size - 1].world.is_same_as(world)
+  spec forgotten = if is_new and was.size == 50 { 1 } else { 0 }
+
+  // A new world is added, whole. No earlier one changes, and only the oldest of fifty is forgotten.
+  claim @shown is none and @moments.size == was.size - forgotten + (if is_new { 1 } else { 0 })
+  claim if is_new { identical(@moments[@moments.size - 1].world, world.let_go()) }
+  claim every k in forgotten..was.size { identical(@moments[k - forgotten].world, was[k].world) }
+
   @go_on()
   edit latest = @moments[@moments.size - 1]
   if latest.world.is_same_as(world) {
@@ -74,6 +90,18 @@ pub fn Timeline.can_go_forward(self) -> Bool {
 }
 
 pub fn Timeline.back(edit self, in_view: World) -> Snapshot? {
+  claim identical(@moments, old @moments) and (result is none) == not old @can_go_back(in_view)
+  claim if result is none { identical(self, old self) } else { identical(result, @in_view()) }
+  claim if result is not none { @shown == old @place_of(in_view) - 1 and @can_go_forward() }
+
+  // The world that the viewer leaves is waiting at the far end.
+  claim if old @shown is not none {
+    identical(@left, old @left)
+  } else {
+    identical(@left, some(in_view.let_go()))
+      or @left is none and @moments[@moments.size - 1].world.is_same_as(in_view)
+  }
+
   place = @place_of(in_view)
   if place == 0 { return none }
   if @shown is none and place == @moments.size { @left = in_view.let_go() }
@@ -82,6 +110,11 @@ pub fn Timeline.back(edit self, in_view: World) -> Snapshot? {
 }
 
 pub fn Timeline.forward(edit self) -> Snapshot? {
+  claim identical(self, Timeline { ..old self, shown: @shown })
+  claim (result is none) == not old @can_go_forward()
+  claim if result is none { identical(self, old self) } else { identical(result, @in_view()) }
+  claim if result is not none and old @shown is some(place) { @shown == place + 1 }
+
   if not @can_go_forward() { return none }
   @shown = try @shown + 1
   @in_view()
