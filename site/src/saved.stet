@@ -122,7 +122,6 @@ fn runs_of<T: Equal + Copy>(cells: [T]) -> List<(T, Size)> {
   for end in 1..=cells.size {
     invariant 0 <= start < end and start <= cells.size and spelled_out(runs) == cells[..start]
     invariant every k in start..min(end, cells.size) { cells[k] == cells[start] }
-    invariant start == cells.size or end <= cells.size
 
     if end == cells.size or cells[end] != cells[start] {
       runs.push((cells[start], end - start))
