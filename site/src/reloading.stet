@@ -37,6 +37,9 @@ pub fn save_now(world: World, offset: F32) {
 
 fn store(text: Str) {
   if Storage.set(:local, key, text) or @has_warned { return }
+
+  // It's said only once, so it waits for someone to be looking.
+  if not Window.is_visible() { return }
   @has_warned = true
   toasts.show(
     "This browser won't store the world, so a reload won't bring it back as it is.",

@@ -96,6 +96,13 @@ test "if the copy can't be stored the page says so once, and play and Back still
   tab = open_without_gpu()
   tab.set_storage_full(true)
   tab.set_frame_rate(15)
+  if each(false, true) {
+    tab.hide()
+    wait(1m)
+    expect tab.count(css(".toast")) == 0
+    tab.show()
+  }
+
   wait(6s)
   expect tab.has_text(css(".toast"), "won't store the world")
   wait(10s)
