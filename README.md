@@ -43,6 +43,19 @@ using a tool or changing the sun's path goes on from there. Sliding the picture 
   shelf it stays until it's deleted, and at a reload the opening field takes its place. If the browser
   won't store something the page says so, at each Keep and once for the reload's copy.
 
+These buttons are in the top right corner. Where the ticket for them is silent, I chose these.
+
+- A moment that's the same as the one just before it isn't listed again, and Back passes over one
+  that's the same as the world in view. A world that recurs later, as after Start over, is a new moment.
+- Using a tool or changing the sun's path lets dust and stones move again, and leaves the sun paused.
+  Any press above the bedrock's line counts, even one that finds nothing to work on.
+- Start over doesn't slide the picture, so Back undoes all of it.
+- Glints, wisps and drips aren't part of a world, and don't come back with it.
+- The reload's copy is saved every five seconds, and when the tab is hidden, shown or closed. If it
+  can't be, the last one that could be stays. A damaged one is written over.
+- A damaged sculpture takes one of the twelve places. A number that play couldn't have left, such as a
+  stone's place off the field, counts as damage. A change that breaks no rule isn't noticed.
+
 ## The rules
 
 These are proved, of the field on the CPU. Each says where its proof stops.
@@ -52,8 +65,8 @@ These are proved, of the field on the CPU. Each says where its proof stops.
   the counts. In each step of a world, only that step's sunshine takes snow away, so none goes at
   night or while the sun is stopped. Only a storm brings any back, and one starts only when it's
   called or when less than an eighth is left. The hand, the dust and the stones leave the snow alone,
-  and the page never makes a second world. That a storm does come, and refills the field, is only
-  tested.
+  and a world is swapped only as described below. That a storm does come, and refills the field, is
+  only tested.
 - **No snow hangs in the air** (snow.stet). Each cell of it has bedrock or snow below it, straight
   down or diagonally.
 - **Dust is never lost** (dust.stet, hand.stet, world.stet). The grains in the pouch, the air and the
@@ -74,9 +87,34 @@ These are proved, of the field on the CPU. Each says where its proof stops.
   the field. It's only tested that the page then says so, that a footprint is the cells inside a
   stone's corners, that stones stay within the field, and that one goes back by itself only from the
   top of the grid.
-- **Sliding the picture changes nothing in the world** (session.stet, panning.stet) but the hand,
-  which stays open. The exception is a tool that's pressed meanwhile, which goes on working under the
-  pointer. Which presses slide, how far, and that tools act under the pointer, are only tested.
+- **Sliding the picture changes nothing in the world** (studio.stet, panning.stet) but the hand,
+  which stays open. Nor does it drop a moment, or end a world's stillness. The exception is a tool
+  that's pressed meanwhile, which goes on working under the pointer. Which presses slide, how far, and
+  that tools act under the pointer, are only tested.
+- **A moment comes back exactly as it was** (timeline.stet, studio.stet). Remembering a world adds all
+  of it but the hand and the glints, changes no earlier moment's world, and forgets only the oldest of
+  fifty. Going on drops just the moments after the one in view. Back and Forward move by one, show
+  just what was remembered, change no moment and don't slide the picture. No two moments in a row are
+  the same. It's only tested that one is taken at each of the right times and has the right name, and
+  which controls go on.
+- **Only Back, Forward, opening, starting over and a reload swap the world** (studio.stet). Every other
+  order leaves the snow and the hour alone, and moves dust and stones in or out only as the hand may.
+  A world that's brought back is paused, has no press on it, and doesn't change in any step until the
+  viewer goes on. Otherwise a step is just the world's own, so remembering doesn't change the carving.
+  Keep changes nothing, and opening or starting over first remembers the world that it replaces. That
+  the picture holds still too, and that a drag of a slider ends, are only tested.
+- **A saved world reads back as it was written** (saved.stet): each cell of snow and dust, each falling
+  grain, each stone's pose, the sun, the hour, the storm and the slide. That's so if its numbers are in
+  range, and it's only tested that play keeps them there. Whatever is read, from any text, keeps the
+  rules above for the totals of snow and dust, for hanging snow and for the sixteen stones, and a text
+  that's refused changes nothing. That one which is cut short is refused, and that the page stores and
+  fetches the right text at the right time, are only tested.
+- **A sculpture is deleted only after the viewer says yes** (app.stet, shelf.stet), and nothing but
+  Keep and Delete writes to the shelf. Keep writes only after finding fewer than twelve there, and
+  counts as kept only if the browser says that it's stored. It's only tested that each gets a key of
+  its own, that the one deleted is the one asked about, and what the page says. A lock stops two tabs
+  from both taking the last place, which a test's tabs can't try. By hand, five pages that pressed
+  Keep together filled just twelve.
 - **A shaded cell gets no direct sunlight** (field.stet, ray.stet, light.stet, carving.stet). Shade is
   cast by snow, stone or 8 grains of dust in a cell, and by nothing else. Each beam that strikes
   anything starts above the grid and goes the sun's way, along a straight line that skips no cell,
@@ -125,7 +163,12 @@ that stones come to rest apart, never hang in the air and never sink over packed
 which is poured in the open goes only down and sideways, that it slides across the join as it does
 anywhere, and that a storm lifts it only on snow. The words' contrast in a storm is worked out from
 the style sheet's colors. A strip of the foreground is checked to be clear of the controls in 72
-sizes of window, from 320 by 320 up.
+sizes of window, from 320 by 320 up, and the corner's buttons to be clear of the words and to leave the
+sun's ring in reach.
+
+Saving and remembering were timed by hand in Chromium, with no GPU. Each takes the page about 2 to 7
+ms, even with every grain in a cell of its own, since the text is written on another core. A saved
+world is about 50 KB, or 720 KB with its dust spread like that, and fifty moments take 55 to 70 MB.
 
 The page's tests look in the picture for the sun, stars, sunlit and shaded snow, stones, dust,
 glints, wisps, drips, flakes, storm cloud, mountains and the reflection. The distant blades, the
@@ -143,10 +186,16 @@ hangs over it. The meltwater is a count, which the pool shows, and it doesn't fl
 It's all in site/src. Start with world.stet, which takes one step of everything, on the CPU and
 without the page. The files named above keep the rules, and carving, sliding, toppling, displacing,
 storm and hand change the field through them. proofs/ has the lemmas for carving.stet. draw/ has the
-shaders, beginning with draw/picture.stet. The page is app.stet, surface.stet, controls.stet and
+shaders, beginning with draw/picture.stet. studio.stet has the world with its pace and its timeline,
+and obeys the viewer's orders. The page is app.stet, surface.stet, controls.stet, gallery.stet and
 session.stet. Sliding the picture is called panning there, since sliding.stet is about dust.
+saved.stet turns a world into text, which reloading.stet and shelf.stet keep in the browser. The
+folder saved/ records that format, so run `stet accept` if it changes.
 
-The controls use Stet's look, icons, tooltips, toasts and shortcuts, and extra/gestures reads the
-wheel. Its drags wait to rule out a tap and follow every finger, so they aren't used, and
-extra/zoomable is for a picture that has edges. There are no tables, lists or dialogs, so no other
-part fits, and the two sliders have one thumb each, so they're the browser's own.
+The controls use Stet's look, icons, tooltips, toasts, dialogs and shortcuts, and extra/gestures reads
+the wheel. Its drags wait to rule out a tap and follow every finger, so they aren't used, and
+extra/zoomable is for a picture that has edges. extra/undo doesn't show its steps, which need names
+and mustn't repeat. `storage.records` shows a record before it's stored, and `storage.slot` follows
+other tabs and reads the whole world after each of their saves, so the page calls `Storage` itself.
+The shelf is a grid of pictures in a fixed order, and not a table. The two sliders have one thumb
+each, so they're the browser's own.

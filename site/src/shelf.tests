@@ -3,6 +3,7 @@ import ./looking { keep_one, open_without_gpu, press, says }
 
 with test_tabs
 
+// A test's tabs never overlap in the middle of a Keep, so this doesn't try the lock between them.
 test "when tabs reach for the last place at once, just one gets it" {
   set_time_limit(240s)
   tabs = [open_without_gpu(), open_without_gpu(), open_without_gpu()]
