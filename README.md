@@ -14,6 +14,11 @@ runs its tests.
   can do, would cast no shade. It goes back to the pile, and a notice says so for six seconds.
   If more follow meanwhile, that one notice counts them.
 - **Brush** (3) takes back stones and loose dust.
+- **Melt** (4) turns the snow within 5 cells of the pointer to water at once, going by the cells'
+  centers, in any weather and at any hour. **It's the one way, besides sunshine, for snow to go.** Dust
+  that was frozen in comes loose. As with Dust, a press that begins on a stone moves the stone.
+  No snow may hang in the air, so Melt leaves any cell that's the only footing of snow above it. It
+  thins a blade's foot and doesn't cut through, so take a blade off from its tip down.
 - **The sun.** Drag the ring in the sky, or use the sliders. Blades lean toward noon. A narrow arch
   cuts tall ones, and a broad arch undercuts stones.
 - **Slide the field,** without end, by dragging the foreground or with the wheel or a trackpad. The
@@ -32,8 +37,8 @@ the hand is let go where it was, and everything holds still. Unpausing, hurrying
 using a tool or changing the sun's path goes on from there. Sliding the picture doesn't.
 
 - **Back** (Z) and **Forward** (X) go through the latest 50 *moments*, until a reload. There's one
-  when the page opens, at each dawn, and just before each storm, each press that pours, brushes or
-  takes hold of a stone, each sculpture that's opened and each start over. Forward ends at the world
+  when the page opens, at each dawn, and just before each storm, each press that pours, brushes, melts
+  or takes hold of a stone, each sculpture that's opened and each start over. Forward ends at the world
   that you left. Going on, opening a sculpture or starting over drops any later moments.
 - **Keep** (K) puts the world on a **shelf** in this browser, which all of its tabs share. It holds
   twelve. Opening a sculpture also slides the picture as it was, and deleting one asks first.
@@ -49,6 +54,8 @@ These buttons are in the top right corner. Where the ticket for them is silent, 
   that's the same as the world in view. A world that recurs later, as after Start over, is a new moment.
 - Using a tool or changing the sun's path lets dust and stones move again, and leaves the sun paused.
   Any press above the bedrock's line counts, even one that finds nothing to work on.
+- A press of Brush or Melt gets its moment as it begins, even in the open sky, since it may be dragged
+  on from there. If a dawn or a storm comes while it's held, Back stops there first.
 - Start over doesn't slide the picture, so Back undoes all of it.
 - Glints, wisps and drips aren't part of a world, and don't come back with it.
 - The reload's copy is saved every five seconds, and when the tab is hidden, shown or closed. If it
