@@ -135,6 +135,13 @@ pub fn Snowpack.warm(edit self, cell: Cell, heat: Heat, wind: Percent) {
   @vapor += to_vapor
 }
 
+// Turns all of a cell's snow to water, unless other snow has nothing else to stand on.
+pub fn Snowpack.melt(edit self, cell: Cell) {
+  if @load_on(cell) is not none { return }
+  @water += @cells[cell]
+  @cells[cell] = 0
+}
+
 // No cell has lost any snow, and no water or vapor has been made.
 pub spec fn is_topped_up(before: Snowpack, after: Snowpack) -> Bool {
   after.water <= before.water
