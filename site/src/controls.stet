@@ -16,6 +16,7 @@ fn hint(tool: Tool, readout: Readout) -> Str {
     :stone if readout.stones_left == 0 => "Every stone is on the field. Drag one to move it."
     :stone => "Press to set down a stone, or drag one. Its shade will leave it on a pedestal."
     :brush => "Brush over dust and stones to take them back."
+    :melt => "Press or drag to melt a little snow."
   }
 }
 

@@ -5,12 +5,13 @@ import ./dust { Mote }
 import ./field { Field }
 import ./framing
 import ./grid { Row, cell_at, whole }
+import ./melting
 import ./slab { Pose }
 import ./sliding
 import ./stones { StoneId }
 import ./sun { SunPath }
 
-pub type Tool = dust | stone | brush
+pub type Tool = dust | stone | brush | melt
 
 // `at` is a place against the sky, which stays put. The field has been slid `pan` columns to the
 // left under it.
@@ -18,7 +19,14 @@ pub data Pointer { at: Vec2, is_pressed: Bool, pan: F32 = 0 }
 
 // What a press has taken hold of, which lasts until it's let go. `offset` goes from the pointer to
 // the stone's center.
-pub type Grip = open | pouring | brushing | stone(id: StoneId, offset: Vec2) | noon | nothing
+pub type Grip =
+  | open
+  | pouring
+  | brushing
+  | melting
+  | stone(id: StoneId, offset: Vec2)
+  | noon
+  | nothing
 
 pub const brush_radius: F32 = 9
 pub const noon_radius: F32 = 14
@@ -52,6 +60,7 @@ pub fn take_hold(pointer: Pointer, tool: Tool, field: Field, path: SunPath) -> G
   }
 
   if tool is :dust { return :pouring }
+  if tool is :melt { return :melting }
   if field.stones.next_in_pile() is some(id) { :stone(id, Vec2.zero()) } else { :nothing }
 }
 
@@ -81,6 +90,7 @@ pub fn Hand.work(self, edit field: Field, edit path: SunPath, edit dice: Dice) {
   match @grip {
     :pouring => pour(edit field, at, edit dice)
     :brushing => brush(edit field, at)
+    :melting => melting.melt(edit field.snow, at)
     :stone(id, offset) => carry(edit field, id, at + offset)
     :noon => path = SunPath.through(in_sky - framing.origin)
     :open | :nothing => {}

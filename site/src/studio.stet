@@ -192,6 +192,7 @@ fn Studio.move_hand(edit self, held: Tool, camera: Camera2d) {
     match grip {
       :pouring => @timeline.remember(:pouring, @world)
       :brushing => @timeline.remember(:brushing, @world)
+      :melting => @timeline.remember(:melting, @world)
       :stone(_, _) => @timeline.remember(:stone, @world)
       :noon | :nothing | :open => {}
     }

@@ -1,7 +1,8 @@
 import random
 import shading { vec2 }
-import ./grid { columns }
+import ./grid { Cell, cell_at, cell_count, column_of, columns, row_of }
 import ./readout { Readout }
+import ./snow
 import ./sun
 import ./framing
 
@@ -110,7 +111,7 @@ test "a world that's slid to and fro goes just as one that's left alone, in sun 
   set_time_limit(120s)
   var phone = Phone(), alone = World.new(1), rng = random.new(1)
   for k in 0..600 {
-    phone.held = Tool.all[k % 3]
+    phone.held = Tool.all[k % Tool.all.size]
     phone.touch(F32(rng.below(390)), F32(rng.between(600, 780)), is_pressed: rng.below(8) > 0)
     phone.send(:slide(F32(rng.between(-100, 100)) / 100))
     if k == 300 {
@@ -336,4 +337,171 @@ test "Start over brings back the opening field where the picture is, and Back un
   expect is_just_like(phone.studio.world, World.new(1)) and phone.studio.is_paused
   phone.send(:back)
   expect is_just_like(phone.studio.world, left) and phone.studio.pan.offset == 115
+}
+
+// A studio that has just started over, with Melt chosen. Its window has 512 cells each way, so that
+// a place on the field isn't rounded on its way to the hand.
+data Bench { studio: Studio, held: Tool = :melt }
+
+const whole_cells = Camera2d { top_left: vec2(64, -256), size: vec2(512, 512) }
+
+fn Bench.new() -> Bench {
+  var bench = Bench { studio: Studio(World.new(1)) }
+  bench.send(:start_over)
+  bench
+}
+
+fn Bench.send(edit self, next: Order) { @studio.obey(next, @held, whole_cells) }
+
+fn Bench.point(edit self, at: Vec2, is_pressed: Bool = true) {
+  @send(:point(framing.uv_of(whole_cells, at), is_pressed))
+}
+
+fn Bench.run(edit self, steps: Int) {
+  for _ in 0..steps { @studio.step() }
+}
+
+// Moves one cell in each step, and returns the cells that were emptied meanwhile.
+fn Bench.drag(edit self, from: Vec2, to: Vec2) -> ignorable List<Cell> {
+  before = @studio.world.field.snow
+  for k in 0..=grid.whole((to - from).length().round()) {
+    @point(from + (to - from).normalize_or_zero() * F32(k))
+    @studio.step()
+  }
+
+  @point(to, is_pressed: false)
+  List
+    .filled_by(cell_count, cell => Cell(cell))
+    .filter(cell => before.has(cell) and not @studio.world.field.snow.has(cell))
+}
+
+fn Bench.tap(edit self, at: Vec2) -> ignorable List<Cell> { @drag(at, at) }
+
+const blade_tip = vec2(355, 68)
+
+test "a tap of Melt turns the tip of a blade to water, and changes nothing else" {
+  var bench = Bench()
+  before = bench.studio.world.field
+  emptied = bench.tap(blade_tip)
+  after = bench.studio.world.field
+  taken = emptied.sum(cell => before.snow.cells[cell])
+  expect emptied.size == 19 and (F64(taken) / F64(snow.full)).to_fixed(1) == "16.8"
+  expect (after.snow.water, after.snow.vapor) == (before.snow.water + taken, before.snow.vapor)
+  expect (after.dust.pouch, after.stones.in_pile()) == (36_477, 14)
+  expect bench.studio.is_paused and bench.studio.brought_back is none
+}
+
+test "a drag of Melt takes one blade and leaves its neighbors, and Back undoes each press" {
+  var bench = Bench()
+  bench.tap(blade_tip)
+  tipless = bench.studio.world
+  emptied = bench.drag(vec2(354, 60), vec2(354, 96))
+  expect emptied.size == 204 and emptied.all(cell => 349 <= column_of(cell) <= 358)
+  expect bench.studio.world.field.snow.water
+    == tipless.field.snow.water + emptied.sum(cell => tipless.field.snow.cells[cell])
+
+  bench.send(:back)
+  expect bench.studio.brought_back == :melting and is_just_like(bench.studio.world, tipless)
+  bench.send(:back)
+  expect is_just_like(bench.studio.world, World.new(1))
+
+  // Melting again goes on from there.
+  expect bench.tap(blade_tip).size == 19 and not bench.studio.timeline.can_go_forward()
+}
+
+test "dust that was frozen in falls to the floor of a melted hole, where the brush can get it" {
+  var bench = Bench()
+  before = bench.studio.world.field
+  hole = bench.drag(vec2(316, 100), vec2(316, 130))
+  expect hole.size == 247 and hole.sum(cell => before.dust.cells[cell]) == 24
+  expect hole.filter(cell => row_of(cell) == 125).map(cell => column_of(cell))
+    == List.filled_by(10, k => 311 + k)
+
+  bench.run(600)
+  after = bench.studio.world.field
+  expect hole.filter(cell => row_of(cell) > 130).sum(cell => after.dust.cells[cell]) == 24
+  expect after.dust.pouch == 36_477
+  bench.held = :brush
+  bench.tap(vec2(316, 130))
+  expect bench.studio.world.field.dust.pouch == 36_501
+}
+
+fn Bench.first_stone(self) -> Vec2 {
+  @studio.world.field.stones.all[0].pose?.center else panic("The stone is in the pile.")
+}
+
+test "Melt passes through a stone, which comes down whole, but a press that begins on it drags it" {
+  var bench = Bench()
+  (was_at, shape) = (bench.first_stone(), bench.studio.world.field.stones.all[0].shape)
+  emptied = bench.drag(vec2(215, 57), vec2(270, 57))
+  expect emptied.size == 92 and emptied.all(cell => 58 <= row_of(cell) <= 61)
+  bench.run(300)
+  settled = bench.studio.world.field
+  expect (bench.first_stone() - was_at - vec2(0, 4)).length() < 1
+  expect settled.stones.all[0].shape == shape and settled.stones.in_pile() == 14
+
+  from = bench.first_stone()
+  bench.drag(from, from + vec2(0, 30))
+  expect (bench.first_stone() - from - vec2(0, 30)).length() < 0.01
+  expect bench.studio.world.field.snow == settled.snow
+}
+
+test "Melt works across the join, and what it leaves is saved cell for cell" {
+  var bench = Bench()
+  bench.send(:slide(320.0 / 512))
+  emptied = bench.drag(vec2(320, 60), vec2(320, 130))
+  expect emptied.size == 360
+  expect emptied.filter(cell => row_of(cell) == 125).map(cell => column_of(cell))
+    == [0, 1, 2, 3, 4, 635, 636, 637, 638, 639]
+  expect emptied.all(cell => not 5 <= column_of(cell) < 635)
+
+  left = bench.studio.world
+  bench.send(:start_over)
+  bench.send(:open(saved.write(left, 320)))
+  expect bench.studio.brought_back == :kept and bench.studio.world.is_same_as(left)
+}
+
+test "while Melt rests on a blade unpressed, the field is carved just as if it were left alone" {
+  set_time_limit(240s)
+  var bench = Bench(), alone = World.new(1), at_dawn = List<Int>()
+  bench.point(vec2(354, 80), is_pressed: false)
+  bench.send(:toggle_pause)
+  while alone.day() < 6 {
+    bench.studio.step()
+    alone.step(1)
+    if alone.steps % world.steps_per_day == 0 { at_dawn.push(Readout.of(bench.studio.world).snow) }
+  }
+
+  expect at_dawn == [75, 67, 61, 53, 47] and is_just_like(bench.studio.world, alone)
+  bench.point(vec2(320, 10))
+  expect bench.studio.world.hand.grip is :melting
+    and bench.studio.world.field.snow == alone.field.snow
+}
+
+test "a press of Melt on the sun's ring moves the sun, and melts nothing wherever it goes" {
+  var bench = Bench()
+  before = bench.studio.world
+  bench.drag(framing.origin + before.path.noon(), blade_tip)
+  expect bench.studio.world.path != before.path
+    and bench.studio.world.field.snow == before.field.snow
+}
+
+test "Melt takes a storm's fresh snow for as long as it's held, and Back undoes all of that" {
+  set_time_limit(120s)
+  var bench = Bench()
+  bench.send(:storm)
+  bench.run(10)
+  before = bench.studio.world
+
+  // This is the open air over a pit, which the storm fills.
+  under_pointer = cell_at(316, 90)
+  bench.point(vec2(316, 90))
+  while bench.studio.world.is_snowing() {
+    bench.studio.step()
+    expect not bench.studio.world.field.snow.has(under_pointer)
+  }
+
+  expect bench.studio.world.field.snow.has(cell_at(306, 90))
+  bench.send(:back)
+  expect bench.studio.brought_back == :melting and is_just_like(bench.studio.world, before)
 }

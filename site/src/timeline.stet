@@ -11,6 +11,7 @@ pub table Occasion | words: Str {
   storm            | "before the storm"
   pouring          | "before pouring dust"
   brushing         | "before brushing"
+  melting          | "before melting"
   stone            | "before moving a stone"
   sculpture        | "before opening a sculpture"
   start_over       | "before starting over"

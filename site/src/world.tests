@@ -230,7 +230,7 @@ test "however dust and stones are thrown together, no grain that has a way out s
     // All this is crowded about the join, in the air and inside the snow and the heaps.
     from = vec2(F32(rng.between(-50, 50)), F32(rng.between(0, 120)))
     to = vec2(F32(rng.between(-50, 50)), F32(rng.between(0, 120)))
-    tool = rng.choice([Tool.dust, :dust, :stone, :stone, :brush]) else :dust
+    tool = rng.choice([Tool.dust, :dust, :stone, :stone, :brush, :melt]) else :dust
     drag(edit world, tool, from, to, steps: if tool is :dust { 200 } else { 5 })
     if rng.below(12) == 0 { world.call_storm() }
     pace = rng.below(9)
@@ -368,7 +368,7 @@ test "whatever the viewer does, no stone or grain goes out of reach" {
   set_time_limit(240s)
   var world = World.new(1), rng = random.new(each(0..4))
   for _ in 0..300 {
-    tool = rng.choice([Tool.dust, :dust, :stone, :stone, :stone, :brush]) else :dust
+    tool = rng.choice([Tool.dust, :dust, :stone, :stone, :stone, :brush, :melt]) else :dust
     play(edit world, match rng.below(40) {
       0 => :storm
       1..=2 => :aim(rng.below(11), rng.below(11))
