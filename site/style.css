@@ -106,6 +106,16 @@ dialog.confirm h2 { margin-bottom: 1rem }
   .toolbar { top: 0.15rem; right: 0.5rem }
 }
 
+/* Each tool's words go under its icon wherever the dock might otherwise need another row. */
+@media (max-width: 59rem) {
+  .tools button {
+    display: grid; grid-template-columns: auto auto; place-content: space-evenly center; gap: 0;
+    padding: 0 0.8rem; font-size: 0.85rem; line-height: 1;
+  }
+  .tools svg { grid-column: span 2; justify-self: center }
+  .tools small { margin-left: 0.25rem }
+}
+
 /* The dock shrinks wherever it would leave no strip of the foreground to drag. */
 @media (max-height: 35rem), (max-width: 22rem),
   (max-width: 53rem) and (max-height: 45rem),
@@ -116,5 +126,7 @@ dialog.confirm h2 { margin-bottom: 1rem }
 @media (max-width: 34.9rem) and (min-aspect-ratio: 7/10) {
   .dock { flex-wrap: nowrap; zoom: 0.6 }
   .dock button > span, .sun > svg { display: none }
+  .tools button { aspect-ratio: 1; padding: 0 }
+  .tools small { grid-column: span 2; margin: 0 }
   .sun input { width: 12vw }
 }

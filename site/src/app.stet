@@ -21,6 +21,7 @@ const commands: List<Command<Action>> = [
   Command { id: :choose(:dust), label: "Dust", keys: "1" },
   Command { id: :choose(:stone), label: "Stone", keys: "2" },
   Command { id: :choose(:brush), label: "Brush", keys: "3" },
+  Command { id: :choose(:melt), label: "Melt", keys: "4" },
   Command { id: :order(:toggle_pause), label: "Pause", keys: "p" },
   Command { id: :order(:toggle_speed), label: "Hurry the days", keys: "f" },
   Command { id: :order(:storm), label: "Bring fresh snow", keys: "s" },

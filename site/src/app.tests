@@ -166,6 +166,35 @@ test "a stone appears where it's held, falls when it's let go, and can be brushe
   expect ring.r > ring.b
 }
 
+test "Melt's circle shows where, a tap takes the blade's tip from the picture, and Back restores it" {
+  set_time_limit(480s)
+  tab = open_page()
+  tab.click("Start over")
+  (tip, on_circle) = (vec2(355, 71.5), vec2(350.5, 66.5))
+  point_at(tab, vec2(355, 68))
+  look(tab)
+  expect is_blue(color_at(tab, on_circle))
+
+  tab.click("Melt")
+  point_at(tab, vec2(355, 68))
+  look(tab)
+  ring = color_at(tab, on_circle)
+  expect ring.r > ring.b and brightness(color_at(tab, tip)) > 500
+
+  tap(tab, vec2(355, 68))
+  look(tab)
+  expect brightness(color_at(tab, tip)) < 400
+  expect tab.has_text(role(:status), "Press or drag to melt a little snow.")
+  expect tab.attribute("Pause", "aria-pressed") == "true"
+
+  tap(tab, vec2(355, 73))
+  press(tab, "z")
+  expect moment(tab) == "Day 1, before melting"
+  press(tab, "z")
+  look(tab)
+  expect brightness(color_at(tab, tip)) > 500
+}
+
 test "a slab that leans on the cone is drawn at its angle, from end to end" {
   set_time_limit(480s)
   (at, id) = (vec2(412, 40), 2)
@@ -436,8 +465,8 @@ test "a browser with no GPU is told so" {
 test "the keys work the controls" {
   tab = open_tab("/")
   for (key, label) in [
-    ("2", "Stone"), ("3", "Brush"), ("1", "Dust"), ("f", "Hurry the days"), ("p", "Pause"),
-    ("s", "Bring fresh snow"),
+    ("2", "Stone"), ("3", "Brush"), ("4", "Melt"), ("1", "Dust"), ("f", "Hurry the days"),
+    ("p", "Pause"), ("s", "Bring fresh snow"),
   ] {
     expect tab.attribute(label, "aria-pressed") == "false"
     tab.press(key)
@@ -451,7 +480,7 @@ test "the keys work the controls" {
 
 test "a tool's or a toggle's key that's held down acts once" {
   tab = open_tab("/")
-  command = commands[each(0..6)]
+  command = commands[each(0..7)]
   tab.key_down(command.keys)
   for _ in 0..3 {
     wait(100ms)
@@ -463,7 +492,7 @@ test "a tool's or a toggle's key that's held down acts once" {
 test "every tooltip is shown to someone who tabs through the page" {
   tab = open_tab("/")
   var shown = Set<Text>()
-  for _ in 0..16 {
+  for _ in 0..17 {
     tab.press("tab")
     wait(1s)
     for tip in tab.texts(role(:tooltip)) { shown.add(tip) }

@@ -52,7 +52,7 @@ pub view Ledger() {
 
 pub view Dock() {
   <div class="dock">
-    <div role="group" aria-label="Tool">
+    <div role="group" aria-label="Tool" class="tools">
       <ToolButton
         tool={:dust}
         label="Dust"
@@ -68,6 +68,7 @@ pub view Dock() {
         left="{session.readout.stones_left}"
       />
       <ToolButton tool={:brush} label="Brush" keys="3" icon={icons.brush_cleaning} left=""/>
+      <ToolButton tool={:melt} label="Melt" keys="4" icon={icons.flame} left=""/>
     </div>
     <SunSliders/>
     <div role="group" aria-label="Time">

@@ -1,8 +1,8 @@
 import shading { vec2 }
 import test_tabs { BrowserTab, css, role, wait }
 import ./looking {
-  click, keep_one, moment, open_page, open_without_gpu, pile, point_at, press, reload, run_for,
-  says, set_down_a_stone, stored,
+  click, in_view, keep_one, moment, open_page, open_without_gpu, pile, point_at, press, reload,
+  run_for, says, set_down_a_stone, stored,
 }
 import ./saved { Sculpture }
 import ./world { World }
@@ -22,13 +22,6 @@ fn open_tile(tab: BrowserTab, place: Int) { click(tab, css(".shelf li:nth-child(
 
 fn ask_to_delete_tile(tab: BrowserTab, place: Int) {
   click(tab, css(".shelf li:nth-child({place}) .delete"))
-}
-
-// The page saves what's in view whenever it's hidden.
-fn in_view(tab: BrowserTab) -> Sculpture {
-  tab.hide()
-  tab.show()
-  stored(tab)
 }
 
 // A sculpture that can be told by the lean of its sun.
@@ -243,4 +236,26 @@ test "a finger or the keys alone can keep a sculpture, open it and delete it" {
     wait(600ms)
     expect tab.has_text(css("body"), words)
   }
+}
+
+test "a hole that's melted across the join is kept, and opens cell for cell after a reload" {
+  set_time_limit(480s)
+  tab = open_page()
+  click(tab, "Start over")
+  tab.scroll_by(css("canvas"), 320.0, 0.0)
+  click(tab, "Melt")
+  point_at(tab, vec2(320, 60))
+  tab.pointer_down()
+  for row in 61..=130 { point_at(tab, vec2(320, F32(row))) }
+  tab.pointer_up()
+  keep_one(tab)
+  kept = in_view(tab).world.field.snow
+  expect kept.cells.count(amount => amount == 0)
+    == World.new(1).field.snow.cells.count(amount => amount == 0) + 360
+
+  click(tab, "Start over")
+  reload(tab)
+  show_shelf(tab)
+  open_tile(tab, 1)
+  expect in_view(tab).world.field.snow == kept
 }

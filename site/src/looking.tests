@@ -99,6 +99,13 @@ pub fn stored(tab: BrowserTab) -> Sculpture {
   saved.read(tab.stored(:local, "world") else "") else panic("No sound world is stored.")
 }
 
+// The page saves what's in view whenever it's hidden.
+pub fn in_view(tab: BrowserTab) -> Sculpture {
+  tab.hide()
+  tab.show()
+  stored(tab)
+}
+
 pub fn reload(tab: BrowserTab) {
   tab.reload()
   wait(50ms)

@@ -1,5 +1,6 @@
 import test_tabs { BrowserTab, css, open_blank_tab, wait }
-import ./looking { brightness, is_blue, is_brown, look, open_page, pile, run_for, tap }
+import ./grid { cell_at, rows }
+import ./looking { brightness, in_view, is_blue, is_brown, look, open_page, pile, run_for, tap }
 
 with test_tabs
 
@@ -112,7 +113,7 @@ test "in any window, the words that invite a drag lie on the foreground, clear o
   tab = open_blank_tab()
   if each(true, false) { tab.add_touch_screen() }
   tab.visit("/")
-  for width in [320, 375, 412, 500, 560, 700, 850, 1900] {
+  for width in [320, 375, 412, 500, 560, 700, 850, 945, 1900] {
     for height in [320, 417, 480, 561, 664, 721, 780, 865, 929] {
       tab.resize(width, height)
       help = tab.bounding_box(css(".slide-help", text: "Drag here to slide the field"))
@@ -127,4 +128,40 @@ test "in any window, the words that invite a drag lie on the foreground, clear o
       tab.point_at(css("canvas"), F64(width) / 2.0, help.y + help.height / 2.0)
     }
   }
+}
+
+test "at night the keys melt a blade's tip, and so does a finger in the smallest window" {
+  set_time_limit(480s)
+  (tab, canvas, by_keys) = (open_blank_tab(), css("canvas"), each(true, false))
+  tab.add_gpu()
+  if not by_keys { tab.add_touch_screen() }
+  tab.resize(320, 320)
+  tab.visit("/")
+  tab.set_gpu_drawing(false)
+  run_for(tab, 16.5s)
+  before = in_view(tab).world
+  expect before.day() == 1 and before.sun().height <= 0
+
+  top = List.filled_by(rows, row => before.field.snow.has(cell_at(355, row))).find(true) else rows
+  uv = framing.uv_of(framing.camera(1), vec2(355, F32(top)))
+  if by_keys {
+    for key in ["4", "tab"] { tab.press(key) }
+    for _ in 50..grid.whole(uv.x * 100) { tab.press("right") }
+    for _ in 30..grid.whole(uv.y * 100) { tab.press("down") }
+    tab.press("space")
+  } else {
+    for tool in ["Stone", "Dust", "Brush", "Melt"] {
+      box = tab.bounding_box(tool)
+      tab.tap(tool)
+      expect tab.attribute(tool, "aria-pressed") == "true" and min(box.width, box.height) >= 26.0
+    }
+
+    tab.finger_down(canvas, F64(uv.x) * 320.0, F64(uv.y) * 320.0)
+    tab.finger_up()
+  }
+
+  wait(50ms)
+  after = in_view(tab).world.field.snow
+  expect not after.has(cell_at(355, top)) and after.has(cell_at(355, top + 6))
+  expect after.water > before.field.snow.water and after.vapor == before.field.snow.vapor
 }

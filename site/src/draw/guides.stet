@@ -4,6 +4,7 @@ import graphics { RenderPass }
 import shading { Quad, Vec2, rgb }
 import ../framing
 import ../hand { Tool }
+import ../melting
 import ../sun
 import ../world { World }
 import ./sky { Sky }
@@ -42,9 +43,15 @@ fn rings(world: World, tool: Tool) -> List<Ring> {
     strength: 0.8,
   })
 
-  if world.hand.at is some(at) and tool is :brush and not is_on_noon {
-    all.push(Ring { center: at, radius: hand.brush_radius, thickness: 0.3, strength: 0.7 })
+  if world.hand.at is some(at) and reach_of(tool) is some(radius) and not is_on_noon {
+    all.push(Ring { center: at, radius, thickness: 0.3, strength: 0.7 })
   }
 
   all
+}
+
+table reach_of(tool: Tool) -> F32? {
+  :brush          => hand.brush_radius
+  :melt           => melting.radius
+  :dust or :stone => none
 }

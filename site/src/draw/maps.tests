@@ -3,6 +3,7 @@ import random
 import shading { fract }
 import ../grid { Cell, cell_at, cell_count, column_of, row_of, whole }
 import ../helpers { add_block }
+import ../melting
 import ../ray { Ray }
 import ../snow
 import ../sun { SunPath }
@@ -113,6 +114,18 @@ test "the snow's outline is the field's, from the first day until a storm has bu
     for _ in 0..60 { world.step(8) }
     expect_true_outline(world.field)
   }
+}
+
+test "the snow's outline is the field's where Melt has left caves and ribs" {
+  set_time_limit(120s)
+  var field = World.new(1).field, rng = random.new(1)
+  for _ in 0..40 {
+    from = vec2(F32(rng.below(columns)), F32(rng.between(60, rows)))
+    step = shading.direction(F32(rng.below(628)) / 100)
+    for k in 0..rng.between(1, 60) { melting.melt(edit field.snow, from + step * F32(k)) }
+  }
+
+  expect_true_outline(field)
 }
 
 // How far down the carving ray from the top of each column gets.
