@@ -8,6 +8,7 @@ import ./grid { Row, cell_at, whole }
 import ./melting
 import ./slab { Pose }
 import ./sliding
+import ./snow { Snowpack }
 import ./stones { StoneId }
 import ./sun { SunPath }
 
@@ -76,9 +77,21 @@ pub spec fn Hand.accounts_for(self, before: Field, after: Field) -> Bool {
     }
 }
 
+// The hand leaves the snow alone, unless it's melting what's under the pointer.
+pub spec fn Hand.accounts_for_snow(self, before: Snowpack, after: Snowpack) -> Bool {
+  if @grip is :melting and @at is some(at) {
+    melting.is_melted_at(before, after, at + vec2(@pan, 0))
+  } else {
+    identical(after, before)
+  }
+}
+
 // One step of whatever the hand is doing.
 pub fn Hand.work(self, edit field: Field, edit path: SunPath, edit dice: Dice) {
-  claim identical(field.snow, old field.snow) and @accounts_for(old field, field)
+  claim @accounts_for_snow(old field.snow, field.snow) and @accounts_for(old field, field)
+
+  // Melting takes nothing but snow.
+  claim if @grip is :melting { identical(field, Field { ..old field, snow: field.snow }) }
 
   // Only the brush takes a stone off the field.
   claim @grip is :brushing or every id in 0..stones.count {

@@ -135,8 +135,32 @@ pub fn Snowpack.warm(edit self, cell: Cell, heat: Heat, wind: Percent) {
   @vapor += to_vapor
 }
 
+// Some snow in the row above has no footing but this cell.
+pub spec fn Snowpack.is_only_footing(self, cell: Cell) -> Bool {
+  over = above(cell) else return false
+  (left, right) = (beside(cell, -1), beside(cell, 1))
+  @has(over) and not @has(left) and not @has(right)
+    or @has(beside(over, -1)) and not @has(left) and not @has(beside(left, -1))
+    or @has(beside(over, 1)) and not @has(right) and not @has(beside(right, 1))
+}
+
+// Such a cell really is needed: while the others stay as they are, no sound snowpack has it empty.
+pub proof fn only_footing_must_stay(pack: Snowpack, changed: Snowpack, cell: Cell) {
+  require pack.is_only_footing(cell)
+  require every other in 0..cell_count {
+    other == cell or changed.cells[other] == pack.cells[other]
+  }
+
+  claim changed.has(cell)
+}
+
 // Turns all of a cell's snow to water, unless other snow has nothing else to stand on.
 pub fn Snowpack.melt(edit self, cell: Cell) {
+  spec taken = if old @is_only_footing(cell) { 0 } else { old @cells[cell] }
+  claim @cells[cell] == old @cells[cell] - taken
+  claim @water == old @water + taken and @vapor == old @vapor
+  claim every other in 0..cell_count { other == cell or @cells[other] == (old @cells)[other] }
+
   if @load_on(cell) is not none { return }
   @water += @cells[cell]
   @cells[cell] = 0

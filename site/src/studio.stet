@@ -98,9 +98,17 @@ pub fn Studio.obey(edit self, order: Order, held: Tool, camera: Camera2d) {
 
   // Only these four swap the world. The rest change it no more than the hand could.
   claim order is :back | :forward | :start_over | :open(_)
-    or identical(@world.field.snow, old @world.field.snow)
+    or (identical(@world.field.snow, old @world.field.snow)
+        or @world.hand.accounts_for_snow(old @world.field.snow, @world.field.snow))
       and @world.steps == old @world.steps
       and @world.hand.accounts_for(old @world.field, @world.field)
+
+  // Only a press of Melt starts melting, and the world from just before it is the latest moment.
+  claim if @world.hand.grip is :melting and old @world.hand.grip is not :melting {
+    held is :melt and @pan.press is :for_tool and @has_just_remembered(old @world)
+  }
+
+  claim if order is :point(_, false) | :leave { @world.hand.grip is :open }
 
   // Back and Forward show just what was remembered, unless there's nowhere to go.
   spec can_go = if order is :back {
@@ -180,9 +188,12 @@ spec fn Studio.is_holding(self, wanted: World) -> Bool {
 
 // The world that `wanted` has replaced is the latest moment.
 spec fn Studio.has_swapped_for(self, before: Studio, wanted: World) -> Bool {
+  @is_holding(wanted) and @has_just_remembered(before.world)
+}
+
+spec fn Studio.has_just_remembered(self, world: World) -> Bool {
   latest = @timeline.moments[@timeline.moments.size - 1].world
-  @is_holding(wanted)
-    and (identical(latest, before.world.let_go()) or latest.is_same_as(before.world))
+  identical(latest, world.let_go()) or latest.is_same_as(world)
 }
 
 fn Studio.move_hand(edit self, held: Tool, camera: Camera2d) {

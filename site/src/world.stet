@@ -34,8 +34,9 @@ pub type World {
   pub readonly storm: Storm? = none,
   pub readonly dice: Dice,
 }
-  // Only time changes the snow. Other modules can't write the field, except by these methods.
-  claim every pub method except [step] { identical(@field.snow, old @field.snow) }
+  // Only time and the hand change the snow. Other modules can't write the field, except by these
+  // methods.
+  claim every pub method except [step, point] { identical(@field.snow, old @field.snow) }
 
 pub fn World.new(seed: u32) -> World {
   var dice = Dice(seed)
@@ -124,6 +125,13 @@ pub fn World.point(edit self, pointer: Pointer?, tool: Tool) {
   claim @hand.accounts_for(old @field, @field)
   claim pointer?.is_pressed == true or @is_untouched_since(old self)
 
+  // Snow melts only under a press that began with Melt, and only until that's let go.
+  claim @hand.accounts_for_snow(old @field.snow, @field.snow)
+  claim if @hand.grip is :melting {
+    pointer?.is_pressed == true
+      and (old @hand.grip is :melting or old @hand.grip is :open and tool is :melt)
+  }
+
   was_open = @hand.grip is :open
   @hand.follow(pointer, tool, @field, @path)
   if was_open or @hand.grip is not :pouring { @hand.work(edit @field, edit @path, edit @dice) }
@@ -134,22 +142,26 @@ pub fn World.step(edit self, pace: Pace) {
   spec is_stormy = pace > 0 and old @is_storm_due()
 
   // The sun shines once, from where it is. Until then only a storm changes the snow, by adding to
-  // it, and after that nothing does.
+  // it, and after that only Melt does.
   claim carving.shine.calls.size == 1
   claim before carving.shine(field) {
     if is_stormy { snow.is_topped_up(was, field.snow) } else { identical(field.snow, was) }
   }
 
   claim every carving.shine(field, sun) returned _ {
-    identical(sun, (old @path).sun_at(@hour())) and identical(@field.snow, field.snow)
+    identical(sun, (old @path).sun_at(@hour())) and @hand.accounts_for_snow(field.snow, @field.snow)
   }
 
-  // So no snow is lost at night or while the sun is stopped, none comes back in fair weather, and a
-  // step never takes more than its sunshine pays for.
-  claim if pace == 0 { identical(@field.snow, was) }
-  claim if @sun().height <= 0 { snow.is_topped_up(was, @field.snow) }
+  // So but for what Melt takes, no snow is lost at night or while the sun is stopped, and a step
+  // never takes more than its sunshine pays for. None comes back in fair weather.
+  claim identical(@hand, old @hand)
+  claim if pace == 0 { @hand.accounts_for_snow(was, @field.snow) }
+  claim every carving.shine(field, sun) returned _ {
+    (if sun.height <= 0 { snow.is_topped_up(was, field.snow) })
+      and field.snow.latent_heat() <= was.latent_heat() + pace * carving.full_sunshine
+  }
+
   claim is_stormy or every cell in 0..cell_count { @field.snow.cells[cell] <= was.cells[cell] }
-  claim @field.snow.latent_heat() <= was.latent_heat() + pace * carving.full_sunshine
   claim if @is_snowing() { old @is_storm_due() }
 
   claim @hand.accounts_for(old @field, @field)
