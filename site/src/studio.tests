@@ -505,3 +505,16 @@ test "Melt takes a storm's fresh snow for as long as it's held, and Back undoes 
   bench.send(:back)
   expect bench.studio.brought_back == :melting and is_just_like(bench.studio.world, before)
 }
+
+test "when Melt is held through a dawn, Back stops there, and then undoes the whole press" {
+  set_time_limit(120s)
+  var bench = Bench()
+  bench.send(:toggle_speed)
+  bench.run(290)
+  before = bench.studio.world
+  expect not bench.drag(vec2(354, 70), vec2(354, 110)).is_empty()
+  bench.send(:back)
+  expect bench.studio.brought_back == :dawn
+  bench.send(:back)
+  expect bench.studio.brought_back == :melting and is_just_like(bench.studio.world, before)
+}
