@@ -18,7 +18,9 @@ runs its tests.
   centers, in any weather and at any hour. **It's the one way, besides sunshine, for snow to go.** Dust
   that was frozen in comes loose. As with Dust, a press that begins on a stone moves the stone.
   No snow may hang in the air, so Melt leaves any cell that's the only footing of snow above it. It
-  thins a blade's foot and doesn't cut through, so take a blade off from its tip down.
+  thins a blade's foot and doesn't cut through, so take a blade off from its tip down. A tunnel keeps
+  ribs, which look like pale ice. Like the brush, it works where the pointer is seen, so a fast drag
+  can skip some snow.
 - **The sun.** Drag the ring in the sky, or use the sliders. Blades lean toward noon. A narrow arch
   cuts tall ones, and a broad arch undercuts stones.
 - **Slide the field,** without end, by dragging the foreground or with the wheel or a trackpad. The
@@ -69,11 +71,18 @@ These are proved, of the field on the CPU. Each says where its proof stops.
 
 - **Snow leaves a cell only as counted water or vapor** (snow.stet, world.stet). Snow, water and
   vapor always add up to the same total. Warming takes snow from one cell and adds just that much to
-  the counts. In each step of a world, only that step's sunshine takes snow away, so none goes at
-  night or while the sun is stopped. Only a storm brings any back, and one starts only when it's
-  called or when less than an eighth is left. The hand, the dust and the stones leave the snow alone,
-  and a world is swapped only as described below. That a storm does come, and refills the field, is
-  only tested.
+  the counts. In each step of a world, only that step's sunshine and Melt take snow away, so without
+  Melt none goes at night or while the sun is stopped. Only a storm brings any back, and one starts
+  only when it's called or when less than an eighth is left. The other tools, the dust and the stones
+  leave the snow alone, and a world is swapped only as described below. That a storm does come, and
+  refills the field, is only tested.
+- **All that Melt takes is counted as water, and none as vapor** (melting.stet, hand.stet, world.stet,
+  studio.stet). It changes no cell outside its circle, and no dust or stone. It empties each cell
+  inside, but for one that other snow would hang without, which it leaves as it was. Only a press with
+  Melt chosen starts it, and letting go ends it. At other times the hand changes no snow.
+  As it starts, the world from just before is the latest moment, for Back to bring back as below.
+  It's only tested that the circle is the cells within 5 of the pointer, which presses with Melt move
+  a stone, the sun or the picture instead, and that the field is carved as before while it hovers.
 - **No snow hangs in the air** (snow.stet). Each cell of it has bedrock or snow below it, straight
   down or diagonally.
 - **Dust is never lost** (dust.stet, hand.stet, world.stet). The grains in the pouch, the air and the
@@ -105,7 +114,7 @@ These are proved, of the field on the CPU. Each says where its proof stops.
   the same. It's only tested that one is taken at each of the right times and has the right name, and
   which controls go on.
 - **Only Back, Forward, opening, starting over and a reload swap the world** (studio.stet). Every other
-  order leaves the snow and the hour alone, and moves dust and stones in or out only as the hand may.
+  order leaves the hour alone, and melts snow or moves dust and stones in or out only as the hand may.
   A world that's brought back is paused, has no press on it, and doesn't change in any step until the
   viewer goes on. Otherwise a step is just the world's own, so remembering doesn't change the carving.
   Keep changes nothing, and opening or starting over first remembers the world that it replaces. That
@@ -155,12 +164,12 @@ The picture smooths the cells, and works out its own outline and shadows. It's p
 above the lowest row stands on a cell that's drawn full. So a neck that's nearly gone looks thicker
 than it is.
 
-What the shaders make of that is only tested. Their code for the outline and the shadows is run on
-the CPU (draw/maps.tests), on thin blades and on a field as it ages. No speck may float, the outline
-has to be within a cell of the field's, and shadows have to end where nearby rays do, for twenty
-places of the sun. A nearly empty cell at the surface stops a ray but may be too faint to see, and a
-shadow's edge is soft. In a browser, the shadows are compared with the field's on the first screen,
-and two blades' outlines on the seventh day.
+What the shaders make of that is only tested. Their code for the outline and the shadows is run on the
+CPU (draw/maps.tests), on thin blades and on a field as it ages, and the outline's on Melt's caves
+too. No speck may float, the outline has to be within a cell of the field's, and shadows have to end
+where nearby rays do, for twenty places of the sun. A nearly empty cell at the surface stops a ray but
+may be too faint to see, and a shadow's edge is soft. In a browser, the shadows are compared with the
+field's on the first screen, and two blades' outlines on the seventh day.
 
 ### The rest
 
@@ -169,19 +178,20 @@ dust slides and stones topple, the opening field, and the controls. Tests on man
 that stones come to rest apart, never hang in the air and never sink over packed snow, that dust
 which is poured in the open goes only down and sideways, that it slides across the join as it does
 anywhere, and that a storm lifts it only on snow. The words' contrast in a storm is worked out from
-the style sheet's colors. A strip of the foreground is checked to be clear of the controls in 72
-sizes of window, from 320 by 320 up, and the corner's buttons to be clear of the words and to leave the
-sun's ring in reach.
+the style sheet's colors. A strip of the foreground is checked to be clear of the controls in 81
+sizes of window, from 320 by 320 up, and in 72 the corner's buttons to be clear of the words and to
+leave the sun's ring in reach.
 
 Saving and remembering were timed by hand in Chromium, with no GPU. Each takes the page about 2 to 7
 ms, even with every grain in a cell of its own, since the text is written on another core. A saved
 world is about 50 KB, or 720 KB with its dust spread like that, and fifty moments take 55 to 70 MB.
+With Melt's ribs all through the field, one came to 320 KB.
 
-The page's tests look in the picture for the sun, stars, sunlit and shaded snow, stones, dust,
-glints, wisps, drips, flakes, storm cloud, mountains and the reflection. The distant blades, the
-fair-weather clouds and the spread of the pool have only been looked at. It has been run on a
-software GPU alone, so its frame rate on a real one is unknown. Some indexes and number ranges are
-checked at run time, but none of the rules above is.
+The page's tests look in the picture for the sun, stars, sunlit and shaded snow, stones, dust, glints,
+wisps, drips, flakes, storm cloud, mountains, the reflection and the tools' circles. The distant
+blades, the fair-weather clouds and the spread of the pool have only been looked at. It has been run
+on a software GPU alone, so its frame rate on a real one is unknown. Some indexes and number ranges
+are checked at run time, but none of the rules above is.
 
 Where the brief is silent, I chose these. The field's two ends are joined, so a wide window shows it
 again. Snow never slides or falls, since then it would leave a cell as neither water nor vapor. Dust
