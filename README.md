@@ -67,95 +67,92 @@ These buttons are in the top right corner. Where the ticket for them is silent, 
 
 ## The rules
 
-These are proved, of the field on the CPU. Each says where its proof stops.
+These are proved of the field on the CPU, and each says what's only tested. One gap is common to all
+of them: it's only tested that each button, key and press does the job that it's meant to. For
+example, that Pause stops the sun, and that no control but the storm's calls one, aren't proved.
 
 - **Snow leaves a cell only as counted water or vapor** (snow.stet, world.stet). Snow, water and
-  vapor always add up to the same total. Warming takes snow from one cell and adds just that much to
-  the counts. In each step of a world, only that step's sunshine and Melt take snow away, so without
-  Melt none goes at night or while the sun is stopped. Only a storm brings any back, and one starts
-  only when it's called or when less than an eighth is left. The other tools, the dust and the stones
-  leave the snow alone, and a world is swapped only as described below. That a storm does come, and
-  refills the field, is only tested.
+  vapor always add up to the same total. Only sunshine and Melt take snow away, and the sun takes none
+  at night or while it's stopped. Only a storm brings any back, and one starts only when it's called
+  or when less than an eighth is left. That a storm does come, and refills the field, is only tested.
 - **All that Melt takes is counted as water, and none as vapor** (melting.stet, hand.stet, world.stet,
-  studio.stet). It changes no cell outside its circle, and no dust or stone. It empties each cell
-  inside, but for one that other snow would hang without, which it leaves as it was. Only a press with
-  Melt chosen starts it, and letting go ends it. At other times the hand changes no snow.
-  As it starts, the world from just before is the latest moment, for Back to bring back as below.
-  It's only tested that the circle is the cells within 5 of the pointer, which presses with Melt move
-  a stone, the sun or the picture instead, and that the field is carved as before while it hovers.
+  studio.stet). It empties each cell in its circle, except those that other snow would hang without.
+  It changes no other cell, and no dust or stone. It works only during a press that began with Melt
+  chosen, and the world from just before that press is remembered, as described below.
+  It's only tested that the circle is the cells within 5 of the pointer, which presses move a stone,
+  the sun or the picture instead, and that the field is carved as usual while Melt isn't pressed.
 - **No snow hangs in the air** (snow.stet). Each cell of it has bedrock or snow below it, straight
   down or diagonally.
 - **Dust is never lost** (dust.stet, hand.stet, world.stet). The grains in the pouch, the air and the
-  cells always add up to 40,000. The pouch empties only by pouring, and fills only by brushing. Which
-  of those a press starts, and where the grains go on the field, are only tested.
-- **A stone pushes loose dust out** (displacing.stet), once it's let go. That takes grains only from
-  cells that such a stone covers and that have no snow, so frozen dust stays. It puts them only where
-  there's no snow or stone, and never in the pouch. The rest is only tested: every grain that has a
-  way out takes it in the same step, to the nearest room beside or on that stone or one that it
-  touches, and never through snow. Stones touch if no more than a cell lies between them. If a heap
-  fills all of that room, the grains raise the heap, and if the only opening is underneath, they
-  wait. Falling dust passes a stone in the hand.
+  cells always add up to 40,000. The pouch empties only by pouring, and fills only by brushing. Where
+  the grains go on the field is only tested.
+- **A stone pushes loose dust out** (displacing.stet), once it's let go. The proof covers only which
+  grains may move: those inside such a stone that aren't frozen in. They may go only where there's no
+  snow or stone, and never to the pouch. It's only tested that they do come out. Every grain that has
+  a way out takes it at once, and never through snow. It goes to the nearest room beside or on that
+  stone, or a stone that's no more than a cell from it. If a heap fills that room, the grains raise
+  the heap, and if the only opening is underneath, they wait. That falling dust passes a stone in the
+  hand is only tested too.
 - **Stones are never lost** (stones.stet, hand.stet, world.stet). There are always sixteen, each with
-  the shape that it began with, and moving one changes no other. The cells in which stones cast shade
-  are just their footprints where they lie now, so none leaves its shade behind. A stone leaves the
-  pile only in the hand, and the hand puts one back only with the brush. While the brush isn't
-  pressed, the count of stones that were stacked too high rises in just the steps in which one leaves
-  the field. It's only tested that the page then says so, that a footprint is the cells inside a
-  stone's corners, that stones stay within the field, and that one goes back by itself only from the
-  top of the grid.
-- **Sliding the picture changes nothing in the world** (studio.stet, panning.stet) but the hand,
-  which stays open. Nor does it drop a moment, or end a world's stillness. The exception is a tool
-  that's pressed meanwhile, which goes on working under the pointer. Which presses slide, how far, and
-  that tools act under the pointer, are only tested.
-- **A moment comes back exactly as it was** (timeline.stet, studio.stet). Remembering a world adds all
-  of it but the hand and the glints, changes no earlier moment's world, and forgets only the oldest of
-  fifty. Going on drops just the moments after the one in view. Back and Forward move by one, show
-  just what was remembered, change no moment and don't slide the picture. No two moments in a row are
-  the same. It's only tested that one is taken at each of the right times and has the right name, and
-  which controls go on.
-- **Only Back, Forward, opening, starting over and a reload swap the world** (studio.stet). Every other
-  order leaves the hour alone, and melts snow or moves dust and stones in or out only as the hand may.
-  A world that's brought back is paused, has no press on it, and doesn't change in any step until the
-  viewer goes on. Otherwise a step is just the world's own, so remembering doesn't change the carving.
-  Keep changes nothing, and opening or starting over first remembers the world that it replaces. That
-  the picture holds still too, and that a drag of a slider ends, are only tested.
+  the shape that it began with, and none leaves its shade behind when it moves. A stone leaves the
+  pile only in the hand, and the hand puts one back only with the brush. If any go back while the
+  brush isn't pressed, the world notes that some were stacked too high, and it never notes that
+  unless one has gone back. It's only tested that the page then says so with the right count, that a
+  stone's shade has its shape, that stones stay within the field, and that one goes back by itself
+  only from the top of the grid.
+- **Sliding the picture changes nothing in the world** (studio.stet, panning.stet). It drops no
+  moment, and a world that's holding still stays still. The exception is a tool that's pressed
+  meanwhile, which goes on working. Which presses slide, how far, and that tools act under the
+  pointer, are only tested.
+- **A moment comes back exactly as it was** (timeline.stet, studio.stet). Back and Forward move by
+  one, show just what was remembered, change no moment and don't slide the picture. A new moment
+  changes no earlier one's world, and only the oldest of fifty is forgotten. Going on drops just the
+  moments after the one in view. It's only tested that a moment holds the whole world, that one is
+  taken at each of the right times and has the right name, and which controls go on.
+  A world that's the same as the latest moment isn't remembered again. **Telling whether two worlds
+  are the same isn't proved,** and for two that differ only in their snow, as Melt can leave them, it
+  isn't tested either. Back relies on that to undo a press.
+- **Only Back, Forward, opening, starting over and a reload swap the world** (studio.stet). Opening
+  and starting over first remember the world that they replace, and Keep changes nothing in it. A
+  world that's brought back is paused, has no press on it, and doesn't change until the viewer goes
+  on. Remembering doesn't change the carving. That the picture holds still too, and that a drag of a
+  slider ends, are only tested.
 - **A saved world reads back as it was written** (saved.stet): each cell of snow and dust, each falling
-  grain, each stone's pose, the sun, the hour, the storm and the slide. That's so if its numbers are in
-  range, and it's only tested that play keeps them there. Whatever is read, from any text, keeps the
-  rules above for the totals of snow and dust, for hanging snow and for the sixteen stones, and a text
-  that's refused changes nothing. That one which is cut short is refused, and that the page stores and
-  fetches the right text at the right time, are only tested.
-- **A sculpture is deleted only after the viewer says yes** (app.stet, shelf.stet), and nothing but
-  Keep and Delete writes to the shelf. Keep writes only after finding fewer than twelve there, and
-  counts as kept only if the browser says that it's stored. It's only tested that each gets a key of
-  its own, that the one deleted is the one asked about, and what the page says. A lock stops two tabs
-  from both taking the last place, which a test's tabs can't try. By hand, five pages that pressed
-  Keep together filled just twelve.
+  grain, each stone's place and angle, the sun, the hour, the storm and the slide. The exception is a
+  world with a number out of range, which is called damaged. It's only tested that play never leaves
+  one. Any world that's opened has all of its snow, dust and stones, and no hanging snow, and trying
+  to open a damaged sculpture changes nothing. It's only tested that one which is cut short is called
+  damaged, and that the page stores and fetches the right world at the right time.
+- **The page deletes a sculpture only after the viewer says yes** (app.stet, shelf.stet), though
+  clearing the browser's data still empties the shelf. Nothing but Keep and Delete writes there. Keep
+  writes only after finding fewer than twelve, and counts a sculpture as kept only if the browser says
+  that it's stored. It's only tested that Keep never writes over another, that the one deleted is the
+  one asked about, and what the page says. The lock that stops two tabs from both taking the last
+  place was only tried by hand: five pages that pressed Keep together filled just twelve.
 - **A shaded cell gets no direct sunlight** (field.stet, ray.stet, light.stet, carving.stet). Shade is
-  cast by snow, stone or 8 grains of dust in a cell, and by nothing else. Each beam that strikes
-  anything starts above the grid and goes the sun's way, along a straight line that skips no cell,
-  to the first shade or bedrock on it. Each reflection starts at the hit before it, and stops in the
-  same way. A hit warms the snow that it struck, or the snow straight under the heap that it struck.
-  No cell loses more snow than the heat of the hits on it, **or on a neck under it**, so any other
-  cell loses none. Working out the sun's direction from its path, that the beams are evenly spread
-  and all land, and which way a reflection goes, are only tested.
+  cast by snow, stone or 8 grains of dust in a cell, and by nothing else. A beam comes from above the
+  grid, goes the sun's way in a straight line, and stops at the first shade or bedrock. Its reflection
+  starts there, and stops in the same way. Each such *hit* warms the snow that it struck, or the snow
+  straight under the heap that it struck. The sun takes no more snow from a cell than the hits on it
+  pay for, **or those on a neck under it** (see Necks). Working out the sun's direction from its path,
+  that the beams are evenly spread and all land, and which way a reflection goes, are only tested.
 - **Reflections never hand out more energy than arrived** (light.stet, carving.stet). At each hit,
   what's reflected and what's absorbed add up to what came in, and the next hit gets just what was
-  reflected. A step's beams together bring no more than the sun gave, and take no more snow than that
+  reflected. All the beams together bring no more than the sun gave, and take no more snow than that
   pays for. The heat that they give the snow is all used, but for rounding, unless a cell runs out.
   How it's shared between water and vapor, which the wind decides, is only tested.
-- **Thin dust speeds melting, and thick dust slows it** (cover.stet, field.stet, light.stet). A cell's
-  cover is the grains in it, and the loose ones stacked on it up to the first gap, snow or stone.
-  Each hit is shared out by the cover that's there. One of 100 units or more gives snow under 1 to 20
-  grains more heat than clean snow, under 24 or more it gives less, and under 32 it gives none. That
-  snow **can still be warmed from a neck under it.**
-- **Necks** (snow.stet, carving.stet) are the one exception to those rules about shade and dust. If
-  a cell is the only footing of snow in the row above, its heat goes up to that snow, and on up for as
-  long as the same is true. The one cell where it stops takes all of it, even in shade, under a stone
-  or under 32 grains. That's meant: it keeps a blade from being cut through, and an undercut pedestal
-  from standing for ever. It goes no further: heat never moves down or along a row, across a gap, to
-  snow that has another footing, or out of a cell that has snow on both sides. No heat is added on
-  the way, and the dust that counts is the dust where the beam struck.
+- **Thin dust speeds melting, and thick dust slows it** (cover.stet, field.stet, light.stet). Snow
+  under 1 to 20 grains gets more of a hit's heat than clean snow does. Under 24 or more it gets less,
+  and under 32 it gets none, though it **can still be warmed from a neck under it.** That counts the
+  grains in the cell, and the loose ones stacked on it up to the first gap, snow or stone. Rounding
+  can hide the difference for the faintest hits, which have under 100 of a full beam's 2,800 units.
+- **Necks** (snow.stet, carving.stet) are the one exception to those rules about shade and dust. A
+  neck is a cell that's the only footing of snow in the row above, like the threads and ribs that Melt
+  leaves. Its heat goes up to that snow, and on up if that's a neck too. The cell where it stops takes
+  all of it, even in shade, under a stone or under 32 grains. That's meant: it keeps a blade from being
+  cut through, and an undercut pedestal from standing for ever. Heat never moves down, along a row or
+  across a gap, to snow that has another footing, or out of a cell that has snow on both sides. None
+  is added on the way, and the dust that counts is the dust where the beam struck.
 
 ### The picture
 
