@@ -1,6 +1,6 @@
 // Small fields for the other tests to start from.
 import ./field { Field }
-import ./grid { Column, Row, cell_at, columns, rows }
+import ./grid { Cell, Column, Row, above, below, beside, cell_at, cell_count, columns, rows }
 import ./snow
 
 // Fills the columns from `left` up to `right` with snow, from the bedrock to the row `top`.
@@ -31,4 +31,17 @@ pub fn hidden_grains(field: Field) -> Int {
   }
 
   total
+}
+
+// The cells that can be reached from this one without crossing snow, or slipping between corners.
+pub fn hollow_at(field: Field, start: Cell) -> List<Cell> {
+  var cells = List<Cell>(), is_seen = List.filled(cell_count, false), next: List<Cell> = [start]
+  while next.pop() is some(cell) {
+    if is_seen[cell] or field.snow.has(cell) { continue }
+    is_seen[cell] = true
+    cells.push(cell)
+    next.extend([beside(cell, -1), beside(cell, 1), above(cell) else cell, below(cell) else cell])
+  }
+
+  cells
 }

@@ -1,7 +1,10 @@
 import random
 import shading { vec2 }
+import ./dust { Mote }
 import ./grid { Cell, cell_at, cell_count, column_of, columns, row_of }
+import ./helpers { hidden_grains, hollow_at }
 import ./readout { Readout }
+import ./slab { Pose }
 import ./snow
 import ./sun
 import ./framing
@@ -517,4 +520,111 @@ test "when Melt is held through a dawn, Back stops there, and then undoes the wh
   expect bench.studio.brought_back == :dawn
   bench.send(:back)
   expect bench.studio.brought_back == :melting and is_just_like(bench.studio.world, before)
+}
+
+fn middle_of(column: Int, row: Int) -> Vec2 { vec2(F32(column), F32(row)) + 0.5 }
+
+// A sealed cave that has room for about 28,500 grains, which is less than the pouch holds.
+fn Bench.with_a_cave() -> Bench {
+  var bench = Bench()
+  for column in [320, 314, 326, 308, 332, 302, 338, 296, 344] {
+    bench.drag(middle_of(column, 135), middle_of(column, 170))
+  }
+
+  bench
+}
+
+fn Bench.in_the_air(self) -> Int { @studio.world.field.dust.motes.size }
+
+// Returns how many steps that took. Each grain in the air costs time in every step, so there may be
+// no more of them than are poured in a second, which is long enough to fall through the cave.
+fn Bench.pour_it_all(edit self, from: Int, to: Int) -> ignorable Int {
+  @held = :dust
+  var steps = 0
+  while @studio.world.field.dust.pouch > 0 {
+    @point(middle_of(320, min(from + steps, to)))
+    @studio.step()
+    steps += 1
+    expect @in_the_air() <= 420
+  }
+
+  @send(:leave)
+  steps
+}
+
+// The grains that lie in a hollow, and those that would still fit there.
+fn Bench.dust_and_room(self, within: Cell) -> (Int, Int) {
+  field = @studio.world.field
+  open = hollow_at(field, within).filter(cell => not field.is_solid(cell))
+  (open.sum(cell => field.dust.cells[cell]), open.sum(cell => field.dust.room_in(cell)))
+}
+
+const in_the_cave = cell_at(320, 170)
+const in_the_sky = cell_at(320, 0)
+
+test "dust that's held in a cave fills it, and the rest comes out on top of the snow" {
+  set_time_limit(240s)
+  var bench = Bench.with_a_cave()
+  snow_before = bench.studio.world.field.snow
+  (room, on_top) = (bench.dust_and_room(in_the_cave).1, bench.dust_and_room(in_the_sky).0)
+  expect 28_000 < room < 29_000
+  expect bench.pour_it_all(170, 170).ceil_div(60) == 87
+
+  bench.run(300)
+  expect bench.in_the_air() == 0 and bench.dust_and_room(in_the_cave).1 == 0
+  expect bench.dust_and_room(in_the_sky).0 == on_top + 36_477 - room
+  expect bench.studio.world.field.snow == snow_before
+}
+
+// Sets down a stone in the cave, and then pours the whole pouch on it and into it.
+fn Bench.with_a_buried_stone() -> Bench {
+  var bench = Bench.with_a_cave()
+  bench.held = :stone
+  bench.tap(middle_of(320, 165))
+  bench.pour_it_all(145, 168)
+  bench.run(300)
+  bench
+}
+
+test "dust that's poured into a stone in a cave all lands, and the stone can be lifted out" {
+  set_time_limit(240s)
+  var bench = Bench.with_a_buried_stone()
+  expect bench.in_the_air() == 0 and bench.dust_and_room(in_the_cave).1 == 0
+  expect hidden_grains(bench.studio.world.field) == 0
+
+  bench.drag(middle_of(320, 168), middle_of(320, 20))
+  expect bench.in_the_air() == 0
+  bench.run(300)
+  expect bench.in_the_air() == 0
+  expect bench.studio.world.field.stones.all[2].pose is some(pose) and pose.center.y < 120
+}
+
+test "a world that was saved with 15,000 grains stuck in the air of a cave opens, and they land" {
+  set_time_limit(120s)
+  world = Bench.with_a_cave().studio.world
+  var field = copy world.field
+
+  // The cave is full, but for the place that a stone has been lifted from.
+  field.stones.put(2, Pose { center: middle_of(320, 168) })
+  for cell in hollow_at(field, in_the_cave) {
+    if not field.is_solid(cell) { field.dust.place(cell, dust.capacity) }
+  }
+
+  field.stones.put(2, none)
+  while field.dust.pouch > 0 {
+    field.dust.throw(Mote { at: middle_of(320, 174), velocity: Vec2.zero() })
+  }
+
+  var bench = Bench()
+  bench.send(:open(saved.write(World.restore(field, world.path, world.steps, none, world.dice), 0)))
+  expect bench.in_the_air() > 13_000
+  bench.send(:toggle_pause)
+  bench.run(1)
+  expect bench.in_the_air() == 0 and bench.dust_and_room(in_the_cave).1 == 0
+
+  // What the cave couldn't take comes out as a heap over it.
+  bench.run(300)
+  for cell, grains in bench.studio.world.field.dust.cells {
+    if grains > field.dust.cells[cell] + 8 { expect 270 < column_of(cell) < 370 }
+  }
 }
