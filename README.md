@@ -8,7 +8,9 @@ It's written in Stet, and needs a browser that has WebGPU. `stet run` serves it,
 runs its tests.
 
 - **Dust** (key 1). A thin sweep darkens the snow and digs pits. A thick heap protects it, and is
-  left on a cone. As slopes steepen, dust slides off into the pits.
+  left on a cone. As slopes steepen, dust slides off into the pits. Dust that's poured in a cave fills
+  all the room that it can reach there, through heaps and stones but not between the corners of snow.
+  Once there's none it comes out on top of the snow, even if it was poured inside a stone.
 - **Stone** (2). Set down any of sixteen stones, or drag one. Its shade leaves it on a stalk, and it
   tips off if that wears away from under it. One that's stacked above the top of the grid, as a storm
   can do, would cast no shade. It goes back to the pile, and a notice says so for six seconds.
@@ -86,6 +88,10 @@ example, that Pause stops the sun, and that no control but the storm's calls one
 - **Dust is never lost** (dust.stet, hand.stet, world.stet). The grains in the pouch, the air and the
   cells always add up to 40,000. The pouch empties only by pouring, and fills only by brushing. Where
   the grains go on the field is only tested.
+- **Poured dust lands** (landing.stet). It's proved only that the place found for a grain has room,
+  and has no snow in it, nor a stone that's been let go. The rest is tested, on drawn caves with stones
+  in them: a grain that's inside something lands in its next step, and leaves a hollow only when that's
+  full. The page's pace was timed by hand (see The rest).
 - **A stone pushes loose dust out** (displacing.stet), once it's let go. The proof covers only which
   grains may move: those inside such a stone that aren't frozen in. They may go only where there's no
   snow or stone, and never to the pouch. It's only tested that they do come out. Every grain that has
@@ -193,7 +199,7 @@ are checked at run time, but none of the rules above is.
 Where the brief is silent, I chose these. The field's two ends are joined, so a wide window shows it
 again. Snow never slides or falls, since then it would leave a cell as neither water nor vapor. Dust
 that's poured inside snow, a stone or a heap comes out on top, or beside the stone or heap if snow
-hangs over it. The meltwater is a count, which the pool shows, and it doesn't flow.
+hangs over it. It goes down, or aside into a stone, only if there's no other room. The meltwater is a count, which the pool shows, and it doesn't flow.
 
 ## The code
 

@@ -91,17 +91,6 @@ fn empty(edit field: Field, cluster: Cluster, held: StoneId?) {
   }
 }
 
-// The nearest room that a grain in a heap can get to, going up and aside.
-pub fn edge_of_heap(field: Field, from: Cell) -> Cell? {
-  var layer: List<Cell> = [from], seen = Set.of([from])
-  while not layer.is_empty() {
-    if nearest_room(field, from, layer) is some(cell) { return cell }
-    layer = next_layer(field, layer, edit seen)
-  }
-
-  none
-}
-
 fn nearest_room(field: Field, from: Cell, layer: [Cell]) -> Cell? {
   claim if result is some(cell) { field.has_room(cell) }
 

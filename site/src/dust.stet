@@ -41,17 +41,19 @@ pub fn Dust.throw(edit self, mote: Mote) {
   @motes.push(mote)
 }
 
-// `fly` is given each mote and its index. It moves the mote, and returns a cell if it has landed. A
-// mote stays in the air if that cell is full.
-pub fn Dust.move_motes(edit self, fly: fn(Int, edit Mote) -> Cell?) {
+pub fn Dust.move_mote(edit self, index: Size, mote: Mote) {
   claim @pouch == old @pouch
 
-  for index in reverse 0..@motes.size {
-    if fly(index, edit @motes[index]) is some(cell) and @cells[cell] < capacity {
-      @cells[cell] += 1
-      _ = @motes.swap_remove(index)
-    }
-  }
+  @motes[index] = mote
+}
+
+// The last mote takes this one's index. A mote stays in the air if the cell is full.
+pub fn Dust.land_mote(edit self, index: Size, cell: Cell) {
+  claim @pouch == old @pouch
+
+  if @cells[cell] == capacity { return }
+  @cells[cell] += 1
+  _ = @motes.swap_remove(index)
 }
 
 // Moves up to `most` grains between cells. Those that don't fit stay where they were.

@@ -3,7 +3,7 @@ const still = Mote { at: Vec2.zero(), velocity: Vec2.zero() }
 test "a mote that finds its cell full stays in the air" {
   var dust = Dust()
   for _ in 0..capacity + 3 { dust.throw(still) }
-  dust.move_motes((_, edit _) => 7)
+  for _ in 0..capacity + 3 { dust.land_mote(0, 7) }
   expect (dust.cells[7], dust.motes.size, dust.pouch) == (capacity, 3, supply - capacity - 3)
 }
 

@@ -4,8 +4,8 @@ import ./dice { Dice }
 import ./dust { Grains, Mote }
 import ./field { Field }
 import ./grid { Cell, Row, below, beside, cell_at, cell_count, rows, whole }
+import ./landing { Searches, admits_mote }
 import ./stones { StoneId }
-import ./displacing
 
 // A mote never falls more than a cell in a step, so it can't jump over anything.
 const top_speed: F32 = 0.95
@@ -29,61 +29,43 @@ pub fn step(edit field: Field, edit dice: Dice, held: StoneId? = none) {
   }
 }
 
-// A mote after one step, and the cell that it settles in if it has come to rest.
-data Flight { mote: Mote, landing: Cell? }
+// A mote after one step, and whether it has come down or was buried already.
+data Flight { mote: Mote, is_over: Bool }
 
+// Grains land one at a time, so that each finds room that the others have left.
 fn fly_motes(edit field: Field, held: StoneId?, edit dice: Dice) {
   flights = field.dust.motes.map(mote => fly(field, held, mote, dice.around(0.02)))
-  field.dust.move_motes((index, edit mote) => {
-    mote = flights[index].mote
-    flights[index].landing
-  })
+  var searches = Searches()
+  for index, flight in reverse flights {
+    at = flight.mote.at
+    start = cell_at(whole(at.x), whole(at.y).clamp(0, rows - 1))
+    if flight.is_over and searches.room_for(field, start, held) is some(cell) {
+      field.dust.land_mote(index, cell)
+    } else {
+      field.dust.move_mote(index, flight.mote)
+    }
+  }
 }
 
 // A mote goes sideways and then down, so it can't slip between the corners of a thin blade.
 fn fly(field: Field, held: StoneId?, take mote: Mote, gust: F32) -> Flight {
-  if not is_open(field, mote.at, held) {
-    return Flight { mote, landing: room_at(field, mote.at, held) }
-  }
+  if not is_open(field, mote.at, held) { return Flight { mote, is_over: true } }
 
   mote.velocity = vec2(mote.velocity.x * 0.93 + gust, min(mote.velocity.y + 0.035, top_speed))
   aside = mote.at + vec2(mote.velocity.x, 0)
   if is_open(field, aside, held) { mote.at = aside } else { mote.velocity.x = 0 }
 
   lower = mote.at + vec2(0, mote.velocity.y)
-  if not is_open(field, lower, held) {
-    return Flight { mote, landing: room_at(field, mote.at, held) }
-  }
+  if not is_open(field, lower, held) { return Flight { mote, is_over: true } }
 
   mote.at = lower
-  Flight { mote, landing: none }
+  Flight { mote, is_over: false }
 }
 
 // Whether a mote can be at a place, which may be in the sky above the grid.
 pub fn is_open(field: Field, at: Vec2, held: StoneId? = none) -> Bool {
   row = Row.of(whole(at.y)) else return at.y < 0
   admits_mote(field, cell_at(whole(at.x), row), held)
-}
-
-// The cell at a place. If that's buried, it's the first one above it that has room. But where snow
-// is in the way, a grain in a stone is left to be pushed out, and one in a heap goes around.
-fn room_at(field: Field, at: Vec2, held: StoneId?) -> Cell {
-  start = cell_at(whole(at.x), whole(at.y).clamp(0, rows - 1))
-  var cell = start, is_through_snow = false
-  while not admits_mote(field, cell, held) {
-    cell = grid.above(cell) else break
-    if field.snow.has(cell) { is_through_snow = true }
-  }
-
-  if field.snow.has(start) or not is_through_snow { return cell }
-  if field.is_hiding_place(start, held) { return start }
-  displacing.edge_of_heap(field, start) else cell
-}
-
-fn admits_mote(field: Field, cell: Cell, held: StoneId?) -> Bool {
-  not field.snow.has(cell)
-    and not field.stones.covers_without(cell, held)
-    and field.dust.room_in(cell) > 0
 }
 
 fn slide(edit field: Field, cell: Cell, edit dice: Dice) {

@@ -1,6 +1,7 @@
 import random
 import shading { vec2 }
 import ./dust { Mote }
+import ./field { Field }
 import ./grid { Cell, cell_at, cell_count, column_of, columns, row_of }
 import ./helpers { hidden_grains, hollow_at }
 import ./readout { Readout }
@@ -623,8 +624,10 @@ test "a world that was saved with 15,000 grains stuck in the air of a cave opens
   expect bench.in_the_air() == 0 and bench.dust_and_room(in_the_cave).1 == 0
 
   // What the cave couldn't take comes out as a heap over it.
-  bench.run(300)
-  for cell, grains in bench.studio.world.field.dust.cells {
-    if grains > field.dust.cells[cell] + 8 { expect 270 < column_of(cell) < 370 }
-  }
+  expect grains_near_the_cave(bench.studio.world.field)
+    == grains_near_the_cave(field) + field.dust.motes.size
+}
+
+fn grains_near_the_cave(field: Field) -> Int {
+  List.filled_by(80 * grid.rows, k => field.dust.cells[cell_at(280 + k % 80, k / 80)]).sum()
 }
