@@ -1,5 +1,5 @@
 import shading { vec2 }
-import test_tabs { css, open_blank_tab, wait }
+import test_tabs { BrowserTab, css, open_blank_tab, wait }
 import ./looking {
   click, color_at, is_brown, look, moment, open_page, open_without_gpu, pile, press, run_for,
   set_down_a_stone, stored, reload,
@@ -67,6 +67,39 @@ test "with several tabs, a reload gives the world that was saved last" {
   second.close()
   third = open_without_gpu()
   expect pile(third) == "13" and pile(first) == "14"
+}
+
+// The first tab is left in the background while a stone is set down in another, and then shown.
+fn old_tab() -> BrowserTab {
+  first = open_without_gpu()
+  first.set_frame_rate(15)
+  first.hide()
+  second = open_without_gpu()
+  set_down_a_stone(second)
+  wait(6s)
+  second.close()
+  first.show()
+  wait(20s)
+  first.hover(css("canvas"))
+  wait(100ms)
+  first
+}
+
+test "an old tab that comes into view doesn't save over what was done in another" {
+  set_time_limit(120s)
+  old_tab().close()
+  expect pile(open_without_gpu()) == "13"
+}
+
+test "an old tab saves again once it's been worked in" {
+  set_time_limit(120s)
+  first = old_tab()
+  first.type("Lean", "10")
+  wait(6s)
+  expect stored(first).world.path.lean == 0.1
+  first.close()
+  next = open_without_gpu()
+  expect next.value("Lean") == "10" and pile(next) == "14"
 }
 
 const damaged = "The world that was saved is damaged, so here's the opening field."
