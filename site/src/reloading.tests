@@ -1,3 +1,4 @@
+import random
 import shading { vec2 }
 import test_tabs { BrowserTab, css, open_blank_tab, wait }
 import ./looking {
@@ -100,6 +101,70 @@ test "an old tab saves again once it's been worked in" {
   first.close()
   next = open_without_gpu()
   expect next.value("Lean") == "10" and pile(next) == "14"
+}
+
+table Deed   | is_work: Bool {
+  set_down   | true
+  lean       | true
+  arch       | true
+  pause      | true
+  hurry      | true
+  start_over | true
+  choose     | false
+  aim        | false
+  keep       | false
+  no_forward | false
+  sit        | false
+  reopen     | false
+}
+
+fn carry_out(tab: BrowserTab, deed: Deed) {
+  match deed {
+    :set_down => set_down_a_stone(tab)
+    :lean => tab.type("Lean", if tab.value("Lean") == "1" { "2" } else { "1" })
+    :arch => tab.type("Arch", if tab.value("Arch") == "1" { "2" } else { "1" })
+    :pause => tab.press("p")
+    :hurry => tab.press("f")
+    :start_over => tab.click("Start over")
+    :choose => tab.press("3")
+    :aim => tab.press_in(css("canvas"), "left")
+    :keep => tab.press("k")
+    :no_forward => tab.press("x")
+    :sit => wait(6s)
+    :reopen => reload(tab)
+  }
+}
+
+test "each tab saves just when no other has been worked in since it was opened or worked in" {
+  set_time_limit(240s)
+  var rng = random.new(each(0..2)), may_save = [true; 3]
+  tabs = List.filled_by(3, _ => open_without_gpu())
+  for tab in tabs { tab.hide() }
+
+  // No tab would write this text, so it shows whether one has saved.
+  bait = " " + saved.write(World.new(1), 0)
+  var deeds = List.filled_by(Deed.all.size * 2, k => Deed.all[k / 2])
+  rng.shuffle(edit deeds)
+  for deed in deeds {
+    chosen = rng.below(3)
+    tabs[chosen].show()
+    wait(50ms)
+    carry_out(tabs[chosen], deed)
+
+    // The tab may be left before it has drawn another frame.
+    if rng.below(2) == 0 { wait(50ms) }
+    tabs[chosen].hide()
+    if deed.is_work { may_save = [false; 3] }
+    if deed.is_work or deed is :reopen { may_save[chosen] = true }
+
+    for k, tab in tabs {
+      tab.store(:local, key, bait)
+      tab.show()
+      wait(50ms)
+      tab.hide()
+      expect (deed, k, tab.stored(:local, key) != bait) == (deed, k, may_save[k])
+    }
+  }
 }
 
 const damaged = "The world that was saved is damaged, so here's the opening field."
