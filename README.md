@@ -48,6 +48,18 @@ using a tool or changing the sun's path goes on from there. Sliding the picture 
   twelve. Opening a sculpture also slides the picture as it was, and deleting one asks first.
 - **A reload** brings back the world that was in view, slid as it was. With several tabs, it's the one
   that was saved last. **Start over** brings back the opening field, and leaves the shelf alone.
+- **Once you've worked in another tab, this one stops saving the reload's copy** until you work in it
+  again. *Work* is using a tool, sliding the picture, or any control that changes the world or its pace.
+  It isn't work when a tab is shown, hidden or closed, when the pointer passes over it, or when its sun
+  goes on. Work that was done before a tab was opened doesn't stop that tab saving. Keep always works.
+  The rule has these limits, so Keep what you mustn't lose.
+  - There's still one copy. Any work in an old tab, even a turn of the wheel, saves its world over the
+    newer one. A tab doesn't say that it has stopped saving, and reloading it shows the other's world.
+  - A tab that's opened beside another, within five seconds of work there, may start from the copy
+    before that work, and may save it.
+  - Tabs can miss each other's last few milliseconds, and work that's done while the browser's storage
+    is full is protected only once there's room. A tab that still runs a version from before this rule
+    neither keeps it nor is protected by it.
 - **A saved world that's cut short, or breaks a rule,** is called damaged and is never opened. On the
   shelf it stays until it's deleted, and at a reload the opening field takes its place. If the browser
   won't store something the page says so, at each Keep and once for the reload's copy.
@@ -62,8 +74,11 @@ These buttons are in the top right corner. Where the ticket for them is silent, 
   on from there. If a dawn or a storm comes while it's held, Back stops there first.
 - Start over doesn't slide the picture, so Back undoes all of it.
 - Glints, wisps and drips aren't part of a world, and don't come back with it.
-- The reload's copy is saved every five seconds, and when the tab is hidden, shown or closed. If it
-  can't be, the last one that could be stays. A damaged one is written over.
+- A tab that may save the reload's copy does so every five seconds, and when it's hidden, shown or
+  closed. If it can't, the last one that could be saved stays. A damaged one is written over.
+- These aren't work: choosing a tool, Keep, looking at the shelf or deleting from it, a press on the
+  foreground that doesn't slide it, Back or Forward with nowhere to go, and calling a storm that's
+  already blowing. A tool that's held still is work, until another tab is worked in.
 - A damaged sculpture takes one of the twelve places. A number that play couldn't have left, such as a
   stone's place off the field, counts as damage. A change that breaks no rule isn't noticed.
 
@@ -129,6 +144,11 @@ example, that Pause stops the sun, and that no control but the storm's calls one
   one. Any world that's opened has all of its snow, dust and stones, and no hanging snow, and trying
   to open a damaged sculpture changes nothing. It's only tested that one which is cut short is called
   damaged, and that the page stores and fetches the right world at the right time.
+- **A tab doesn't save over newer work** (app.stet, studio.stet). It's proved that an order which isn't
+  counted as work leaves the world, its pace and the slide alone, that moving an unpressed pointer is
+  never counted, and that the reload's copy is written only after a check for another tab's work has
+  passed. It's only tested that each piece of work leaves its mark in the browser, that the check reads
+  those marks rightly, and that a tab which may save does.
 - **The page deletes a sculpture only after the viewer says yes** (app.stet, shelf.stet), though
   clearing the browser's data still empties the shelf. Nothing but Keep and Delete writes there. Keep
   writes only after finding fewer than twelve, and counts a sculpture as kept only if the browser says

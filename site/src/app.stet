@@ -6,6 +6,7 @@ import widgets/tooltips
 import ./controls { Dock, Heading, Ledger, Toolbar }
 import ./gallery { Gallery }
 import ./hand { Tool }
+import ./reloading
 import ./session
 import ./shelf
 import ./studio { Order }
@@ -14,6 +15,9 @@ import ./surface { Picture }
 // A sculpture leaves the shelf only after the viewer has said yes, and nothing else writes there.
 claim before Storage.set_file(_, file) { file is not none or dialog.confirm returned true }
 claim never uses Storage.set_file except [shelf.keep, shelf.ask_to_delete]
+
+// The reload's copy is written only after a look for newer work in another tab.
+claim before Storage.set(_, key, _) { key != "world" or reloading.may_save returned true }
 
 type Action = choose(Tool) | order(Order)
 

@@ -1,9 +1,9 @@
 import random
 import shading { vec2 }
-import test_tabs { BrowserTab, css, open_blank_tab, wait }
+import test_tabs { BrowserTab, css, open_blank_tab, role, wait }
 import ./looking {
-  click, color_at, is_brown, look, moment, open_page, open_without_gpu, pile, press, run_for,
-  set_down_a_stone, stored, reload,
+  click, color_at, is_brown, keep_one, look, moment, open_page, open_without_gpu, pile, press,
+  run_for, set_down_a_stone, stored, reload,
 }
 
 with test_tabs
@@ -125,7 +125,7 @@ fn carry_out(tab: BrowserTab, deed: Deed) {
     :arch => tab.type("Arch", if tab.value("Arch") == "1" { "2" } else { "1" })
     :pause => tab.press("p")
     :hurry => tab.press("f")
-    :start_over => tab.click("Start over")
+    :start_over => tab.click(role(:button, "Start over"))
     :choose => tab.press("3")
     :aim => tab.press_in(css("canvas"), "left")
     :keep => tab.press("k")
@@ -165,6 +165,62 @@ test "each tab saves just when no other has been worked in since it was opened o
       expect (deed, k, tab.stored(:local, key) != bait) == (deed, k, may_save[k])
     }
   }
+}
+
+test "a tool that's held still is work, until another tab is worked in" {
+  set_time_limit(120s)
+  first = open_without_gpu()
+  first.type("Lean", "10")
+  first.press("3")
+  first.focus(css("canvas"))
+  first.key_down("space")
+  wait(50ms)
+  second = open_without_gpu()
+  first.hide()
+  second.hide()
+  expect stored(first).world.path.lean == 0.1
+
+  second.show()
+  second.type("Lean", "20")
+  second.hide()
+  first.show()
+  wait(6s)
+  expect stored(first).world.path.lean == 0.2
+}
+
+test "work that was done while the storage was full is safe from other tabs once it's saved" {
+  set_time_limit(120s)
+  (first, second) = (open_without_gpu(), open_without_gpu())
+  first.hide()
+  second.set_storage_full(true)
+  set_down_a_stone(second)
+  second.set_storage_full(false)
+  second.close()
+  first.show()
+  expect stored(first).world.field.stones.in_pile() == 13
+}
+
+test "a lone tab goes on saving, untouched, after a reload and after the browser's data is cleared" {
+  set_time_limit(120s)
+  tab = open_without_gpu()
+  set_down_a_stone(tab)
+  reload(tab)
+  for cleared in [key, mark_key] {
+    tab.store(:local, key, none)
+    tab.store(:local, cleared, none)
+    wait(6s)
+    expect stored(tab).world.field.stones.in_pile() == 13
+  }
+}
+
+test "a tab that has stopped saving can still Keep, and that doesn't start it again" {
+  set_time_limit(120s)
+  (first, second) = (open_without_gpu(), open_without_gpu())
+  set_down_a_stone(second)
+  second.close()
+  keep_one(first)
+  first.hide()
+  expect stored(first).world.field.stones.in_pile() == 13
 }
 
 const damaged = "The world that was saved is damaged, so here's the opening field."

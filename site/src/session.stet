@@ -2,6 +2,7 @@
 import browser
 import gpu
 import graphics
+import shading { Camera2d }
 import ./draw/picture
 import ./framing
 import ./hand { Tool }
@@ -62,7 +63,14 @@ fn play(take studio: Studio) {
   // The clouds, flakes and ripples go by this, which stops while the world holds still.
   var milliseconds = last_frame, last_save = last_frame
   loop {
-    now = await next_frame() else {
+    frame = await next_frame()
+    canvas = @screen else continue
+    graphics.resize_to_display(canvas, most_pixels: 2_200_000)
+    camera = framing.camera(F32(max(canvas.width, 1)) / F32(max(canvas.height, 1)))
+
+    // Orders don't wait through a spell in the background, or old work would pass for new.
+    obey_orders(edit studio, camera)
+    now = frame else {
       reloading.save_now(studio.world, studio.pan.offset)
       continue
     }
@@ -76,14 +84,6 @@ fn play(take studio: Studio) {
     unspent = min(unspent + (now - last_frame) / 1000.0, 4.25 * step_seconds)
     if studio.brought_back is none { milliseconds += now - last_frame }
     last_frame = now
-    canvas = @screen else continue
-    graphics.resize_to_display(canvas, most_pixels: 2_200_000)
-    camera = framing.camera(F32(max(canvas.width, 1)) / F32(max(canvas.height, 1)))
-    for next in replace(edit @orders, []) {
-      studio.obey(next, @tool, camera)
-      if next is :keep { shelf.keep(studio.world, studio.pan.offset) }
-    }
-
     publish(studio)
     if @has_gpu != true { continue }
 
@@ -101,6 +101,18 @@ fn play(take studio: Studio) {
     time = F32((milliseconds / 1000.0).floor_mod(3600))
     picture.draw(studio.world, canvas, camera, studio.pan.offset, @tool, time)
   }
+}
+
+fn obey_orders(edit studio: Studio, camera: Camera2d) {
+  // A tool that's held still goes on working, but doesn't outrank later work in another tab.
+  var has_worked = studio.pan.press is :for_tool and reloading.may_save()
+  for next in replace(edit @orders, []) {
+    if studio.is_work(next, camera) { has_worked = true }
+    studio.obey(next, @tool, camera)
+    if next is :keep { shelf.keep(studio.world, studio.pan.offset) }
+  }
+
+  if has_worked { reloading.note_work() }
 }
 
 // The time of the next frame, or none if the tab is hidden, closed or shown first.

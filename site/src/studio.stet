@@ -85,6 +85,25 @@ pub fn Studio.step(edit self) {
   if @world.day() > day { @timeline.remember(:dawn, @world) }
 }
 
+// Whether an order would use a tool, slide the picture, or change the world or its pace.
+pub fn Studio.is_work(self, order: Order, camera: Camera2d) -> Bool {
+  claim if order is :point(_, false) | :leave { not result }
+
+  match order {
+    :point(uv, is_pressed) => {
+      var pan = copy @pan
+      pan.follow(uv, is_pressed, camera)
+      pan.press is :for_tool or pan.press is :for_sliding and pan.offset != @pan.offset
+    }
+    :slide(_) | :lean(_) | :breadth(_) | :toggle_pause | :toggle_speed => true
+    :start_over | :open(_) => true
+    :storm => @is_paused or not @world.is_snowing()
+    :back => @timeline.can_go_back(@world)
+    :forward => @timeline.can_go_forward()
+    :leave | :keep => false
+  }
+}
+
 pub fn Studio.obey(edit self, order: Order, held: Tool, camera: Camera2d) {
   // Sliding the picture changes nothing in the world, unless a tool is being pressed meanwhile.
   claim if order is :point(_, _) | :slide(_) and @pan.press is not :for_tool {
@@ -95,6 +114,12 @@ pub fn Studio.obey(edit self, order: Order, held: Tool, camera: Camera2d) {
   }
 
   claim if order is :keep { identical(self, old self) }
+
+  // Whatever changes the world, its pace or the slide counts as work.
+  claim old @is_work(order, camera)
+    or @world.is_untouched_since(old @world)
+      and (@pan.offset == old @pan.offset or identical(@pan.offset, old @pan.offset))
+      and (@is_paused, @is_fast) == old (@is_paused, @is_fast)
 
   // Only these four swap the world. The rest change it no more than the hand could.
   claim order is :back | :forward | :start_over | :open(_)

@@ -343,6 +343,27 @@ test "Start over brings back the opening field where the picture is, and Back un
   expect is_just_like(phone.studio.world, left) and phone.studio.pan.offset == 115
 }
 
+// Obeys an order, and says whether it was work.
+fn Phone.works(edit self, next: Order) -> Bool {
+  is_work = @studio.is_work(next, framing.camera(0.5))
+  @send(next)
+  is_work
+}
+
+test "a press on the foreground is work once it slides, and a control is when it has something to do" {
+  var phone = Phone()
+  expect not phone.works(:back) and not phone.works(:forward) and not phone.works(:keep)
+  expect not phone.works(:point(vec2(0.5, 0.9), true)) and phone.works(:point(vec2(0.4, 0.9), true))
+  expect not phone.works(:point(vec2(0.3, 0.9), false)) and phone.works(:slide(0.1))
+  expect phone.works(:storm) and not phone.works(:storm)
+  expect phone.works(:toggle_pause) and phone.works(:storm)
+
+  // Back ends the press, which then does nothing as it moves.
+  expect phone.works(:point(vec2(0.5, 0.3), true)) and phone.works(:point(vec2(0.4, 0.3), true))
+  expect phone.works(:back) and not phone.works(:point(vec2(0.3, 0.3), true))
+  expect phone.works(:forward) and phone.works(:open(saved.write(World.new(1), 0)))
+}
+
 // A studio that has just started over, with Melt chosen. Its window has 512 cells each way, so that
 // a place on the field isn't rounded on its way to the hand.
 data Bench { studio: Studio, held: Tool = :melt }
