@@ -8,6 +8,7 @@ import ./readout { Readout }
 import ./slab { Pose }
 import ./snow
 import ./sun
+import ./thumbnail { Thumbnail }
 import ./framing
 
 test "a stone that's dragged past the window's edge is let go where it can still be seen" {
@@ -542,6 +543,42 @@ test "when Melt is held through a dawn, Back stops there, and then undoes the wh
   expect bench.studio.brought_back == :dawn
   bench.send(:back)
   expect bench.studio.brought_back == :melting and is_just_like(bench.studio.world, before)
+}
+
+fn Bench.counts(self) -> (Int, Int, Int) {
+  readout = Readout.of(@studio.world)
+  (readout.snow, readout.water, readout.vapor)
+}
+
+test "the counts are right at the opening and at each other dawn, and so is the shelf's" {
+  set_time_limit(240s)
+  var bench = Bench()
+  var seen: List<(Int, Int, Int)> = [bench.counts()]
+  bench.send(:toggle_pause)
+  for day in [2, 4, 6] {
+    while bench.studio.world.day() < day { bench.studio.step() }
+    seen.push(bench.counts())
+  }
+
+  expect seen == [(82, 14, 4), (74, 19, 7), (59, 29, 12), (45, 38, 17)]
+  bench.run(60)
+  bench.send(:back)
+  kept = saved.read(saved.write(bench.studio.world, 0)) else panic("It's called damaged.")
+  tile = Thumbnail.of(kept.world)
+  expect (tile.day, tile.share_of_snow) == (6, 45)
+}
+
+test "a field that's melted bare has no snow in its count" {
+  set_time_limit(120s)
+  var bench = Bench()
+
+  // The press begins in the open sky, and then sweeps each row in turn.
+  for row in 30..grid.rows {
+    bench.point(middle_of(320, row))
+    for _ in 0..columns / 8 { bench.send(:slide(8.0 / 512)) }
+  }
+
+  expect bench.studio.world.field.snow.cells.sum() == 0 and bench.counts() == (0, 96, 4)
 }
 
 fn middle_of(column: Int, row: Int) -> Vec2 { vec2(F32(column), F32(row)) + 0.5 }
