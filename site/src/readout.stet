@@ -17,9 +17,21 @@ pub data Readout {
   is_snowing: Bool = false,
 }
 
+// How far a percentage is above the truth. `snow.supply` of these make a point.
+spec fn excess(percent: Int, units: Int) -> Int { percent * snow.supply - units * 100 }
+
 pub fn Readout.of(world: World) -> Readout {
   claim result.snow + result.water + result.vapor == 100
   claim result.snow >= 0 and result.water >= 0 and result.vapor >= 0
+
+  // Water and vapor are each the nearest whole percent. A half goes up for water and down for
+  // vapor.
+  spec pack = world.field.snow
+  claim -snow.supply < 2 * excess(result.water, pack.water) <= snow.supply
+  claim -snow.supply <= 2 * excess(result.vapor, pack.vapor) < snow.supply
+
+  // The snow is less than a point from what's in the cells, so a bare field shows none.
+  claim excess(result.snow, pack.cells.sum()).abs() < snow.supply
 
   water = world.field.snow.water * 100 / snow.supply
   vapor = world.field.snow.vapor * 100 / snow.supply
