@@ -31,6 +31,9 @@ runs its tests.
 - **With no mouse,** Tab to the picture. The arrows move a mark, and the space bar presses there.
   Push the mark against the left or right edge to slide the field.
 
+The count rounds water and vapor each to the nearest whole percent, with an exact half going up for
+water and down for vapor. Snow is the rest of 100. The shelf works out the same figure from each world.
+
 S calls a storm without asking, and one comes by itself after some minutes unless the sun is paused.
 
 ## Going back, and keeping
@@ -92,6 +95,8 @@ example, that Pause stops the sun, and that no control but the storm's calls one
   vapor always add up to the same total. Only sunshine and Melt take snow away, and the sun takes none
   at night or while it's stopped. Only a storm brings any back, and one starts only when it's called
   or when less than an eighth is left. That a storm does come, and refills the field, is only tested.
+- **The three counts add up to 100, and each is less than a point from the truth** (readout.stet). They're
+  rounded as described above. That the page and the shelf show those figures is only tested.
 - **All that Melt takes is counted as water, and none as vapor** (melting.stet, hand.stet, world.stet,
   studio.stet). It empties each cell in its circle, except those that other snow would hang without.
   It changes no other cell, and no dust or stone. It works only during a press that began with Melt

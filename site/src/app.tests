@@ -282,9 +282,7 @@ test "the count shows where the snow has gone, and changes only while the sun mo
   set_time_limit(480s)
   tab = open_page()
   tab.click("Pause")
-  pack = World.new(1).field.snow
-  (water, vapor) = (pack.water / 8_192_000, pack.vapor / 8_192_000)
-  counts = ["{100 - water - vapor}% snow", "{water}% water", "{vapor}% vapor"]
+  counts: List<Text> = ["82% snow", "14% water", "4% vapor"]
   run_for(tab, 6s)
   expect tab.texts(css(".ledger li")) == counts and tab.is_visible("Day 1")
 

@@ -24,8 +24,7 @@ pub fn Readout.of(world: World) -> Readout {
   claim result.snow + result.water + result.vapor == 100
   claim result.snow >= 0 and result.water >= 0 and result.vapor >= 0
 
-  // Water and vapor are each the nearest whole percent. A half goes up for water and down for
-  // vapor.
+  // Each is the nearest whole percent. An exact half goes up for water, and down for vapor.
   spec pack = world.field.snow
   claim -snow.supply < 2 * excess(result.water, pack.water) <= snow.supply
   claim -snow.supply <= 2 * excess(result.vapor, pack.vapor) < snow.supply
@@ -33,8 +32,9 @@ pub fn Readout.of(world: World) -> Readout {
   // The snow is less than a point from what's in the cells, so a bare field shows none.
   claim excess(result.snow, pack.cells.sum()).abs() < snow.supply
 
-  water = world.field.snow.water * 100 / snow.supply
-  vapor = world.field.snow.vapor * 100 / snow.supply
+  half = snow.supply / 2
+  water = (world.field.snow.water * 100 + half) / snow.supply
+  vapor = (world.field.snow.vapor * 100 + half - 1) / snow.supply
   Readout {
     day: world.day(),
     snow: 100 - water - vapor,

@@ -195,9 +195,9 @@ test "each dawn is remembered, and then the opening" {
   var phone = watched()
   expect phone.go_all_the_way_back() == [
     (5, some(Occasion.dawn), 53),
-    (4, :dawn, 61),
+    (4, :dawn, 59),
     (3, :dawn, 67),
-    (2, :dawn, 75),
+    (2, :dawn, 74),
     (1, :opening, 82),
   ]
 }
@@ -498,7 +498,7 @@ test "while Melt rests on a blade unpressed, the field is carved just as if it w
     if alone.steps % world.steps_per_day == 0 { at_dawn.push(Readout.of(bench.studio.world).snow) }
   }
 
-  expect at_dawn == [75, 67, 61, 53, 47] and is_just_like(bench.studio.world, alone)
+  expect at_dawn == [74, 67, 59, 53, 45] and is_just_like(bench.studio.world, alone)
   bench.point(vec2(320, 10))
   expect bench.studio.world.hand.grip is :melting
     and bench.studio.world.field.snow == alone.field.snow
