@@ -135,9 +135,9 @@ example, that Pause stops the sun, and that no control but the storm's calls one
   changes no earlier one's world, and only the oldest of fifty is forgotten. Going on drops just the
   moments after the one in view. It's only tested that a moment holds the whole world, that one is
   taken at each of the right times and has the right name, and which controls go on.
-  A world that's the same as the latest moment isn't remembered again. **Telling whether two worlds
-  are the same isn't proved,** and for two that differ only in their snow, as Melt can leave them, it
-  isn't tested either. Back relies on that to undo a press.
+  A world that's the same as the latest moment isn't remembered again. Two worlds are the same just
+  when every part of them is (world.stet), leaving aside the dice, the hand, the glints, wisps and
+  drips, and the count of notices. So a change to the snow alone, or the storm alone, makes a new world.
 - **Only Back, Forward, opening, starting over and a reload swap the world** (studio.stet). Opening
   and starting over first remember the world that they replace, and Keep changes nothing in it. A
   world that's brought back is paused, has no press on it, and doesn't change until the viewer goes

@@ -417,6 +417,22 @@ test "a tap of Melt turns the tip of a blade to water, and changes nothing else"
   expect bench.studio.is_paused and bench.studio.brought_back is none
 }
 
+test "Back undoes a tap of Melt that was too quick for any time to pass, and Forward redoes it" {
+  var bench = Bench()
+  whole = bench.studio.world
+  for is_pressed in [true, false] { bench.point(blade_tip, is_pressed: is_pressed) }
+  tipless = bench.studio.world
+  (before, after) = (whole.field.snow, tipless.field.snow)
+  expect before.cells.count(amount => amount > 0) - after.cells.count(amount => amount > 0) == 19
+  expect tipless.field == Field { ..whole.field, snow: after } and after.vapor == before.vapor
+  expect (tipless.steps, tipless.path, tipless.storm) == (whole.steps, whole.path, whole.storm)
+
+  bench.send(:back)
+  expect is_just_like(bench.studio.world, whole)
+  bench.send(:forward)
+  expect is_just_like(bench.studio.world, tipless)
+}
+
 test "a drag of Melt takes one blade and leaves its neighbors, and Back undoes each press" {
   var bench = Bench()
   bench.tap(blade_tip)

@@ -1,4 +1,12 @@
 import random
+import shading { vec2 }
+import ./dice { Dice }
+import ./dust { Mote }
+import ./field { Field }
+import ./grid { cell_at }
+import ./slab { Pose }
+import ./snow { Snowpack }
+import ./storm { Storm }
 import ./sun { SunPath }
 
 // Worlds that are told apart by a number, which is kept as the lean of the sun's path.
@@ -78,4 +86,58 @@ test "a moment that's remembered again is named for its new sequel, unless it's 
   timeline.remember(first, world)
   timeline.remember(:storm, world)
   expect timeline.moments.map(moment => moment.occasion) == [Occasion.opening, name]
+}
+
+type Part =
+  | snow
+  | water_and_vapor
+  | lying_dust
+  | falling_dust
+  | stone
+  | lean
+  | arch
+  | hour
+  | storm
+  | storm_age
+  | storm_drifts
+
+fn changed_in(world: World, part: Part) -> World {
+  var field = copy world.field, path = world.path, steps = world.steps, storm = copy world.storm
+  pack = world.field.snow
+  match part {
+    :snow => {
+      var cells = copy pack.cells
+      cells.swap(cell_at(0, 191), cell_at(1, 191))
+      field.snow = Snowpack.restore(cells, pack.water, pack.vapor) else panic("It's unsound.")
+    }
+    :water_and_vapor => field.snow =
+      Snowpack.restore(pack.cells, pack.water + 1, pack.vapor - 1) else panic("It's unsound.")
+    :lying_dust => field.dust.shift(cell_at(5, 191), cell_at(6, 191), 1)
+    :falling_dust => field.dust.move_mote(0, Mote { at: vec2(9, 10), velocity: vec2(0, 0) })
+    :stone => field.stones.put(0, Pose { center: vec2(100, 100), angle: 0.1 })
+    :lean => path.lean = 0
+    :arch => path.breadth = 0
+    :hour => steps += 1
+    :storm => storm = none
+    :storm_age => if edit storm is some(blowing) {
+      var elsewhere = Field {}
+      blowing.step(edit elsewhere)
+    }
+    :storm_drifts => storm = Storm(2)
+  }
+
+  World.restore(field, path, steps, storm, world.dice)
+}
+
+test "Back undoes a change to any one part of a world, and Forward redoes it" {
+  var field = Field {}
+  field.snow.lay(cell_at(0, 191), 1)
+  field.dust.place(cell_at(5, 191), 1)
+  field.dust.throw(Mote { at: vec2(9, 9), velocity: vec2(0, 0) })
+  field.stones.put(0, Pose { center: vec2(100, 100) })
+  before = World.restore(field, SunPath { lean: 1, breadth: 1 }, 0, Storm(1), Dice(1))
+  after = changed_in(before, each(Part.all))
+  var timeline = Timeline(:opening, before)
+  expect timeline.back(after) is some(earlier) and earlier.world == before
+  expect timeline.forward() is some(later) and later.world == after
 }

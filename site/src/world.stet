@@ -104,9 +104,16 @@ pub spec fn World.is_untouched_since(self, before: World) -> Bool {
 }
 
 // Whether a viewer would call these one world. The dice go on rolling while the sun is paused, so
-// they don't count, and nor do the hand and the traces.
+// they don't count, and nor do the hand, the traces and the count of notices.
 pub fn World.is_same_as(self, other: World) -> Bool {
+  claim result == (@as_seen() == other.as_seen())
+
   @steps == other.steps and @path == other.path and @storm == other.storm and @field == other.field
+}
+
+// This names only what doesn't count, so a part that's added to a world has to be compared too.
+spec fn World.as_seen(self) -> World {
+  World { ..self, dice: Dice(0), hand: Hand(), traces: Traces(), stacked_too_high: 0 }
 }
 
 // The world as it's remembered, with no hand in it and no traces in the air.
