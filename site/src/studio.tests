@@ -705,3 +705,25 @@ test "a world that was saved with 15,000 grains stuck in the air of a cave opens
 fn grains_near_the_cave(field: Field) -> Int {
   List.filled_by(80 * grid.rows, k => field.dust.cells[cell_at(280 + k % 80, k / 80)]).sum()
 }
+
+test "grains that lie where a stone is let go in a full cave wait, while poured ones come out" {
+  set_time_limit(120s)
+  world = Bench.with_a_cave().studio.world
+  var field = copy world.field
+  cave = hollow_at(field, in_the_cave)
+  for cell in cave { field.dust.place(cell, dust.capacity) }
+
+  var bench = Bench()
+  bench.send(:open(saved.write(World.restore(field, world.path, world.steps, none, world.dice), 0)))
+  bench.held = :stone
+  bench.tap(middle_of(320, 165))
+  bench.run(60)
+  on_top = bench.dust_and_room(in_the_sky).0
+  bench.held = :dust
+  bench.drag(middle_of(320, 145), middle_of(320, 168))
+  bench.run(60)
+
+  after = bench.studio.world.field
+  expect hidden_grains(after) > 3000 and cave.all(cell => after.dust.cells[cell] == dust.capacity)
+  expect bench.dust_and_room(in_the_sky).0 == on_top + 25 * 7
+}
