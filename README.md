@@ -215,9 +215,9 @@ ms, even with every grain in a cell of its own, since the text is written on ano
 world is about 50 KB, or 720 KB with its dust spread like that, and fifty moments take 55 to 70 MB.
 With Melt's ribs all through the field, one came to 320 KB.
 
-Pouring was timed there too, with nothing drawn. The whole pouch goes into a sealed cave, with or
-without a stone in it, at 55 to 60 frames a second on an idle machine, as it does in the open. A saved
-world with 15,000 grains stuck in the air lands them all in one step, which is about twice the usual work.
+Pouring was timed there too, with nothing drawn. With or without a stone in it, a sealed cave that's
+overflowing keeps 55 to 60 frames a second, much as a pour in the open does. A saved world with 15,000
+grains stuck in the air lands them all in one step, which is about twice the usual work.
 
 The page's tests look in the picture for the sun, stars, sunlit and shaded snow, stones, dust, glints,
 wisps, drips, flakes, storm cloud, mountains, the reflection and the tools' circles. The distant
