@@ -14,17 +14,19 @@ runs its tests.
 - **Stone** (2). Set down any of sixteen stones, or drag one. Its shade leaves it on a stalk, and it
   tips off if that wears away from under it. One that's stacked above the top of the grid, as a storm
   can do, would cast no shade. It goes back to the pile, and a notice says so for six seconds.
-  If more follow meanwhile, that one notice counts them.
+  If more follow meanwhile, that one notice counts them. A double click in the high sky can bring that
+  notice too.
 - **Brush** (3) takes back stones and loose dust.
 - **Melt** (4) turns the snow within 5 cells of the pointer to water at once, going by the cells'
   centers, in any weather and at any hour. **It's the one way, besides sunshine, for snow to go.** Dust
   that was frozen in comes loose. As with Dust, a press that begins on a stone moves the stone.
   No snow may hang in the air, so Melt leaves any cell that's the only footing of snow above it. It
-  thins a blade's foot and doesn't cut through, so take a blade off from its tip down. A tunnel keeps
-  ribs, which look like pale ice. Like the brush, it works where the pointer is seen, so a fast drag
-  can skip some snow.
+  thins a blade's foot and doesn't cut through, so take a blade off from its tip down. A sideways drag
+  leaves ribs, which look like pale ice, and an upward one leaves needles. Like the brush, it works
+  where the pointer is seen, so a fast drag skips snow.
 - **The sun.** Drag the ring in the sky, or use the sliders. Blades lean toward noon. A narrow arch
-  cuts tall ones, and a broad arch undercuts stones.
+  cuts tall ones, and a broad arch undercuts stones. On an upright phone, the sliders can put the ring
+  outside the window.
 - **Slide the field,** without end, by dragging the foreground or with the wheel or a trackpad. The
   sky, the mountains and the sun stay put. A press that begins below the bedrock's line works no tool.
 - Pause the sun (P), hurry the days (F), or call the storm (S).
@@ -48,7 +50,8 @@ using a tool or changing the sun's path goes on from there. Sliding the picture 
   or takes hold of a stone, each sculpture that's opened and each start over. Forward ends at the world
   that you left. Going on, opening a sculpture or starting over drops any later moments.
 - **Keep** (K) puts the world on a **shelf** in this browser, which all of its tabs share. It holds
-  twelve. Opening a sculpture also slides the picture as it was, and deleting one asks first.
+  twelve. Opening a sculpture also slides the picture as it was, and deleting one asks first. A double
+  click on a sculpture also uses the tool on it, which Back undoes.
 - **A reload** brings back the world that was in view, slid as it was. With several tabs, it's the one
   that was saved last. **Start over** brings back the opening field, and leaves the shelf alone.
 - **Once you've worked in another tab, this one stops saving the reload's copy** until you work in it
@@ -72,7 +75,8 @@ These buttons are in the top right corner. Where the ticket for them is silent, 
 - A moment that's the same as the one just before it isn't listed again, and Back passes over one
   that's the same as the world in view. A world that recurs later, as after Start over, is a new moment.
 - Using a tool or changing the sun's path lets dust and stones move again, and leaves the sun paused.
-  Any press above the bedrock's line counts, even one that finds nothing to work on.
+  Any press above the bedrock's line counts, even one that finds nothing to work on, so after Back
+  such a tap drops Forward.
 - A press of Brush or Melt gets its moment as it begins, even in the open sky, since it may be dragged
   on from there. If a dawn or a storm comes while it's held, Back stops there first.
 - Start over doesn't slide the picture, so Back undoes all of it.
