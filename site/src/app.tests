@@ -3,10 +3,9 @@ import test_tabs { BrowserTab, becomes_true, css, open_tab, role, wait }
 import ./framing
 import ./grid { cell_at, column_of, row_of, rows, whole }
 import ./hand { Pointer }
-import ./looking {
-  brightness, color_at, great_width, is_blue, is_brown, is_gold, look, open_page, moment, pile,
-  point_at, press, run_for, tap,
-}
+import ./helpers/browsing { moment, open_page, pile, pouch, press, run_for, wide_screen }
+import ./helpers/fields { pose_of }
+import ./helpers/looking { brightness, color_at, is_blue, is_brown, is_gold, look, point_at, tap }
 import ./opening
 import ./ray { Ray }
 import ./snow
@@ -98,7 +97,7 @@ test "the first screen has stones on pedestals and a heap of dust, with mountain
   look(tab)
   world = World.new(1)
   for id in 0..2 {
-    pose = world.field.stones.all[id].pose else panic("The stone is in the pile.")
+    pose = pose_of(world.field, id)
     expect is_brown(color_at(tab, pose.center - vec2(0, 3)))
     expect is_blue(color_at(tab, pose.center + vec2(0, 16)))
   }
@@ -148,7 +147,7 @@ test "a stone appears where it's held, falls when it's let go, and can be brushe
   point_at(tab, vec2(246, 10))
   tab.pointer_down()
   look(tab)
-  expect is_brown(color_at(tab, vec2(246, 7))) and tab.texts(css(".dock small"))[1] == "13"
+  expect is_brown(color_at(tab, vec2(246, 7))) and pile(tab) == "13"
 
   // It lands on the slab that's already there.
   tab.pointer_up()
@@ -159,7 +158,7 @@ test "a stone appears where it's held, falls when it's let go, and can be brushe
   tab.click("Brush")
   tap(tab, vec2(246, 36))
   look(tab)
-  expect is_blue(color_at(tab, vec2(246, 39))) and tab.texts(css(".dock small"))[1] == "14"
+  expect is_blue(color_at(tab, vec2(246, 39))) and pile(tab) == "14"
 
   // The brush's reach is marked by a thin, warm ring.
   ring = color_at(tab, vec2(254.8, 36))
@@ -201,7 +200,7 @@ test "a slab that leans on the cone is drawn at its angle, from end to end" {
   var world = World.new(1)
   for is_pressed in [true, false] { world.point(Pointer { at, is_pressed }, :stone) }
   for _ in 0..180 { world.step(0) }
-  pose = world.field.stones.all[id].pose else panic("The stone is in the pile.")
+  pose = pose_of(world.field, id)
   expect pose.angle.abs() > 0.25
 
   tab = open_page()
@@ -230,7 +229,7 @@ test "dust is seen to fall from the pointer, and to heap up where it lands" {
   run_for(tab, 1.5s)
   look(tab)
   expect is_blue(color_at(tab, vec2(246, 20))) and is_brown(color_at(tab, vec2(246, 44)))
-  expect tab.texts(css(".dock small"))[0] == "89%"
+  expect pouch(tab) == "89%"
 }
 
 test "a thin layer of dust shows along the top of a stone" {
@@ -335,27 +334,27 @@ test "a wide window shows every stone, falling grain and trace each time that th
   stream = List.filled_by(12, k => vec2(246, 14 + F32(k)))
   laps = [-1, 0, 1].map(lap => vec2(F32(lap * grid.columns), 0))
 
-  tab = open_page(great_width)
+  tab = open_page(wide_screen)
   wait(1950ms)
   look(tab)
   tab.click("Pause")
-  with_traces = laps.map(lap => sparks.map(at => brightness(color_at(tab, at + lap, great_width))))
+  with_traces = laps.map(lap => sparks.map(at => brightness(color_at(tab, at + lap, wide_screen))))
   run_for(tab, 3s)
-  point_at(tab, vec2(246, 10) + laps[2], great_width)
+  point_at(tab, vec2(246, 10) + laps[2], wide_screen)
   tab.pointer_down()
   run_for(tab, 500ms)
   look(tab)
   for k, lap in laps {
     dimmed = List.filled_by(
       sparks.size,
-      n => with_traces[k][n] - brightness(color_at(tab, sparks[n] + lap, great_width)),
+      n => with_traces[k][n] - brightness(color_at(tab, sparks[n] + lap, wide_screen)),
     )
     expect sparks.size > 8 and dimmed.count(change => change > 12) > sparks.size / 2
-    expect stream.map(at => color_at(tab, at + lap, great_width)).count(color => color.r > color.b)
+    expect stream.map(at => color_at(tab, at + lap, wide_screen)).count(color => color.r > color.b)
       > 4
     for stone in world.field.stones.all {
       at = (stone.pose else continue).center + lap - vec2(0, 3)
-      if at.x < 1090 { expect is_brown(color_at(tab, at, great_width)) }
+      if at.x < 1090 { expect is_brown(color_at(tab, at, wide_screen)) }
     }
   }
 }
@@ -504,7 +503,7 @@ test "a stone can be set down with the keyboard alone" {
   tab = open_tab("/")
   for key in ["2", "tab", "space"] { tab.press(key) }
   wait(100ms)
-  expect tab.texts(css(".dock small"))[1] == "13"
+  expect pile(tab) == "13"
 }
 
 // A move goes to a place in hundredths of the window, with a tool and with or without a press.
@@ -544,7 +543,7 @@ fn sculpt(strokes: [Stroke], by_keys: Bool) -> List<List<Text>> {
     }
 
     run_for(tab, 1s)
-    said.push(tab.texts(css(".dock small")) + [tab.value("Lean"), tab.value("Arch")])
+    said.push([pouch(tab), pile(tab), tab.value("Lean"), tab.value("Arch")])
   }
 
   tab.close()
@@ -584,5 +583,5 @@ test "the keys' mark shows while the picture has the focus, and a press ends whe
   run_for(tab, 1s)
   tab.focus("Lean")
   run_for(tab, 2s)
-  expect tab.count(css(".aim")) == 0 and tab.texts(css(".dock small"))[0] == "91%"
+  expect tab.count(css(".aim")) == 0 and pouch(tab) == "91%"
 }

@@ -1,6 +1,6 @@
 import shading { fract, vec2 }
 import ./grid { Row, rows }
-import ./helpers { add_block, depth_at, level_field }
+import ./helpers/fields { add_block, depth_at, level_field }
 import ./slab { Pose }
 import ./sun { SunPath }
 

@@ -5,7 +5,8 @@ import shading { vec2 }
 import test_tabs { BrowserTab, TestColor, css, open_blank_tab }
 import ./framing
 import ./hand
-import ./looking { click, look, open_page, run_for }
+import ./helpers/browsing { click, open_page, run_for }
+import ./helpers/looking { look }
 import ./sun { SunPath }
 
 test "the hint says so when the chosen tool has run out" {

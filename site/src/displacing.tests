@@ -1,7 +1,7 @@
 import shading { vec2 }
 import ./dice { Dice }
 import ./grid { cell_at, rows }
-import ./helpers { add_block, hidden_grains }
+import ./helpers/fields { add_block, hidden_grains, pose_of }
 import ./slab { Pose }
 import ./toppling
 
@@ -85,7 +85,7 @@ test "grains get out through a stone that touches theirs, but not if it's held o
   field.stones.put(1, Pose { center: vec2(100, 180) })
   field.stones.put(0, Pose { center: vec2(100, 160) })
   for _ in 0..300 { toppling.step(edit field, none, edit dice) }
-  resting = field.stones.all[0].pose else panic("It's in the pile.")
+  resting = pose_of(field, 0)
   (lift, held) = each((0, none), (4, none), (0, StoneId.of(0)))
   lid = resting.moved(vec2(0, F32(-lift)))
   field.stones.put(0, lid)

@@ -1,5 +1,5 @@
 import shading { vec2 }
-import ./helpers { level_field }
+import ./helpers/fields { level_field }
 import ./slab { Pose }
 
 // Level snow whose top is row 100, with these layers of dust in column 5, from that row upward.

@@ -1,9 +1,10 @@
 import shading { vec2 }
 import test_tabs { BrowserTab, css, role, wait }
-import ./looking {
-  click, in_view, keep_one, moment, open_page, open_without_gpu, pile, point_at, press, reload,
-  run_for, says, set_down_a_stone, stored,
+import ./helpers/browsing {
+  click, moment, open_page, open_without_gpu, pile, press, reload, run_for, says, set_down_a_stone,
 }
+import ./helpers/looking { point_at }
+import ./helpers/storing { in_view, keep_one }
 import ./saved { Sculpture }
 import ./world { World }
 

@@ -1,5 +1,5 @@
 import ./grid { Cell, below, beside, cell_count, rows }
-import ./helpers { add_block }
+import ./helpers/fields { add_block }
 import ./snow
 
 // Walls, thin blades that lean either way, and stones that hang over them, across the join.

@@ -1,4 +1,4 @@
-import ./helpers { add_block, level_field }
+import ./helpers/fields { add_block, level_field }
 import ./slab { Pose }
 
 fn beam(column: Column, heading: Vec2) -> Ray { Ray.new(column, -1, heading, 0.5) }

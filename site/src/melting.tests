@@ -1,7 +1,7 @@
 import random
 import ./field { Field }
 import ./grid { cell_count, column_of, columns, row_of, rows }
-import ./helpers { add_block, level_field }
+import ./helpers/fields { add_block, level_field }
 import ./snow
 
 // The snow around a place, with a # for each cell that has any.

@@ -1,5 +1,5 @@
 import shading { vec2 }
-import ./helpers { add_block, level_field }
+import ./helpers/fields { add_block, level_field }
 import ./slab { Pose }
 import ./snow
 

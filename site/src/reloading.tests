@@ -1,10 +1,12 @@
 import random
 import shading { vec2 }
 import test_tabs { BrowserTab, css, open_blank_tab, role, wait }
-import ./looking {
-  click, color_at, is_brown, keep_one, look, moment, open_page, open_without_gpu, pile, press,
-  run_for, set_down_a_stone, stored, reload,
+import ./helpers/browsing {
+  click, moment, open_page, open_without_gpu, pile, press, reload, run_for, set_down_a_stone,
 }
+import ./helpers/fields { pose_of }
+import ./helpers/looking { color_at, is_brown, look }
+import ./helpers/storing { keep_one, stored }
 
 with test_tabs
 
@@ -30,7 +32,7 @@ test "a reload brings back the world and the view, and Start over can be undone"
   expect tab.texts(css(".ledger li")) == counts and pile(tab) == "13"
   reloaded = stored(tab)
   expect reloaded.world.field.snow == before.world.field.snow
-  pose = before.world.field.stones.all[1].pose else panic("The stone is in the pile.")
+  pose = pose_of(before.world.field, 1)
   look(tab)
   expect is_brown(color_at(tab, pose.center - vec2(158, 3)))
 

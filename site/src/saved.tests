@@ -2,6 +2,7 @@ import random
 import shading { vec2 }
 import ./grid { cell_at }
 import ./hand { Pointer, Tool }
+import ./helpers/fields { pose_of }
 
 // Saving leaves out just the hand, the traces and the count of notices.
 fn comes_back(world: World, offset: F32) -> Bool {
@@ -91,8 +92,8 @@ type Damage =
   | before_time
   | slid_astray
 
-fn Saved.suffer(edit self, damage: Damage) {
-  pose = @stones[0] else panic("The stone is in the pile.")
+// `pose` is the first stone's.
+fn Saved.suffer(edit self, damage: Damage, pose: Pose) {
   (deep, midair) = (cell_at(9, 170), cell_at(9, 20))
   match damage {
     :grain_in_the_pouch => @pouch += 1
@@ -120,11 +121,12 @@ fn Saved.suffer(edit self, damage: Damage) {
 
 test "a world that breaks any rule is damaged" {
   set_time_limit(120s)
-  whole = Saved.of(busy_world(), 0)
+  world = busy_world()
+  whole = Saved.of(world, 0)
   expect read(json.encode(whole)) is not none
   for damage in Damage.all {
     var damaged = copy whole
-    damaged.suffer(damage)
+    damaged.suffer(damage, pose_of(world.field, 0))
     expect (damage, read(json.encode(damaged)) is none) == (damage, true)
   }
 }

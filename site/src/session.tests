@@ -1,9 +1,9 @@
 import shading { vec2 }
 import test_tabs { BrowserTab, css, role, wait }
-import ./looking {
-  brightness, click, color_at, look, moment, open_page, open_without_gpu, set_down_a_stone, pile,
-  point_at, press, run_for, tap,
+import ./helpers/browsing {
+  click, moment, open_page, open_without_gpu, pile, pouch, press, run_for, set_down_a_stone,
 }
+import ./helpers/looking { brightness, color_at, look, point_at }
 
 with test_tabs
 
@@ -96,12 +96,12 @@ test "a world that's brought back holds still in the picture, with its dust, fla
   run_for(tab, 1s)
   press(tab, "z")
   press(tab, "x")
-  (still, pouch) = (picture_of(tab), tab.texts(css(".dock small"))[0])
+  (still, dust_left) = (picture_of(tab), pouch(tab))
   point_at(tab, vec2(250, -10))
   run_for(tab, 2s)
-  expect picture_of(tab) == still and tab.texts(css(".dock small"))[0] == pouch
+  expect picture_of(tab) == still and pouch(tab) == dust_left
 
   press(tab, "p")
   run_for(tab, 1s)
-  expect picture_of(tab) != still and tab.texts(css(".dock small"))[0] == pouch
+  expect picture_of(tab) != still and pouch(tab) == dust_left
 }

@@ -1,5 +1,6 @@
 import test_tabs { css, wait }
-import ./looking { keep_one, open_without_gpu, press, says }
+import ./helpers/browsing { open_without_gpu, press, says }
+import ./helpers/storing { keep_one }
 
 with test_tabs
 

@@ -1,6 +1,6 @@
 import random
 import ./displacing
-import ./helpers { add_block, hidden_grains, hollow_at, level_field }
+import ./helpers/fields { add_block, box, grains_in, hidden_grains, hollow_at, level_field }
 import ./slab { Pose }
 
 fn pour(edit field: Field, column: F32, grains: Int) {
@@ -16,19 +16,10 @@ fn pour(edit field: Field, column: F32, grains: Int) {
   }
 }
 
-fn grains_in(field: Field, left: Int, right: Int, top: Row, bottom: Int) -> Int {
-  var total = 0
-  for row in top..bottom {
-    for column in left..right { total += field.dust.cells[cell_at(column, row)] }
-  }
-
-  total
-}
-
 test "poured dust lands on the surface, and heaps up into a cone" {
   var field = level_field(80)
   pour(edit field, 100, 2000)
-  expect field.dust.motes.is_empty() and grains_in(field, 80, 120, 60, 80) == 2000
+  expect field.dust.motes.is_empty() and grains_in(field, box(80, 120, top: 60, bottom: 80)) == 2000
   expect field.dust.cells[cell_at(100, 73)] == dust.capacity
     and field.dust.cells[cell_at(112, 73)] == 0
 }
@@ -37,7 +28,7 @@ test "dust slides down a steep slope into the pit" {
   var field = level_field(150)
   for k in 0..20 { add_block(edit field, 90 + k, 91 + k, 70 + 4 * k) }
   pour(edit field, 98, 400)
-  expect grains_in(field, 105, 125, 135, 150) > 350
+  expect grains_in(field, box(105, 125, top: 135, bottom: 150)) > 350
 }
 
 test "dust lies on a slab and on the bedrock, and stays put where it's frozen in" {
@@ -47,8 +38,8 @@ test "dust lies on a slab and on the bedrock, and stays put where it's frozen in
   field.dust.place(cell_at(305, 120), 5)
   pour(edit field, 100, 40)
   pour(edit field, 200, 40)
-  expect grains_in(field, 85, 115, 40, 48) == 40
-    and grains_in(field, 180, 220, rows - 1, rows) == 40
+  expect grains_in(field, box(85, 115, top: 40, bottom: 48)) == 40
+    and grains_in(field, box(180, 220, top: rows - 1)) == 40
   expect field.dust.cells[cell_at(305, 120)] == 5
 }
 
@@ -56,11 +47,11 @@ test "a heap that's poured beside the join has nearly the shape of one in the mi
   var at_join = level_field(80), in_middle = level_field(80)
   pour(edit at_join, 3.5, 1200)
   pour(edit in_middle, 323.5, 1200)
-  expect 150 < grains_in(at_join, -40, 0, 0, 80) < 300
-  expect 150 < grains_in(in_middle, 280, 320, 0, 80) < 300
+  expect 150 < grains_in(at_join, box(-40, 0, bottom: 80)) < 300
+  expect 150 < grains_in(in_middle, box(280, 320, bottom: 80)) < 300
   for column in -20..26 {
-    difference = grains_in(at_join, column, column + 1, 0, 80)
-      - grains_in(in_middle, column + 320, column + 321, 0, 80)
+    difference = grains_in(at_join, box(column, column + 1, bottom: 80))
+      - grains_in(in_middle, box(column + 320, column + 321, bottom: 80))
     expect difference.abs() <= dust.capacity
   }
 }
@@ -77,7 +68,7 @@ fn slide_around(middle: Int, seed: u32) -> (List<Int>, List<Int>) {
     }
   }
 
-  before = List.filled_by(40, k => grains_in(field, middle - 20 + k, middle - 19 + k, 0, rows))
+  before = List.filled_by(40, k => grains_in(field, box(middle - 20 + k, middle - 19 + k)))
   for _ in 0..100 {
     for row in reverse 165..rows {
       for column in middle - 20..middle + 20 {
@@ -87,7 +78,7 @@ fn slide_around(middle: Int, seed: u32) -> (List<Int>, List<Int>) {
     }
   }
 
-  (before, List.filled_by(40, k => grains_in(field, middle - 20 + k, middle - 19 + k, 0, rows)))
+  (before, List.filled_by(40, k => grains_in(field, box(middle - 20 + k, middle - 19 + k))))
 }
 
 test "dust slides across the join, either way, grain for grain as it does anywhere else" {
@@ -141,7 +132,7 @@ test "wherever it's poured, dust lands at once, and leaves a hollow only when th
   for _ in 0..6 {
     (column, row) = (rng.between(-15, 15), top + rng.between(5, 30))
     hollow = hollow_at(field, cell_at(column, row))
-    (before, pouch) = (hollow.sum(cell => field.dust.cells[cell]), field.dust.pouch)
+    (before, pouch) = (grains_in(field, hollow), field.dust.pouch)
     hidden = hidden_grains(field)
     for k in 0..300 {
       for _ in 0..if k < 25 { rng.choice([7, 7, 70, 700]) else 0 } else { 0 } {
@@ -158,7 +149,7 @@ test "wherever it's poured, dust lands at once, and leaves a hollow only when th
 
     expect field.dust.motes.is_empty()
     expect hidden_grains(field) <= hidden and frozen_grains(field) == frozen
-    gained = hollow.sum(cell => field.dust.cells[cell]) - before
+    gained = grains_in(field, hollow) - before
     expect gained == pouch - field.dust.pouch
       or gained >= 0 and not hollow.any(cell => field.has_room(cell))
   }

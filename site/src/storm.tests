@@ -1,6 +1,6 @@
 import shading { vec2 }
 import ./dice { Dice }
-import ./helpers { add_block, depth_at, level_field }
+import ./helpers/fields { add_block, depth_at, level_field }
 import ./slab { Pose }
 import ./sliding
 import ./toppling

@@ -2,25 +2,25 @@ import random
 import shading { vec2 }
 import ./dust { Mote }
 import ./field { Field }
+import ./framing
 import ./grid { Cell, cell_at, cell_count, column_of, columns, row_of }
-import ./helpers { hidden_grains, hollow_at }
+import ./helpers/fields { box, grains_in, hidden_grains, hollow_at, open_cells, pose_of }
 import ./readout { Readout }
 import ./slab { Pose }
 import ./snow
 import ./sun
 import ./thumbnail { Thumbnail }
-import ./framing
 
 test "a stone that's dragged past the window's edge is let go where it can still be seen" {
   camera = framing.camera(1.2)
   var studio = Studio(World.new(1))
-  from = studio.world.field.stones.all[0].pose?.center else panic("The stone is in the pile.")
+  from = pose_of(studio.world.field, 0).center
   studio.obey(:point(framing.uv_of(camera, from), true), :dust, camera)
   for is_pressed in [true, false] {
     studio.obey(:point(vec2(1.2, 0.3), is_pressed), :dust, camera)
   }
 
-  to = studio.world.field.stones.all[0].pose?.center else panic("The stone is in the pile.")
+  to = pose_of(studio.world.field, 0).center
   expect 0.99 < framing.uv_of(camera, to).x < 1.01
 }
 
@@ -57,7 +57,7 @@ fn Phone.drag(edit self, from: Vec2, to: Vec2) {
 
 // How far a stone's center is from a column, going the shorter way.
 fn Phone.miss(self, id: Int, column: F32) -> F32 {
-  pose = @studio.world.field.stones.all[id].pose else panic("The stone is in the pile.")
+  pose = pose_of(@studio.world.field, id)
   pose.to_local(vec2(column, pose.center.y)).length()
 }
 
@@ -455,22 +455,20 @@ test "dust that was frozen in falls to the floor of a melted hole, where the bru
   var bench = Bench()
   before = bench.studio.world.field
   hole = bench.drag(vec2(316, 100), vec2(316, 130))
-  expect hole.size == 247 and hole.sum(cell => before.dust.cells[cell]) == 24
+  expect hole.size == 247 and grains_in(before, hole) == 24
   expect hole.filter(cell => row_of(cell) == 125).map(cell => column_of(cell))
     == List.filled_by(10, k => 311 + k)
 
   bench.run(600)
   after = bench.studio.world.field
-  expect hole.filter(cell => row_of(cell) > 130).sum(cell => after.dust.cells[cell]) == 24
+  expect grains_in(after, hole.filter(cell => row_of(cell) > 130)) == 24
   expect after.dust.pouch == 36_477
   bench.held = :brush
   bench.tap(vec2(316, 130))
   expect bench.studio.world.field.dust.pouch == 36_501
 }
 
-fn Bench.first_stone(self) -> Vec2 {
-  @studio.world.field.stones.all[0].pose?.center else panic("The stone is in the pile.")
-}
+fn Bench.first_stone(self) -> Vec2 { pose_of(@studio.world.field, 0).center }
 
 test "Melt passes through a stone, which comes down whole, but a press that begins on it drags it" {
   var bench = Bench()
@@ -630,8 +628,8 @@ fn Bench.pour_it_all(edit self, from: Int, to: Int) -> ignorable Int {
 // The grains that lie in a hollow, and those that would still fit there.
 fn Bench.dust_and_room(self, within: Cell) -> (Int, Int) {
   field = @studio.world.field
-  open = hollow_at(field, within).filter(cell => not field.is_solid(cell))
-  (open.sum(cell => field.dust.cells[cell]), open.sum(cell => field.dust.room_in(cell)))
+  open = open_cells(field, hollow_at(field, within))
+  (grains_in(field, open), open.sum(cell => field.dust.room_in(cell)))
 }
 
 const in_the_cave = cell_at(320, 170)
@@ -698,12 +696,9 @@ test "a world that was saved with 15,000 grains stuck in the air of a cave opens
   expect bench.in_the_air() == 0 and bench.dust_and_room(in_the_cave).1 == 0
 
   // What the cave couldn't take comes out as a heap over it.
-  expect grains_near_the_cave(bench.studio.world.field)
-    == grains_near_the_cave(field) + field.dust.motes.size
-}
-
-fn grains_near_the_cave(field: Field) -> Int {
-  List.filled_by(80 * grid.rows, k => field.dust.cells[cell_at(280 + k % 80, k / 80)]).sum()
+  nearby = box(280, 360)
+  expect grains_in(bench.studio.world.field, nearby)
+    == grains_in(field, nearby) + field.dust.motes.size
 }
 
 test "grains that lie where a stone is let go in a full cave wait, while poured ones come out" {

@@ -1,21 +1,10 @@
 import test_tabs { BrowserTab, css, open_blank_tab, wait }
 import ./grid { cell_at, rows }
-import ./looking { brightness, in_view, is_blue, is_brown, look, open_page, pile, run_for, tap }
+import ./helpers/browsing { Screen, open_page, phone_screen, pile, pouch, run_for }
+import ./helpers/looking { brightness, is_blue, is_brown, look, tap }
+import ./helpers/storing { in_view }
 
 with test_tabs
-
-// A paused page on an upright phone.
-fn open_phone() -> BrowserTab {
-  tab = open_blank_tab()
-  tab.add_gpu()
-  tab.add_touch_screen()
-  tab.resize(390, 780)
-  tab.visit("/")
-  tab.set_gpu_drawing(false)
-  tab.press("p")
-  wait(50ms)
-  tab
-}
 
 // The brightness of every sixth pixel in some rows of a phone's picture.
 fn shades(tab: BrowserTab, heights: [F64]) -> List<Int> {
@@ -26,7 +15,7 @@ fn shades(tab: BrowserTab, heights: [F64]) -> List<Int> {
 
 test "a finger slides the far stone to the middle of a phone, and the sun and its ring stay put" {
   set_time_limit(480s)
-  (tab, canvas) = (open_phone(), css("canvas"))
+  (tab, canvas) = (open_page(phone_screen, is_paused: true), css("canvas"))
   look(tab)
   sky = shades(tab, [207.0, 283.0])
   expect is_blue(tab.color_at(canvas, 195.0, 352.0))
@@ -36,7 +25,7 @@ test "a finger slides the far stone to the middle of a phone, and the sun and it
   tab.finger_up()
   look(tab)
   expect is_brown(tab.color_at(canvas, 195.0, 352.0)) and shades(tab, [207.0, 283.0]) == sky
-  expect tab.texts(css(".dock small")) == ["92%", "14"]
+  expect pouch(tab) == "92%" and pile(tab) == "14" and tab.count(css(".dock small")) == 2
 
   tab.tap("Brush")
   tab.finger_down(canvas, 195.0, 352.0)
@@ -47,7 +36,7 @@ test "a finger slides the far stone to the middle of a phone, and the sun and it
 
 test "the keys alone can reach the far stone and brush it, going either way" {
   set_time_limit(480s)
-  tab = open_phone()
+  tab = open_page(phone_screen, is_paused: true)
 
   // Each press is 2.3 columns, and the first fifty take the mark to the edge.
   (key, presses) = each(("right", 69), ("left", 210))
@@ -84,7 +73,7 @@ test "the wheel is left for the browser to zoom while Ctrl or Command is held" {
 
 test "after a lap either way, or 200 of them, the picture is as it was" {
   set_time_limit(480s)
-  tab = open_phone()
+  tab = open_page(phone_screen, is_paused: true)
   run_for(tab, 3s)
   look(tab)
   heights = [355.0, 400.0, 440.0]
@@ -98,7 +87,7 @@ test "after a lap either way, or 200 of them, the picture is as it was" {
 
 test "the ice's grain moves with the field, and doesn't jump when the pan drops a lap" {
   set_time_limit(480s)
-  tab = open_phone()
+  tab = open_page(phone_screen, is_paused: true)
   run_for(tab, 3s)
   look(tab)
   before = shades(tab, [520.0])
@@ -132,12 +121,8 @@ test "in any window, the words that invite a drag lie on the foreground, clear o
 
 test "at night the keys melt a blade's tip, and so does a finger in the smallest window" {
   set_time_limit(480s)
-  (tab, canvas, by_keys) = (open_blank_tab(), css("canvas"), each(true, false))
-  tab.add_gpu()
-  if not by_keys { tab.add_touch_screen() }
-  tab.resize(320, 320)
-  tab.visit("/")
-  tab.set_gpu_drawing(false)
+  (canvas, by_keys) = (css("canvas"), each(true, false))
+  tab = open_page(Screen { width: 320, height: 320, has_touch: not by_keys })
   run_for(tab, 16.5s)
   before = in_view(tab).world
   expect before.day() == 1 and before.sun().height <= 0

@@ -1,13 +1,9 @@
 import ./grid { cell_count, column_of, row_of, rows }
-import ./helpers { add_block, level_field }
+import ./helpers/fields { add_block, level_field, pose_of }
 
 fn settle(edit field: Field, held: StoneId? = none) {
   var dice = Dice(1)
   for _ in 0..900 { step(edit field, held, edit dice) }
-}
-
-fn pose_of(field: Field, id: StoneId) -> Pose {
-  field.stones.all[id].pose else panic("It's in the pile.")
 }
 
 test "a slab comes to rest on level snow, whether it's let go above it or inside it" {

@@ -1,5 +1,5 @@
 import ./grid { cell_at, whole }
-import ./helpers { add_block, level_field }
+import ./helpers/fields { add_block, level_field }
 import ./sun { SunPath }
 
 fn traces_over(edit field: Field) -> List<Trace> {

@@ -3,7 +3,7 @@ import shading { Vec2, vec2 }
 import ./dust { Mote }
 import ./framing
 import ./grid { Cell, above, below, beside, columns, rows }
-import ./helpers { hidden_grains }
+import ./helpers/fields { box, grains_in, hidden_grains, open_cells, pose_of }
 import ./slab { Pose }
 import ./snow
 import ./stones
@@ -29,9 +29,7 @@ fn drag(edit world: World, tool: Tool, from: Vec2, to: Vec2, steps: Int = 1) {
   world.point(Pointer { at: to, is_pressed: false }, tool)
 }
 
-fn center_of(world: World, id: stones.StoneId) -> Vec2 {
-  world.field.stones.all[id].pose?.center else panic("The stone is in the pile.")
-}
+fn center_of(world: World, id: stones.StoneId) -> Vec2 { pose_of(world.field, id).center }
 
 test "while the sun is stopped, no snow is lost" {
   var world = World.new(1)
@@ -87,22 +85,16 @@ fn heaped_world() -> World {
   }
 }
 
-// The grains that lie in the open air, within 45 columns of that heap's middle.
-fn grains_showing(field: Field) -> Int {
-  List
-    .filled_by(90 * rows, k => grid.cell_at(275 + k % 90, k / 90))
-    .sum(cell => if field.is_solid(cell) { 0 } else { field.dust.cells[cell] })
-}
-
 test "a stone that's dropped on a heap sinks to the snow, and all of the dust still shows" {
   set_time_limit(240s)
   var world = heaped_world()
-  showing = grains_showing(world.field)
+  around = box(275, 365)
+  showing = grains_in(world.field, open_cells(world.field, around))
   drag(edit world, :stone, vec2(320, 10), vec2(320, 10))
   rest(edit world, 600)
   expect is_on_snow(world, 2) and world.field.dust.pouch == 32_277
   expect hidden_grains(world.field) == 0
-  expect showing >= 4200 and grains_showing(world.field) == showing
+  expect showing >= 4200 and grains_in(world.field, open_cells(world.field, around)) == showing
 }
 
 test "a stone that's carried through a heap leaves it as it was" {

@@ -2,7 +2,7 @@
 import random
 import shading { fract }
 import ../grid { Cell, cell_at, cell_count, column_of, row_of, whole }
-import ../helpers { add_block }
+import ../helpers/fields { add_block }
 import ../melting
 import ../ray { Ray }
 import ../snow
