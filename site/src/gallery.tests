@@ -1,6 +1,8 @@
 import shading { vec2 }
 import test_tabs { BrowserTab, css, role, wait }
-import ./helpers/browsing { click, moment, open_page, open_without_gpu, pile, press, reload, run_for, says, set_down_a_stone }
+import ./helpers/browsing {
+  click, moment, open_page, open_without_gpu, pile, press, reload, run_for, says, set_down_a_stone,
+}
 import ./helpers/looking { point_at }
 import ./helpers/storing { in_view, keep_one }
 import ./saved { Sculpture }

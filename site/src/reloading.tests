@@ -1,7 +1,9 @@
 import random
 import shading { vec2 }
 import test_tabs { BrowserTab, css, open_blank_tab, role, wait }
-import ./helpers/browsing { click, moment, open_page, open_without_gpu, pile, press, reload, run_for, set_down_a_stone }
+import ./helpers/browsing {
+  click, moment, open_page, open_without_gpu, pile, press, reload, run_for, set_down_a_stone,
+}
 import ./helpers/fields { pose_of }
 import ./helpers/looking { color_at, is_brown, look }
 import ./helpers/storing { keep_one, stored }

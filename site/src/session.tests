@@ -1,6 +1,8 @@
 import shading { vec2 }
 import test_tabs { BrowserTab, css, role, wait }
-import ./helpers/browsing { click, moment, open_page, open_without_gpu, pile, pouch, press, run_for, set_down_a_stone }
+import ./helpers/browsing {
+  click, moment, open_page, open_without_gpu, pile, pouch, press, run_for, set_down_a_stone,
+}
 import ./helpers/looking { brightness, color_at, look, point_at }
 
 with test_tabs

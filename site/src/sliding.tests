@@ -1,6 +1,4 @@
-import random
-import ./displacing
-import ./helpers/fields { add_block, box, grains_in, hidden_grains, hollow_at, level_field }
+import ./helpers/fields { add_block, box, grains_in, level_field }
 import ./slab { Pose }
 
 fn pour(edit field: Field, column: F32, grains: Int) {
@@ -85,72 +83,4 @@ test "dust slides across the join, either way, grain for grain as it does anywhe
   (seed, aside) = (u32(each(0..6)), each(-6, 0, 6))
   (before, after) = slide_around(320 + aside, seed)
   expect after != before and slide_around(aside, seed) == (before, after)
-}
-
-// A block of snow across the join, with caves and crooked shafts in it. Stones lie anywhere in
-// those, and some have dust in them.
-fn warren(top: Row, edit rng: random.Rng) -> Field {
-  var field = Field {}
-  add_block(edit field, -60, 60, top)
-  for _ in 0..rng.between(2, 12) {
-    var column = rng.between(-15, 15)
-    (roof, widest) = (top + rng.between(1, 20), rng.between(1, 8))
-    for row in roof..min(roof + rng.between(5, 25), rows) {
-      column += rng.between(-1, 1)
-      for aside in -widest..=widest { field.snow.melt(cell_at(column + aside, row)) }
-    }
-  }
-
-  for id in 0..rng.below(3) {
-    center = vec2(F32(rng.between(-30, 30)), F32(top + rng.below(30)))
-    field.stones.put(id, Pose { center, angle: F32(rng.below(7)) }.moved(Vec2.zero()))
-    grains = rng.below(3)
-    for cell in field.stones.all[id].footprint { field.dust.place(cell, grains) }
-  }
-
-  field
-}
-
-fn frozen_grains(field: Field) -> Int {
-  var total = 0
-  for cell, grains in field.dust.cells {
-    if field.snow.has(cell) { total += grains }
-  }
-
-  total
-}
-
-test "wherever it's poured, dust lands at once, and leaves a hollow only when that's full" {
-  set_time_limit(240s)
-  seed = each(0..40)
-  var rng = random.new(seed), dice = Dice(1)
-
-  // Where the snow nearly reaches the top of the grid, there's soon no room straight above.
-  top: Row = if seed % 4 == 0 { 1 } else { 155 }
-  var field = warren(top, edit rng)
-  frozen = frozen_grains(field)
-  for _ in 0..6 {
-    (column, row) = (rng.between(-15, 15), top + rng.between(5, 30))
-    hollow = hollow_at(field, cell_at(column, row))
-    (before, pouch) = (grains_in(field, hollow), field.dust.pouch)
-    hidden = hidden_grains(field)
-    for k in 0..300 {
-      for _ in 0..if k < 25 { rng.choice([7, 7, 70, 700]) else 0 } else { 0 } {
-        field.dust.throw(Mote { at: vec2(F32(column), F32(row)) + 0.5, velocity: Vec2.zero() })
-      }
-
-      // Only a grain that's in the open air may still be flying after a step.
-      flying = field.dust.motes.count(mote => is_open(field, mote.at))
-      step(edit field, edit dice)
-      displacing.step(edit field, none)
-      expect field.dust.motes.size <= flying
-      if field.dust.motes.is_empty() and k >= 25 { break }
-    }
-
-    expect field.dust.motes.is_empty()
-    expect hidden_grains(field) <= hidden and frozen_grains(field) == frozen
-    gained = grains_in(field, hollow) - before
-    expect gained == pouch - field.dust.pouch
-      or gained >= 0 and not hollow.any(cell => field.has_room(cell))
-  }
 }

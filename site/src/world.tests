@@ -3,7 +3,6 @@ import shading { Vec2, vec2 }
 import ./dust { Mote }
 import ./framing
 import ./grid { Cell, above, below, beside, columns, rows }
-import ./helpers/browsing { press }
 import ./helpers/fields { box, grains_in, hidden_grains, open_cells, pose_of }
 import ./slab { Pose }
 import ./snow
