@@ -2,12 +2,14 @@ import codec
 import colors
 import palette
 import shading { vec2 }
-import test_tabs { BrowserTab, TestColor, css, open_blank_tab }
+import test_tabs { BrowserTab, TestColor, css, open_blank_tab, open_tab, role, wait }
 import ./framing
 import ./hand
 import ./helpers/browsing { click, open_page, run_for }
-import ./helpers/looking { look }
+import ./helpers/looking { brightness, color_at, is_gold, look, point_at }
 import ./sun { SunPath }
+
+with test_tabs
 
 test "the hint says so when the chosen tool has run out" {
   empty = Readout { dust_left: 0, stones_left: 0 }
@@ -41,7 +43,7 @@ fn least_contrast(tab: BrowserTab, picture: TestColor) -> F64 {
   inks.map(ink => palette.contrast(colors.rgb(ink[0], ink[1], ink[2]), ground)).min() else 0.0
 }
 
-test "the hint and the counts can be read against a storm's cloud" with test_tabs {
+test "the hint and the counts can be read against a storm's cloud" {
   set_time_limit(480s)
   tab = open_page()
   tab.click("Bring fresh snow")
@@ -53,8 +55,7 @@ test "the hint and the counts can be read against a storm's cloud" with test_tab
   }
 }
 
-test "from a storm's start to its end, the words could be read even over pure white"
-    with test_tabs {
+test "from a storm's start to its end, the words could be read even over pure white" {
   set_time_limit(480s)
   tab = open_page()
   tab.click("Bring fresh snow")
@@ -69,8 +70,7 @@ test "from a storm's start to its end, the words could be read even over pure wh
   expect looks >= 28 and tab.count(css("header.stormy")) == 0
 }
 
-test "in any window, the corner's buttons are clear of the words, the foreground and the sun's ring"
-    with test_tabs {
+test "in any window, the corner's buttons are clear of the words, the foreground and the sun's ring" {
   set_time_limit(480s)
   tab = open_blank_tab()
   if each(true, false) { tab.add_touch_screen() }
@@ -93,4 +93,52 @@ test "in any window, the corner's buttons are clear of the words, the foreground
       expect F64(reach.y) > bar.y + bar.height + 5.0
     }
   }
+}
+
+test "the ring in the sky and the sliders both set the sun's path" {
+  set_time_limit(480s)
+  tab = open_page()
+  tab.click("Pause")
+  path = SunPath { lean: -0.5, breadth: 0.6 }
+  point_at(tab, framing.origin + sun.usual_path.noon())
+  tab.pointer_down()
+  point_at(tab, framing.origin + path.noon())
+  tab.pointer_up()
+  look(tab)
+  expect (tab.value("Lean"), tab.value("Arch")) == ("-50", "60")
+  expect is_gold(color_at(tab, framing.origin + path.noon() + vec2(9, 0)))
+  dots = List.filled_by(8, k => framing.origin + path.sun_at(F32(30 + k) / 48 * sun.daylight).place)
+  expect dots.count(dot => color_at(tab, dot).r > 130) > 5
+
+  tab.type("Lean", "100")
+  tab.type("Arch", "0")
+  look(tab)
+  sun_at = framing.origin + SunPath { lean: 1, breadth: 0 }.sun_at(1.0 / 6.0).place
+  expect brightness(color_at(tab, sun_at)) > 740
+}
+
+test "the count shows where the snow has gone, and changes only while the sun moves" {
+  set_time_limit(480s)
+  tab = open_page()
+  tab.click("Pause")
+  counts: List<Text> = ["82% snow", "14% water", "4% vapor"]
+  run_for(tab, 6s)
+  expect tab.texts(css(".ledger li")) == counts and tab.is_visible("Day 1")
+
+  tab.click("Hurry the days")
+  run_for(tab, 6s)
+  expect tab.texts(css(".ledger li")) != counts and tab.is_visible("Day 2")
+}
+
+test "every tooltip is shown to someone who tabs through the page" {
+  tab = open_tab("/")
+  var shown = Set<Text>()
+  for _ in 0..17 {
+    tab.press("tab")
+    wait(1s)
+    for tip in tab.texts(role(:tooltip)) { shown.add(tip) }
+  }
+
+  expect shown.has("A narrow arch cuts tall blades, and a broad one undercuts stones.")
+  expect shown.size == tab.count(css("button, input"))
 }

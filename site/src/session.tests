@@ -3,7 +3,7 @@ import test_tabs { BrowserTab, css, role, wait }
 import ./helpers/browsing {
   click, moment, open_page, open_without_gpu, pile, pouch, press, run_for, set_down_a_stone,
 }
-import ./helpers/looking { brightness, color_at, look, point_at }
+import ./helpers/looking { brightness, color_at, is_brown, look, point_at, tap }
 
 with test_tabs
 
@@ -104,4 +104,15 @@ test "a world that's brought back holds still in the picture, with its dust, fla
   press(tab, "p")
   run_for(tab, 1s)
   expect picture_of(tab) != still and pouch(tab) == dust_left
+}
+
+test "the sculpture outlasts the loss of the GPU" {
+  set_time_limit(480s)
+  tab = open_page()
+  tab.click("Stone")
+  tap(tab, vec2(246, 36))
+  tab.lose_gpu(missing_for: 1s)
+  run_for(tab, 3s)
+  look(tab)
+  expect is_brown(color_at(tab, vec2(246, 39)))
 }

@@ -1,4 +1,4 @@
-import test_tabs { BrowserTab, css, open_blank_tab, wait }
+import test_tabs { BrowserTab, css, open_blank_tab, open_tab, wait }
 import ./grid { cell_at, rows }
 import ./helpers/browsing { Screen, open_page, phone_screen, pile, pouch, run_for }
 import ./helpers/looking { brightness, is_blue, is_brown, look, tap }
@@ -149,4 +149,91 @@ test "at night the keys melt a blade's tip, and so does a finger in the smallest
   after = in_view(tab).world.field.snow
   expect not after.has(cell_at(355, top)) and after.has(cell_at(355, top + 6))
   expect after.water > before.field.snow.water and after.vapor == before.field.snow.vapor
+}
+
+test "a stone can be set down with the keyboard alone" {
+  tab = open_tab("/")
+  for key in ["2", "tab", "space"] { tab.press(key) }
+  wait(100ms)
+  expect pile(tab) == "13"
+}
+
+// A move goes to a place in hundredths of the window, with a tool and with or without a press.
+data Stroke { tool: Str, to: (Int, Int), is_pressed: Bool }
+
+// Makes the strokes by one means or the other, and returns what the dock says after each.
+fn sculpt(strokes: [Stroke], by_keys: Bool) -> List<List<Text>> {
+  // In this window each hundredth is a whole pixel, so the mouse can go just where the keys do.
+  // Each means has a browser to itself, so that it starts from the opening field.
+  tab = open_page(browser: if by_keys { "keys" } else { "mouse" })
+  tab.resize(500, 300)
+  tab.press("p")
+  tab.press("tab")
+  var x = 50, y = 30, said = List<List<Text>>()
+  if not by_keys { tab.point_at(css("canvas"), F64(x * 5), F64(y * 3)) }
+  for stroke in strokes {
+    tab.press(stroke.tool)
+    if stroke.is_pressed {
+      if by_keys { tab.key_down("space") } else { tab.pointer_down() }
+    }
+
+    while (x, y) != stroke.to {
+      (across, down) = ((stroke.to.0 - x).clamp(-1, 1), (stroke.to.1 - y).clamp(-1, 1))
+      if across != 0 { x += across } else { y += down }
+      if by_keys {
+        tab.press(
+          if across != 0 { ["left", "", "right"][across + 1] } else { ["up", "", "down"][down + 1] }
+        )
+      } else {
+        tab.point_at(css("canvas"), F64(x * 5), F64(y * 3))
+      }
+    }
+
+    run_for(tab, 1s)
+    if stroke.is_pressed {
+      if by_keys { tab.key_up("space") } else { tab.pointer_up() }
+    }
+
+    run_for(tab, 1s)
+    said.push([pouch(tab), pile(tab), tab.value("Lean"), tab.value("Arch")])
+  }
+
+  tab.close()
+  said
+}
+
+test "whatever the mouse does on the picture, the arrows and the space bar do too" {
+  set_time_limit(480s)
+  strokes = [
+    Stroke { tool: "2", to: (37, 33), is_pressed: true },
+    Stroke { tool: "1", to: (37, 25), is_pressed: false },
+    Stroke { tool: "1", to: (38, 25), is_pressed: true },
+    Stroke { tool: "3", to: (37, 35), is_pressed: true },
+    Stroke { tool: "3", to: (59, 12), is_pressed: false },
+    Stroke { tool: "3", to: (45, 17), is_pressed: true },
+  ]
+
+  by_mouse = sculpt(strokes, false)
+  expect sculpt(strokes, true) == by_mouse
+
+  // Each press did something.
+  for k in 1..strokes.size {
+    expect (by_mouse[k] != by_mouse[k - 1]) == strokes[k].is_pressed
+  }
+}
+
+test "the keys' mark shows while the picture has the focus, and a press ends when that leaves" {
+  set_time_limit(480s)
+  tab = open_page()
+  expect tab.count(css(".aim")) == 0
+  tab.press("tab")
+  tab.press("right")
+  mark = tab.bounding_box(css(".aim"))
+  expect (mark.x + mark.width / 2.0 - 0.51 * 560.0).abs() < 1.0
+
+  tab.key_down("space")
+  run_for(tab, 1s)
+  tab.focus("Lean")
+  run_for(tab, 2s)
+  expect tab.count(css(".aim")) == 0 and pouch(tab) == "91%"
 }
