@@ -5,8 +5,10 @@ import shading { vec2 }
 import test_tabs { BrowserTab, TestColor, css, open_blank_tab, open_tab, role, wait }
 import ./framing
 import ./hand
-import ./helpers/browsing { click, open_page, run_for }
+import ./helpers/browsing { click, open_page, pouch, run_for }
 import ./helpers/looking { brightness, color_at, is_gold, look, point_at }
+import ./helpers/viewer { Viewer, middle_of }
+import ./saved
 import ./sun { SunPath }
 
 with test_tabs
@@ -141,4 +143,20 @@ test "every tooltip is shown to someone who tabs through the page" {
 
   expect shown.has("A narrow arch cuts tall blades, and a broad one undercuts stones.")
   expect shown.size == tab.count(css("button, input"))
+}
+
+test "the Dust button says 1% until the last grain has been poured" {
+  set_time_limit(240s)
+  var viewer = Viewer.starting_over(:dust)
+  viewer.point(middle_of(320, 60))
+  while viewer.studio.world.field.dust.pouch > 7 { viewer.take_steps(1) }
+  for (grains, figure) in [(7, "1%"), (0, "0%")] {
+    expect viewer.studio.world.field.dust.pouch == grains
+    tab = open_blank_tab(browser: figure)
+    tab.store(:local, "world", saved.write(viewer.studio.world, 0))
+    tab.visit("/")
+    wait(50ms)
+    expect pouch(tab) == figure
+    viewer.take_steps(1)
+  }
 }

@@ -1,5 +1,6 @@
 import ./grid { Cell, below, beside, cell_count, rows }
-import ./helpers/fields { add_block }
+import ./helpers/fields { add_block, box, grains_in }
+import ./helpers/viewer { Viewer, middle_of }
 import ./snow
 
 // Walls, thin blades that lean either way, and stones that hang over them, across the join.
@@ -57,4 +58,14 @@ test "dust that's poured in the open air lands, without going up or through anyt
       if grains > 0 { expect is_reached[cell] }
     }
   }
+}
+
+test "the brush leaves dust that's frozen into the snow" {
+  var viewer = Viewer.starting_over(:brush)
+  under_the_brush = box(311, 322, top: 120, bottom: 131)
+  expect grains_in(viewer.studio.world.field, under_the_brush) == 27
+  viewer.tap(middle_of(316, 125))
+  viewer.take_steps(1)
+  field = viewer.studio.world.field
+  expect grains_in(field, under_the_brush) == 27 and field.dust.pouch == 36_477
 }

@@ -79,6 +79,17 @@ test "wherever it's poured, dust lands at once, and leaves a hollow only when th
   }
 }
 
+test "a tap of dust deep in the snow comes out straight above, in one step" {
+  var viewer = Viewer.starting_over(:dust)
+  before = viewer.studio.world.field
+  viewer.tap(middle_of(320, 150))
+  viewer.take_steps(1)
+  (after, on_top) = (viewer.studio.world.field, cell_at(320, 109))
+  expect (before.dust.cells[on_top], after.dust.cells[on_top]) == (0, 7)
+  expect in_the_air(viewer) == 0 and after.dust.pouch == before.dust.pouch - 7
+  expect after.snow == before.snow and after.snow.has(cell_at(320, 110))
+}
+
 // A sealed cave that has room for about 28,500 grains, which is less than the pouch holds.
 fn with_a_cave() -> Viewer {
   var viewer = Viewer.starting_over(:melt)

@@ -165,6 +165,20 @@ test "a drag of Melt takes one blade and leaves its neighbors, and Back undoes e
     and not viewer.studio.timeline.can_go_forward()
 }
 
+test "Melt takes most of a blade when it's dragged down, less when up, and least when it's fast" {
+  (tip, foot) = (vec2(354, 60), vec2(354, 96))
+  var down = Viewer.starting_over(:melt), up = copy down, fast = copy down
+  expect down.drag(tip, foot).size == 223 and up.drag(foot, tip).size == 178
+
+  before = fast.studio.world.field.snow.cells.count(amount => amount > 0)
+  for at in [tip, vec2(354, 78), foot] {
+    fast.point(at)
+    fast.take_steps(1)
+  }
+
+  expect before - fast.studio.world.field.snow.cells.count(amount => amount > 0) == 95
+}
+
 test "dust that was frozen in falls to the floor of a melted hole, where the brush can get it" {
   var viewer = Viewer.starting_over(:melt)
   before = viewer.studio.world.field

@@ -72,16 +72,20 @@ test "with several tabs, a reload gives the world that was saved last" {
   expect pile(third) == "13" and pile(first) == "14"
 }
 
-// The first tab is left in the background while a stone is set down in another, and then shown.
-fn old_tab() -> BrowserTab {
-  first = open_without_gpu()
-  first.set_frame_rate(15)
+// A tab is left in the background while a stone is set down in another, and is then shown.
+fn leave_for_another_tab(first: BrowserTab) {
   first.hide()
   second = open_without_gpu()
   set_down_a_stone(second)
   wait(6s)
   second.close()
   first.show()
+}
+
+fn old_tab() -> BrowserTab {
+  first = open_without_gpu()
+  first.set_frame_rate(15)
+  leave_for_another_tab(first)
   wait(20s)
   first.hover(css("canvas"))
   wait(100ms)
@@ -103,6 +107,39 @@ test "an old tab saves again once it's been worked in" {
   first.close()
   next = open_without_gpu()
   expect next.value("Lean") == "10" and pile(next) == "14"
+}
+
+type Errand = delete | open | turn_the_wheel
+
+test "in an old tab, opening a sculpture or turning the wheel is work, and deleting one isn't" {
+  set_time_limit(240s)
+  (errand, left) = each((Errand.delete, "13"), (Errand.open, "14"), (Errand.turn_the_wheel, "14"))
+  first = open_without_gpu()
+  keep_one(first)
+  leave_for_another_tab(first)
+  match errand {
+    :delete => for target in ["Shelf", "Delete Day 1, 82% snow", "Delete"] {
+      first.click(target)
+      wait(200ms)
+    }
+    :open => for target in ["Shelf", "Open Day 1, 82% snow"] {
+      first.click(target)
+      wait(200ms)
+    }
+    :turn_the_wheel => first.scroll_by(css("canvas"), 0.0, 100.0)
+  }
+
+  wait(6s)
+  first.close()
+  expect pile(open_without_gpu()) == left
+}
+
+// A tab that still runs an earlier version has to find these too.
+test "the copy and the mark of the latest work are stored under their usual keys" {
+  tab = open_without_gpu()
+  set_down_a_stone(tab)
+  tab.hide()
+  expect tab.stored_keys(:local).sorted() == ["latest-work", "world"]
 }
 
 table Deed   | is_work: Bool {

@@ -1,7 +1,7 @@
 import shading { vec2 }
 import test_tabs { BrowserTab, css, role, wait }
 import ./helpers/browsing {
-  click, moment, open_page, open_without_gpu, pile, pouch, press, run_for, set_down_a_stone,
+  click, moment, open_page, open_without_gpu, pile, pouch, press, reload, run_for, set_down_a_stone,
 }
 import ./helpers/looking { brightness, color_at, is_brown, look, point_at, tap }
 
@@ -115,4 +115,22 @@ test "the sculpture outlasts the loss of the GPU" {
   run_for(tab, 3s)
   look(tab)
   expect is_brown(color_at(tab, vec2(246, 39)))
+}
+
+fn pause_and_hurry(tab: BrowserTab) -> List<Bool> {
+  ["Pause", "Hurry the days"].map(label => tab.attribute(label, "aria-pressed") == "true")
+}
+
+test "Hurry outlasts Start over, so day 2 dawns in five seconds, but it doesn't outlast a reload" {
+  set_time_limit(480s)
+  tab = open_page()
+  for label in ["Hurry the days", "Start over"] { click(tab, label) }
+  expect pause_and_hurry(tab) == [true, true]
+  tab.click("Pause")
+  run_for(tab, 4.8s)
+  expect tab.is_visible("Day 1")
+  run_for(tab, 400ms)
+  expect tab.is_visible("Day 2")
+  reload(tab)
+  expect pause_and_hurry(tab) == [true, false]
 }

@@ -233,3 +233,26 @@ test "a press on the foreground is work once it slides, and a control is when it
   expect works(edit viewer, :back) and not works(edit viewer, :point(vec2(0.3, 0.3), true))
   expect works(edit viewer, :forward) and works(edit viewer, :open(saved.write(World.new(1), 0)))
 }
+
+test "after Start over, the sun carves just the same, down to the last unit of snow" {
+  set_time_limit(240s)
+  var viewer = Viewer.starting_over(:dust), at_dawn = List<Int>()
+  viewer.send(:toggle_pause)
+  for day in 2..=6 {
+    while viewer.studio.world.day() < day { viewer.take_steps(1) }
+    at_dawn.push(viewer.studio.world.field.snow.cells.sum())
+  }
+
+  expect at_dawn == [607_862_831, 547_504_320, 488_087_784, 428_365_891, 369_717_357]
+}
+
+test "Start over pauses the sun, but the days are still hurried when it goes on" {
+  var viewer = Viewer.starting_over(:dust)
+  for order in [Order.toggle_speed, :start_over] { viewer.send(order) }
+  expect viewer.studio.is_paused and viewer.studio.is_fast
+  viewer.send(:toggle_pause)
+  viewer.take_steps(299)
+  expect viewer.studio.world.day() == 1
+  viewer.take_steps(1)
+  expect viewer.studio.world.day() == 2
+}
