@@ -241,7 +241,7 @@ without the page. The files named above keep the rules, and carving, sliding, to
 storm and hand change the field through them. proofs/ has the lemmas for carving.stet. draw/ has the
 shaders, beginning with draw/picture.stet. studio.stet has the world with its pace and its timeline,
 and obeys the viewer's orders. The page is app.stet, surface.stet, controls.stet, gallery.stet and
-session.stet. Sliding the picture is called panning there, since sliding.stet is about dust.
+session.stet.
 saved.stet turns a world into text, which reloading.stet and shelf.stet keep in the browser. The
 folder saved/ records that format, so run `stet accept` if it changes.
 

@@ -5,10 +5,10 @@
 html, body { margin: 0; height: 100%; overflow: hidden; background: #0d2552 }
 main { color: var(--pale); user-select: none; -webkit-user-select: none }
 canvas { position: fixed; inset: 0; width: 100%; height: 100%; touch-action: none; cursor: crosshair }
-canvas.slidable { cursor: ew-resize }
+canvas.pannable { cursor: ew-resize }
 
 /* This lies just under the bedrock's line, whose height is set by the camera in framing.stet. */
-.slide-help {
+.pan-help {
   --foreground: max(15.48dvh, 40dvh - 33.05vw);
   position: fixed; inset: calc(100% - var(--foreground)) 0 auto; height: clamp(0.8rem, 4vh - 0.4rem, 2rem); margin: 0;
   display: flex; align-items: center; justify-content: center; gap: 0.4rem;

@@ -56,7 +56,7 @@ view Page() {
     if session.has_gpu == false { <p class="alert">"This page needs WebGPU."</p> }
     <Dock/>
     <Toolbar/>
-    // The wheel scrolls a dialog, and doesn't slide the picture behind it.
+    // The wheel scrolls a dialog, and doesn't pan the picture behind it.
     <div on.wheel={event.stop_propagation()}><Gallery/><dialog.ConfirmDialog/></div>
     <toasts.ToastList/>
     <tooltips.Tooltips/>

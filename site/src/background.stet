@@ -5,8 +5,8 @@ import ./saved
 import ./thumbnail { Thumbnail }
 import ./world { World }
 
-pub fn text_of(world: World, offset: F32) -> Text {
-  await worker.run(() => saved.write(world, offset)) else saved.write(world, offset)
+pub fn text_of(world: World, pan: F32) -> Text {
+  await worker.run(() => saved.write(world, pan)) else saved.write(world, pan)
 }
 
 // It's none if the text is damaged.

@@ -45,7 +45,7 @@ pub fn shine(edit field: Field, sun: Sun, edit dice: Dice, haste: F32 = 1) -> Li
   var journeys = List<Journey>()
   if energy == 0 { return journeys }
 
-  offset = dice.roll()
+  stagger = dice.roll()
   for k in 0..beam_count {
     invariant journeys.size == k
     invariant is_carved_by(old field.snow, field.snow, hits_of(journeys))
@@ -56,7 +56,7 @@ pub fn shine(edit field: Field, sun: Sun, edit dice: Dice, haste: F32 = 1) -> Li
     invariant field.snow.latent_heat() <= old field.snow.latent_heat() + k * energy
 
     spec before = field
-    column = whole((F32(k) + offset) * F32(columns) / F32(beam_count))
+    column = whole((F32(k) + stagger) * F32(columns) / F32(beam_count))
     sunbeam = Ray.new(column, -1, sun.heading(), dice.roll())
     journey = send_beam(edit field, sunbeam, energy, edit dice)
     proof carvings_add_up(old field.snow, before.snow, field.snow, hits_of(journeys), journey.hits)

@@ -163,20 +163,20 @@ view SunSliders() {
       tip="Blades lean toward the noon sun. You can also drag the ring in the sky."
       least={-100}
       hundredths={session.readout.lean}
-      on.slide={session.order(:lean(value))}
+      on.adjust={session.order(:lean(value))}
     />
     <Slider
       label="Arch"
       tip="A narrow arch cuts tall blades, and a broad one undercuts stones."
       least={0}
       hundredths={session.readout.breadth}
-      on.slide={session.order(:breadth(value))}
+      on.adjust={session.order(:breadth(value))}
     />
   </div>
 }
 
 // The label has the tip for the mouse, and the input has it for the keyboard.
-view Slider(label: Str, tip: Str, least: Int, hundredths: Int, on.slide: F32) {
+view Slider(label: Str, tip: Str, least: Int, hundredths: Int, on.adjust: F32) {
   var is_dragged = false
   var drags_ended = 0
 
@@ -196,7 +196,7 @@ view Slider(label: Str, tip: Str, least: Int, hundredths: Int, on.slide: F32) {
       min={least}
       max="100"
       value={hundredths}
-      on.input={on.slide(F32(value) / 100)}
+      on.input={on.adjust(F32(value) / 100)}
       on.pointerdown={@is_dragged = true}
       on.pointerup={@is_dragged = false}
       on.pointercancel={@is_dragged = false}

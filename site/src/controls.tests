@@ -85,7 +85,7 @@ test "in any window, the corner's buttons are clear of the words, the foreground
       expect bar.x >= 0.0 and bar.y >= 0.0 and bar.x + bar.width <= F64(width)
       expect tab.bounding_boxes(css(".toolbar button"))
         .all(box => min(box.width, box.height) >= 26.0)
-      for box in tab.bounding_boxes(css("h1, header p, .shares, .ledger ul, .slide-help, .dock")) {
+      for box in tab.bounding_boxes(css("h1, header p, .shares, .ledger ul, .pan-help, .dock")) {
         expect not box.overlaps(bar)
       }
 

@@ -17,7 +17,7 @@ pub fn camera(aspect: F32) -> Camera2d {
   }
 }
 
-// The camera for a field that's been slid this many columns to the left.
+// The camera for a field that's been panned this many columns to the left.
 pub fn panned(fixed: Camera2d, pan: F32) -> Camera2d {
   Camera2d { ..fixed, top_left: fixed.top_left + vec2(pan, 0) }
 }

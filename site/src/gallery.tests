@@ -166,7 +166,7 @@ test "a sculpture that's kept in the thick of things opens just so, again and ag
   run_for(tab, 1s)
   first = in_view(tab)
   expect first.world.field.dust.motes.size > 300 and first.world.overcast() == 1
-  expect first.world.field.stones.all[2].pose?.center == vec2(280, 20) and first.offset == 40
+  expect first.world.field.stones.all[2].pose?.center == vec2(280, 20) and first.pan == 40
 
   tab.click("Hurry the days")
   run_for(tab, 30s)
@@ -198,7 +198,7 @@ test "each picture on the shelf is of its own sculpture's whole field" {
   expect path.starts_with("M0.5 ") and path.contains("M639.5 ")
 }
 
-test "the wheel scrolls a full shelf to its last sculpture, and doesn't slide the picture" {
+test "the wheel scrolls a full shelf to its last sculpture, and doesn't pan the picture" {
   set_time_limit(480s)
   tab = open_without_gpu()
   tab.resize(320, 320)
@@ -208,7 +208,7 @@ test "the wheel scrolls a full shelf to its last sculpture, and doesn't slide th
   tab.scroll_by(css(".shelf li:nth-child(1)"), 0.0, 5000.0)
   wait(500ms)
   last = tab.bounding_box(css(".shelf li:nth-child(12)"))
-  expect last.y > 0.0 and last.y + last.height < 320.0 and in_view(tab).offset == 0
+  expect last.y > 0.0 and last.y + last.height < 320.0 and in_view(tab).pan == 0
 }
 
 test "a finger or the keys alone can keep a sculpture, open it and delete it" {

@@ -14,18 +14,18 @@ import ./sun { SunPath }
 
 pub type Tool = dust | stone | brush | melt
 
-// `at` is a place against the sky, which stays put. The field has been slid `pan` columns to the
+// `at` is a place against the sky, which stays put. The field has been panned `pan` columns to the
 // left under it.
 pub data Pointer { at: Vec2, is_pressed: Bool, pan: F32 = 0 }
 
-// What a press has taken hold of, which lasts until it's let go. `offset` goes from the pointer to
-// the stone's center.
+// What a press has taken hold of, which lasts until it's let go. `to_center` goes from the pointer
+// to the stone's center.
 pub type Grip =
   | open
   | pouring
   | brushing
   | melting
-  | stone(id: StoneId, offset: Vec2)
+  | stone(id: StoneId, to_center: Vec2)
   | noon
   | nothing
 
@@ -87,7 +87,7 @@ pub spec fn Hand.accounts_for_snow(self, before: Snowpack, after: Snowpack) -> B
 }
 
 // One step of whatever the hand is doing.
-pub fn Hand.work(self, edit field: Field, edit path: SunPath, edit dice: Dice) {
+pub fn Hand.act(self, edit field: Field, edit path: SunPath, edit dice: Dice) {
   claim @accounts_for_snow(old field.snow, field.snow) and @accounts_for(old field, field)
 
   // Melting takes nothing but snow.
@@ -104,7 +104,7 @@ pub fn Hand.work(self, edit field: Field, edit path: SunPath, edit dice: Dice) {
     :pouring => pour(edit field, at, edit dice)
     :brushing => brush(edit field, at)
     :melting => melting.melt(edit field.snow, at)
-    :stone(id, offset) => carry(edit field, id, at + offset)
+    :stone(id, to_center) => carry(edit field, id, at + to_center)
     :noon => path = SunPath.through(in_sky - framing.origin)
     :open | :nothing => {}
   }

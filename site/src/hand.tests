@@ -49,7 +49,7 @@ test "dust that's poured in the open air lands, without going up or through anyt
     at = vec2(dice.around(80), 150 + dice.around(30))
     if field.is_solid(cell_at(whole(at.x), whole(at.y))) { continue }
     hand.follow(Pointer { at, is_pressed: true }, :dust, field, path)
-    for _ in 0..2 { hand.work(edit field, edit path, edit dice) }
+    for _ in 0..2 { hand.act(edit field, edit path, edit dice) }
     for _ in 0..110 { sliding.step(edit field, edit dice) }
 
     expect field.dust.cells.sum() == 2 * grains_per_step

@@ -216,7 +216,7 @@ test "Melt passes through a stone, which comes down whole, but a press that begi
 
 test "Melt works across the join, and what it leaves is saved cell for cell" {
   var viewer = Viewer.starting_over(:melt)
-  viewer.send(:slide(320.0 / 512))
+  viewer.send(:pan_by(320.0 / 512))
   emptied = viewer.drag(vec2(320, 60), vec2(320, 130))
   expect emptied.size == 360
   expect emptied.filter(cell => row_of(cell) == 125).map(cell => column_of(cell))

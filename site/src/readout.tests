@@ -33,7 +33,7 @@ test "a field that's melted bare has no snow in its count" {
   // The press begins in the open sky, and then sweeps each row in turn.
   for row in 30..grid.rows {
     viewer.point(middle_of(320, row))
-    for _ in 0..columns / 8 { viewer.send(:slide(8.0 / 512)) }
+    for _ in 0..columns / 8 { viewer.send(:pan_by(8.0 / 512)) }
   }
 
   expect viewer.studio.world.field.snow.cells.sum() == 0 and counts(viewer) == (0, 96, 4)

@@ -45,17 +45,17 @@ pub fn may_save() -> Bool {
   mark is none or mark == @known_mark
 }
 
-pub action save_soon(world: World, offset: F32) {
+pub action save_soon(world: World, pan: F32) {
   skip if running
 
-  store(await background.text_of(world, offset))
+  store(await background.text_of(world, pan))
 }
 
 // This doesn't wait, so it can be done as the tab closes.
-pub fn save_now(world: World, offset: F32) {
+pub fn save_now(world: World, pan: F32) {
   // An older world mustn't arrive after this one.
   save_soon.stop()
-  store(saved.write(world, offset))
+  store(saved.write(world, pan))
 }
 
 fn store(text: Str) {

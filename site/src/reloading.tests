@@ -22,7 +22,7 @@ test "a reload brings back the world and the view, and Start over can be undone"
   tab.scroll_by(css("canvas"), 158.0, 0.0)
   run_for(tab, 10s)
   (before, counts) = (stored(tab), tab.texts(css(".ledger li")))
-  expect (before.offset - 158).abs() < 0.01 and before.world.day() == 2
+  expect (before.pan - 158).abs() < 0.01 and before.world.day() == 2
 
   tab.reload()
   tab.set_gpu_drawing(false)
@@ -42,7 +42,7 @@ test "a reload brings back the world and the view, and Start over can be undone"
   expect stored(tab).world.field.dust.pouch == 36_477
   press(tab, "z")
   run_for(tab, 6s)
-  expect stored(tab) == reloaded and reloaded.offset == before.offset
+  expect stored(tab) == reloaded and reloaded.pan == before.pan
 }
 
 test "the copy is never ten seconds old, and is brought up to date when the tab is hidden" {

@@ -14,11 +14,12 @@ import ./sun { SunPath }
 import ./toppling
 import ./world { World }
 
-// A world, and how many columns its picture was slid.
-pub data Sculpture { world: World, offset: F32 }
+// A world, and how many columns its picture was panned.
+pub data Sculpture { world: World, pan: F32 }
 
 // Nearly every cell is like the one before it, so the cells are written as runs: what a cell holds,
-// and how many in a row hold that. A stone that has no pose is in the pile.
+// and how many in a row hold that. A stone that has no pose is in the pile. `offset` is the pan,
+// under the name that it has in every text that's been saved.
 data Saved {
   offset: F32,
   steps: Int,
@@ -36,16 +37,16 @@ data Saved {
 
 Saved is Json { is_saved = true }
 
-pub fn write(world: World, offset: F32) -> Text { json.encode(Saved.of(world, offset)) }
+pub fn write(world: World, pan: F32) -> Text { json.encode(Saved.of(world, pan)) }
 
 pub fn read(text: Str) -> Sculpture? { (try json.try_decode<Saved>(text)).restore() }
 
 // Unless one of its numbers is out of range, a world is read back just as it was written.
-pub proof fn reads_back(world: World, offset: F32) {
-  require Saved.of(world, offset).is_in_range()
+pub proof fn reads_back(world: World, pan: F32) {
+  require Saved.of(world, pan).is_in_range()
 
-  claim read(write(world, offset)) is some(back)
-    and identical(back.offset, offset)
+  claim read(write(world, pan)) is some(back)
+    and identical(back.pan, pan)
     and identical((back.world.steps, back.world.path), (world.steps, world.path))
     and identical((back.world.storm, back.world.dice), (world.storm, world.dice))
     and identical(back.world.field.snow, world.field.snow)
@@ -55,10 +56,10 @@ pub proof fn reads_back(world: World, offset: F32) {
     }
 }
 
-fn Saved.of(world: World, offset: F32) -> Saved {
+fn Saved.of(world: World, pan: F32) -> Saved {
   field = world.field
   Saved {
-    offset,
+    offset: pan,
     steps: world.steps,
     path: world.path,
     storm: world.storm,
@@ -81,7 +82,7 @@ fn Saved.restore(self) -> Sculpture? {
     stones: try Stones.restore(@stones),
   }
 
-  Sculpture { world: World.restore(field, @path, @steps, @storm, @dice), offset: @offset }
+  Sculpture { world: World.restore(field, @path, @steps, @storm, @dice), pan: @offset }
 }
 
 // No window shows this many cells, and nobody watches for this many steps.

@@ -5,12 +5,12 @@ import ./hand { Pointer, Tool }
 import ./helpers/fields { pose_of }
 
 // Saving leaves out just the hand, the traces and the count of notices.
-fn comes_back(world: World, offset: F32) -> Bool {
-  sculpture = read(write(world, offset)) else return false
+fn comes_back(world: World, pan: F32) -> Bool {
+  sculpture = read(write(world, pan)) else return false
   sculpture.world.is_same_as(world)
     and sculpture.world.dice == world.dice
     and sculpture.world.hand.grip is :open
-    and sculpture.offset == offset
+    and sculpture.pan == pan
 }
 
 // A storm, with grains in the air and a stone in the hand.
@@ -90,7 +90,7 @@ type Damage =
   | stone_too_fast
   | sun_astray
   | before_time
-  | slid_astray
+  | panned_astray
 
 // `pose` is the first stone's.
 fn Saved.suffer(edit self, damage: Damage, pose: Pose) {
@@ -115,7 +115,7 @@ fn Saved.suffer(edit self, damage: Damage, pose: Pose) {
     :stone_too_fast => @stones[0] = Pose { ..pose, speed: 500 }
     :sun_astray => @path.lean = 7
     :before_time => @steps = -1
-    :slid_astray => @offset = F32.nan()
+    :panned_astray => @offset = F32.nan()
   }
 }
 

@@ -71,12 +71,12 @@ fn play(take studio: Studio) {
     // Orders don't wait through a spell in the background, or old work would pass for new.
     obey_orders(edit studio, camera)
     now = frame else {
-      reloading.save_now(studio.world, studio.pan.offset)
+      reloading.save_now(studio.world, studio.panning.pan)
       continue
     }
 
     if now - last_save >= milliseconds_between_saves {
-      reloading.save_soon(studio.world, studio.pan.offset)
+      reloading.save_soon(studio.world, studio.panning.pan)
       last_save = now
     }
 
@@ -99,17 +99,17 @@ fn play(take studio: Studio) {
 
     // The time starts again each hour, since shaders can't count finely for longer.
     time = F32((milliseconds / 1000.0).floor_mod(3600))
-    picture.draw(studio.world, canvas, camera, studio.pan.offset, @tool, time)
+    picture.draw(studio.world, canvas, camera, studio.panning.pan, @tool, time)
   }
 }
 
 fn obey_orders(edit studio: Studio, camera: Camera2d) {
   // A tool that's held still goes on working, but doesn't outrank later work in another tab.
-  var has_worked = studio.pan.press is :for_tool and reloading.may_save()
+  var has_worked = studio.panning.press is :for_tool and reloading.may_save()
   for next in replace(edit @orders, []) {
     if studio.is_work(next, camera) { has_worked = true }
     studio.obey(next, @tool, camera)
-    if next is :keep { shelf.keep(studio.world, studio.pan.offset) }
+    if next is :keep { shelf.keep(studio.world, studio.panning.pan) }
   }
 
   if has_worked { reloading.note_work() }

@@ -15,10 +15,10 @@ pub var changes = 0
 
 type Outcome = kept | full | refused
 
-pub action keep(world: World, offset: F32) {
+pub action keep(world: World, pan: F32) {
   queue if running
 
-  text = await background.text_of(world, offset)
+  text = await background.text_of(world, pan)
 
   // Tabs take turns, or two could both take the last place.
   _ = await navigator.locks.request(prefix, _ => tell_of(await store(text))) catch _ {

@@ -103,8 +103,8 @@ pub fn Shape.footprint(self, pose: Pose) -> List<Cell> {
 // A place on the field in the slab's own axes, going the shorter way around the field.
 pub fn Pose.to_local(self, at: Vec2) -> Vec2 {
   half = F32(columns / 2)
-  offset = vec2(modulo(at.x - @center.x + half, F32(columns)) - half, at.y - @center.y)
-  offset.rotate(direction(-@angle))
+  from_center = vec2(modulo(at.x - @center.x + half, F32(columns)) - half, at.y - @center.y)
+  from_center.rotate(direction(-@angle))
 }
 
 // The same pose after a move, with its center brought back between the field's ends.

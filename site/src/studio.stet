@@ -1,15 +1,15 @@
-// The world as the viewer works on it: how fast it goes, how far the picture has been slid, and the
-// moments that it can go back to. The page changes this only by orders and steps.
+// The world as the viewer works on it: how fast it goes, how far the picture has been panned, and
+// the moments that it can go back to. The page changes this only by orders and steps.
 import shading { Camera2d, Vec2 }
 import ./hand { Tool }
 import ./panning { Panning }
 import ./saved { Sculpture }
-import ./timeline { Occasion, Snapshot, Timeline }
+import ./timeline { Occasion, Moment, Timeline }
 import ./world { Pace, World }
 
 const fast_pace = 4
 
-// `uv` runs from (0, 0) to (1, 1) across the window, and `slide` looks further right by a share of
+// `uv` runs from (0, 0) to (1, 1) across the window, and `pan_by` looks further right by a share of
 // its width. The page carries out `keep`, which is an order so that it keeps what the earlier ones
 // have left. `open` has a saved world's text. Orders wait in a var, and if a var could hold a
 // World, the page would use lists that are copied on write, which makes every step half again as
@@ -17,7 +17,7 @@ const fast_pace = 4
 pub type Order =
   | point(uv: Vec2, is_pressed: Bool)
   | leave
-  | slide(F32)
+  | pan_by(F32)
   | lean(F32)
   | breadth(F32)
   | toggle_pause
@@ -33,7 +33,7 @@ pub type Order =
 // those worlds.
 pub type Studio {
   pub readonly world: World,
-  pub readonly pan: Panning = Panning(),
+  pub readonly panning: Panning = Panning(),
   pub readonly is_paused: Bool = false,
   pub readonly is_fast: Bool = false,
   pub readonly timeline: Timeline,
@@ -47,7 +47,7 @@ pub type Studio {
 // The page opens on the world that was saved last, if there is one.
 pub fn Studio.new(take opening: World, last_saved: Sculpture? = none) -> Studio {
   claim if last_saved is some(last) {
-    result.is_holding(last.world.let_go()) and identical(result.pan.offset, last.offset)
+    result.is_still_at(last.world.let_go()) and identical(result.panning.pan, last.pan)
   } else {
     identical(result.world, opening) and not result.is_paused
   }
@@ -55,10 +55,10 @@ pub fn Studio.new(take opening: World, last_saved: Sculpture? = none) -> Studio 
   last = last_saved
     else return Studio { world: opening, timeline: Timeline(:opening, opening), opening }
   var pan = Panning()
-  pan.slide_to(last.offset)
+  pan.pan_to(last.pan)
   Studio {
     world: last.world.let_go(),
-    pan,
+    panning: pan,
     is_paused: true,
     timeline: Timeline(:last_visit, last.world),
     brought_back: :last_visit,
@@ -85,17 +85,17 @@ pub fn Studio.step(edit self) {
   if @world.day() > day { @timeline.remember(:dawn, @world) }
 }
 
-// Whether an order would use a tool, slide the picture, or change the world or its pace.
+// Whether an order would use a tool, pan the picture, or change the world or its pace.
 pub fn Studio.is_work(self, order: Order, camera: Camera2d) -> Bool {
   claim if order is :point(_, false) | :leave { not result }
 
   match order {
     :point(uv, is_pressed) => {
-      var pan = copy @pan
+      var pan = copy @panning
       pan.follow(uv, is_pressed, camera)
-      pan.press is :for_tool or pan.press is :for_sliding and pan.offset != @pan.offset
+      pan.press is :for_tool or pan.press is :for_panning and pan.pan != @panning.pan
     }
-    :slide(_) | :lean(_) | :breadth(_) | :toggle_pause | :toggle_speed => true
+    :pan_by(_) | :lean(_) | :breadth(_) | :toggle_pause | :toggle_speed => true
     :start_over | :open(_) => true
     :storm => @is_paused or not @world.is_snowing()
     :back => @timeline.can_go_back(@world)
@@ -104,9 +104,9 @@ pub fn Studio.is_work(self, order: Order, camera: Camera2d) -> Bool {
   }
 }
 
-pub fn Studio.obey(edit self, order: Order, held: Tool, camera: Camera2d) {
-  // Sliding the picture changes nothing in the world, unless a tool is being pressed meanwhile.
-  claim if order is :point(_, _) | :slide(_) and @pan.press is not :for_tool {
+pub fn Studio.obey(edit self, order: Order, tool: Tool, camera: Camera2d) {
+  // Panning the picture changes nothing in the world, unless a tool is being pressed meanwhile.
+  claim if order is :point(_, _) | :pan_by(_) and @panning.press is not :for_tool {
     @world.is_untouched_since(old @world)
       and @world.hand.grip is :open
       and identical(@timeline, old @timeline)
@@ -115,10 +115,10 @@ pub fn Studio.obey(edit self, order: Order, held: Tool, camera: Camera2d) {
 
   claim if order is :keep { identical(self, old self) }
 
-  // Whatever changes the world, its pace or the slide counts as work.
+  // Whatever changes the world, its pace or the pan counts as work.
   claim old @is_work(order, camera)
     or @world.is_untouched_since(old @world)
-      and (@pan.offset == old @pan.offset or identical(@pan.offset, old @pan.offset))
+      and (@panning.pan == old @panning.pan or identical(@panning.pan, old @panning.pan))
       and (@is_paused, @is_fast) == old (@is_paused, @is_fast)
 
   // Only these four swap the world. The rest change it no more than the hand could.
@@ -130,7 +130,7 @@ pub fn Studio.obey(edit self, order: Order, held: Tool, camera: Camera2d) {
 
   // Only a press of Melt starts melting, and the world from just before it is the latest moment.
   claim if @world.hand.grip is :melting and old @world.hand.grip is not :melting {
-    held is :melt and @pan.press is :for_tool and @has_just_remembered(old @world)
+    tool is :melt and @panning.press is :for_tool and @has_just_remembered(old @world)
   }
 
   claim if order is :point(_, false) | :leave { @world.hand.grip is :open }
@@ -145,15 +145,15 @@ pub fn Studio.obey(edit self, order: Order, held: Tool, camera: Camera2d) {
   claim if order is :back | :forward and not can_go { identical(self, old self) }
   claim if order is :back | :forward and can_go {
     @timeline.in_view() is some(moment)
-      and @is_holding(moment.world)
+      and @is_still_at(moment.world)
       and identical(@timeline.moments, old @timeline.moments)
-      and identical(@pan.offset, old @pan.offset)
+      and identical(@panning.pan, old @panning.pan)
   }
 
   claim if order is :start_over { @has_swapped_for(old self, @opening) }
   claim if order is :open(text) {
     if saved.read(text) is some(sculpture) {
-      @has_swapped_for(old self, sculpture.world) and identical(@pan.offset, sculpture.offset)
+      @has_swapped_for(old self, sculpture.world) and identical(@panning.pan, sculpture.pan)
     } else {
       identical(self, old self)
     }
@@ -161,16 +161,16 @@ pub fn Studio.obey(edit self, order: Order, held: Tool, camera: Camera2d) {
 
   match order {
     :point(uv, is_pressed) => {
-      @pan.follow(uv, is_pressed, camera)
-      @move_hand(held, camera)
+      @panning.follow(uv, is_pressed, camera)
+      @move_hand(tool, camera)
     }
-    :slide(share) => {
-      @pan.slide(share, camera)
-      @move_hand(held, camera)
+    :pan_by(share) => {
+      @panning.pan_by(share, camera)
+      @move_hand(tool, camera)
     }
     :leave => {
-      @pan.leave()
-      @move_hand(held, camera)
+      @panning.leave()
+      @move_hand(tool, camera)
     }
     :lean(lean) => {
       @go_on()
@@ -190,30 +190,32 @@ pub fn Studio.obey(edit self, order: Order, held: Tool, camera: Camera2d) {
       if not @world.is_snowing() { @timeline.remember(:storm, @world) }
       @world.call_storm()
     }
-    :back => if @timeline.back(@world) is some(moment) { @bring_back(moment, held, camera) }
-    :forward => if @timeline.forward() is some(moment) { @bring_back(moment, held, camera) }
+    :back => if @timeline.back(@world) is some(moment) { @bring_back(moment, tool, camera) }
+    :forward => if @timeline.forward() is some(moment) { @bring_back(moment, tool, camera) }
     :start_over => {
       @timeline.remember(:start_over, @world)
-      @bring_back(Snapshot { occasion: :opening, world: @opening }, held, camera)
+      @bring_back(Moment { occasion: :opening, world: @opening }, tool, camera)
     }
     :open(text) => {
       sculpture = saved.read(text) else return
       @timeline.remember(:sculpture, @world)
-      @pan.slide_to(sculpture.offset)
-      @bring_back(Snapshot { occasion: :kept, world: sculpture.world }, held, camera)
+      @panning.pan_to(sculpture.pan)
+      @bring_back(Moment { occasion: :kept, world: sculpture.world }, tool, camera)
     }
     :keep => {}
   }
 }
 
 // `wanted` is in view and holding still, and any press has ended.
-spec fn Studio.is_holding(self, wanted: World) -> Bool {
-  @world.is_untouched_since(wanted) and @brought_back is not none and @pan.press is :lifted | :ended
+spec fn Studio.is_still_at(self, wanted: World) -> Bool {
+  @world.is_untouched_since(wanted)
+    and @brought_back is not none
+    and @panning.press is :lifted | :ended
 }
 
 // The world that `wanted` has replaced is the latest moment.
 spec fn Studio.has_swapped_for(self, before: Studio, wanted: World) -> Bool {
-  @is_holding(wanted) and @has_just_remembered(before.world)
+  @is_still_at(wanted) and @has_just_remembered(before.world)
 }
 
 spec fn Studio.has_just_remembered(self, world: World) -> Bool {
@@ -221,9 +223,9 @@ spec fn Studio.has_just_remembered(self, world: World) -> Bool {
   identical(latest, world.let_go()) or latest.is_same_as(world)
 }
 
-fn Studio.move_hand(edit self, held: Tool, camera: Camera2d) {
-  pointer = @pan.pointer(camera)
-  if @world.new_grip(pointer, held) is some(grip) {
+fn Studio.move_hand(edit self, tool: Tool, camera: Camera2d) {
+  pointer = @panning.pointer(camera)
+  if @world.new_grip(pointer, tool) is some(grip) {
     @go_on()
     match grip {
       :pouring => @timeline.remember(:pouring, @world)
@@ -234,15 +236,15 @@ fn Studio.move_hand(edit self, held: Tool, camera: Camera2d) {
     }
   }
 
-  @world.point(pointer, held)
+  @world.point(pointer, tool)
 }
 
-fn Studio.bring_back(edit self, take moment: Snapshot, held: Tool, camera: Camera2d) {
-  Snapshot { occasion, world } = take moment
+fn Studio.bring_back(edit self, take moment: Moment, tool: Tool, camera: Camera2d) {
+  Moment { occasion, world } = take moment
   (@world, @brought_back, @is_paused) = (world, occasion, true)
   @swaps += 1
-  @pan.end_press()
-  @world.point(@pan.pointer(camera), held)
+  @panning.end_press()
+  @world.point(@panning.pointer(camera), tool)
 }
 
 fn Studio.go_on(edit self) {

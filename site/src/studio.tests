@@ -78,15 +78,15 @@ test "each dawn is there once, however the days are hurried" {
     == [(5, some(Occasion.dawn)), (4, :dawn), (3, :dawn), (2, :dawn), (1, :opening)]
 }
 
-test "sliding keeps the later moments, but a stone drops them, and its dawn isn't listed twice" {
+test "panning keeps the later moments, but a stone drops them, and its dawn isn't listed twice" {
   set_time_limit(240s)
   var viewer = watched()
   for _ in 0..3 { viewer.send(:back) }
   dawn = viewer.studio.world
   viewer.tool = :stone
   viewer.flick(pixel(300, 620), pixel(100, 620))
-  viewer.send(:slide(0.1))
-  offset = viewer.studio.pan.offset
+  viewer.send(:pan_by(0.1))
+  pan = viewer.studio.panning.pan
   viewer.send(:forward)
   expect viewer.studio.world.day() == 4
   viewer.send(:back)
@@ -99,7 +99,7 @@ test "sliding keeps the later moments, but a stone drops them, and its dawn isn'
   expect viewer.studio.brought_back == :dawn and is_just_like(viewer.studio.world, dawn)
   viewer.send(:back)
   expect viewer.studio.brought_back == :dawn and viewer.studio.world.day() == 2
-  expect viewer.studio.pan.offset == offset
+  expect viewer.studio.panning.pan == pan
 }
 
 fn sit_out_a_storm(edit viewer: Viewer) {
@@ -125,7 +125,7 @@ test "the moment before a storm that comes by itself holds still, and then the s
   sit_out_a_storm(edit viewer)
   expect is_just_like(viewer.studio.world, after)
   viewer.send(:open(kept))
-  expect viewer.studio.world.is_same_as(before) and viewer.studio.pan.offset == 7
+  expect viewer.studio.world.is_same_as(before) and viewer.studio.panning.pan == 7
   expect go_all_the_way_back(edit viewer).count(seen => seen.1 == :storm) == 1
 }
 
@@ -162,11 +162,11 @@ test "bringing a world back ends a press, however long it's still held" {
   y: F32 = each(300, 620)
   viewer.point(pixel(195, y))
   viewer.send(each(Order.back, Order.start_over))
-  (world, offset) = (viewer.studio.world, viewer.studio.pan.offset)
+  (world, pan) = (viewer.studio.world, viewer.studio.panning.pan)
   viewer.point(pixel(250, y))
   viewer.wait(1s)
   viewer.point(pixel(250, y), is_pressed: false)
-  expect is_just_like(viewer.studio.world, world) and viewer.studio.pan.offset == offset
+  expect is_just_like(viewer.studio.world, world) and viewer.studio.panning.pan == pan
 
   viewer.point(pixel(250, 300))
   expect viewer.studio.brought_back is none
@@ -197,7 +197,7 @@ test "a press that changes nothing makes no second moment, and Back passes over 
 test "Start over brings back the opening field where the picture is, and Back undoes it" {
   var viewer = Viewer.on_a_phone(:dust)
   viewer.send(:lean(-1))
-  viewer.send(:slide(0.5))
+  viewer.send(:pan_by(0.5))
   viewer.tool = :stone
   viewer.tap(pixel(195, 300))
   viewer.send(:storm)
@@ -206,7 +206,7 @@ test "Start over brings back the opening field where the picture is, and Back un
   for _ in 0..2 { viewer.send(:start_over) }
   expect is_just_like(viewer.studio.world, World.new(1)) and viewer.studio.is_paused
   viewer.send(:back)
-  expect is_just_like(viewer.studio.world, left) and viewer.studio.pan.offset == 115
+  expect is_just_like(viewer.studio.world, left) and viewer.studio.panning.pan == 115
 }
 
 // Obeys an order, and says whether it was work.
@@ -216,14 +216,14 @@ fn works(edit viewer: Viewer, next: Order) -> Bool {
   is_work
 }
 
-test "a press on the foreground is work once it slides, and a control is when it has something to do" {
+test "a press on the foreground is work once it pans, and a control is when it has something to do" {
   var viewer = Viewer.on_a_phone(:dust)
   expect not works(edit viewer, :back)
     and not works(edit viewer, :forward)
     and not works(edit viewer, :keep)
   expect not works(edit viewer, :point(vec2(0.5, 0.9), true))
     and works(edit viewer, :point(vec2(0.4, 0.9), true))
-  expect not works(edit viewer, :point(vec2(0.3, 0.9), false)) and works(edit viewer, :slide(0.1))
+  expect not works(edit viewer, :point(vec2(0.3, 0.9), false)) and works(edit viewer, :pan_by(0.1))
   expect works(edit viewer, :storm) and not works(edit viewer, :storm)
   expect works(edit viewer, :toggle_pause) and works(edit viewer, :storm)
 

@@ -9,14 +9,14 @@ import ./session
 type Presser = pointer(Int) | space_bar
 
 pub fn turn_wheel(event: PointerEvent) {
-  share = slide_for(event) else return
+  share = pan_for(event) else return
   event.prevent_default()
-  session.order(:slide(share))
+  session.order(:pan_by(share))
 }
 
-// The wheel slides the picture whichever way it's turned. With Ctrl or Command, which is also how a
+// The wheel pans the picture whichever way it's turned. With Ctrl or Command, which is also how a
 // trackpad's pinch arrives, it's left for the browser to zoom.
-fn slide_for(turn: PointerEvent) -> F32? {
+fn pan_for(turn: PointerEvent) -> F32? {
   if turn.ctrl or turn.meta { return none }
   motion = gestures.wheel(turn)
   pixels = if motion.dx.abs() > motion.dy.abs() { motion.dx } else { motion.dy }
@@ -26,7 +26,7 @@ fn slide_for(turn: PointerEvent) -> F32? {
 pub view Picture() {
   // Only the finger, button or key that pressed first is followed.
   var pressed: Presser? = none
-  var can_slide = false
+  var can_pan = false
 
   // Where the keys are aimed, in hundredths of the window. It's marked while they're in use.
   var across = 50
@@ -39,7 +39,7 @@ pub view Picture() {
     uv = vec2(F32(event.x / max(event.width, 1.0)), F32(event.y / max(event.height, 1.0)))
     if @pressed is none {
       camera = framing.camera(F32(max(event.width, 1.0) / max(event.height, 1.0)))
-      @can_slide = framing.is_foreground(camera, uv)
+      @can_pan = framing.is_foreground(camera, uv)
     }
 
     session.order(:point(uv, @pressed is not none))
@@ -60,12 +60,12 @@ pub view Picture() {
     session.order(:point(vec2(F32(@across), F32(@down)) / 100, @pressed is not none))
   }
 
-  // At the window's edge the mark stays, and the picture slides instead.
+  // At the window's edge the mark stays, and the picture pans instead.
   fn move_across(step: Int) {
     if 0 <= @across + step <= 100 {
       @across += step
     } else {
-      session.order(:slide(F32(step) / 100))
+      session.order(:pan_by(F32(step) / 100))
     }
   }
 
@@ -101,7 +101,7 @@ pub view Picture() {
   <canvas
     role="application"
     tabindex="0"
-    class.slidable={@can_slide}
+    class.pannable={@can_pan}
     aria-label="A snowfield in profile, which the sun is carving into blades, pits and pedestals."
     on.mount={session.draw_on(element)}
     on.pointerdown={press(event)}
@@ -113,7 +113,7 @@ pub view Picture() {
     on.keyup={release_key(event)}
     on.blur={stop_aiming()}
   ></canvas>
-  <p class="slide-help">
+  <p class="pan-help">
     <Icon name={icons.chevrons_left}/>
     "Drag here to slide the field"
     <Icon name={icons.chevrons_right}/>

@@ -13,7 +13,7 @@ fn shades(tab: BrowserTab, heights: [F64]) -> List<Int> {
   )
 }
 
-test "a finger slides the far stone to the middle of a phone, and the sun and its ring stay put" {
+test "a finger pans the far stone to the middle of a phone, and the sun and its ring stay put" {
   set_time_limit(480s)
   (tab, canvas) = (open_page(phone_screen, is_paused: true), css("canvas"))
   look(tab)
@@ -49,7 +49,7 @@ test "the keys alone can reach the far stone and brush it, going either way" {
   expect pile(tab) == "15"
 }
 
-test "the wheel and a trackpad slide the picture, in a storm and over the controls too" {
+test "the wheel and a trackpad pan the picture, in a storm and over the controls too" {
   set_time_limit(480s)
   tab = open_page()
   tab.click("Bring fresh snow")
@@ -66,9 +66,9 @@ test "the wheel and a trackpad slide the picture, in a storm and over the contro
 // A test's tab can't turn the wheel with a key held.
 test "the wheel is left for the browser to zoom while Ctrl or Command is held" {
   turn = PointerEvent { dy: 100.0, width: 400.0 }
-  expect slide_for(turn) == 0.25
-  expect slide_for(PointerEvent { ..turn, ctrl: true }) is none
-  expect slide_for(PointerEvent { ..turn, meta: true }) is none
+  expect pan_for(turn) == 0.25
+  expect pan_for(PointerEvent { ..turn, ctrl: true }) is none
+  expect pan_for(PointerEvent { ..turn, meta: true }) is none
 }
 
 test "after a lap either way, or 200 of them, the picture is as it was" {
@@ -105,7 +105,7 @@ test "in any window, the words that invite a drag lie on the foreground, clear o
   for width in [320, 375, 412, 500, 560, 700, 850, 945, 1900] {
     for height in [320, 417, 480, 561, 664, 721, 780, 865, 929] {
       tab.resize(width, height)
-      help = tab.bounding_box(css(".slide-help", text: "Drag here to slide the field"))
+      help = tab.bounding_box(css(".pan-help", text: "Drag here to slide the field"))
       camera = framing.camera(F32(width) / F32(height))
       expect framing.is_foreground(camera, vec2(0.5, F32(help.y + 0.1) / F32(height)))
       for box in tab.bounding_boxes(css(".dock, .dock button")) {

@@ -19,12 +19,13 @@ pub table Occasion | words: Str {
   kept             | "from the shelf"
 }
 
-pub data Snapshot { occasion: Occasion, world: World }
+// This hides the prelude's Moment, which is a time on a clock.
+pub data Moment { occasion: Occasion, world: World }
 
 // The oldest moment is first. While the viewer is looking back, `shown` is the place of the one in
 // view, and the place after the last moment is the world that they `left`.
 pub type Timeline {
-  pub readonly moments: List<Snapshot>,
+  pub readonly moments: List<Moment>,
   pub readonly left: World? = none,
   pub readonly shown: Size? = none,
 }
@@ -38,11 +39,11 @@ pub type Timeline {
   }
 
 pub fn Timeline.new(occasion: Occasion, world: World) -> Timeline {
-  Timeline { moments: [Snapshot { occasion, world: world.let_go() }] }
+  Timeline { moments: [Moment { occasion, world: world.let_go() }] }
 }
 
 // The moments up to the one in view.
-spec fn Timeline.so_far(self) -> [Snapshot] {
+spec fn Timeline.so_far(self) -> [Moment] {
   if @shown is some(place) and place < @moments.size { @moments[..place + 1] } else { @moments }
 }
 
@@ -73,7 +74,7 @@ pub fn Timeline.remember(edit self, occasion: Occasion, world: World) {
   }
 
   if @moments.size == most_moments { _ = @moments.remove(0) }
-  @moments.push(Snapshot { occasion, world: world.let_go() })
+  @moments.push(Moment { occasion, world: world.let_go() })
 }
 
 // The world in view takes the place of the latest moment if nothing has changed since then.
@@ -90,7 +91,7 @@ pub fn Timeline.can_go_forward(self) -> Bool {
   @shown is some(place) and place + 1 < @moments.size + (if @left is none { 0 } else { 1 })
 }
 
-pub fn Timeline.back(edit self, in_view: World) -> Snapshot? {
+pub fn Timeline.back(edit self, in_view: World) -> Moment? {
   claim identical(@moments, old @moments) and (result is none) == not old @can_go_back(in_view)
   claim if result is none { identical(self, old self) } else { identical(result, @in_view()) }
   claim if result is not none { @shown == old @place_of(in_view) - 1 and @can_go_forward() }
@@ -110,7 +111,7 @@ pub fn Timeline.back(edit self, in_view: World) -> Snapshot? {
   @in_view()
 }
 
-pub fn Timeline.forward(edit self) -> Snapshot? {
+pub fn Timeline.forward(edit self) -> Moment? {
   claim identical(self, Timeline { ..old self, shown: @shown })
   claim (result is none) == not old @can_go_forward()
   claim if result is none { identical(self, old self) } else { identical(result, @in_view()) }
@@ -122,11 +123,7 @@ pub fn Timeline.forward(edit self) -> Snapshot? {
 }
 
 // What the viewer is looking back at, if anything.
-pub fn Timeline.in_view(self) -> Snapshot? {
+pub fn Timeline.in_view(self) -> Moment? {
   place = try @shown
-  if place < @moments.size {
-    @moments[place]
-  } else {
-    Snapshot { occasion: :left, world: try @left }
-  }
+  if place < @moments.size { @moments[place] } else { Moment { occasion: :left, world: try @left } }
 }

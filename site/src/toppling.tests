@@ -57,20 +57,20 @@ test "a stone that's held doesn't fall" {
 // The stones that lie on the bedrock, or on one that does, and so on up.
 fn grounded(field: Field) -> StoneSet {
   cells = List.filled_by(cell_count, cell => cell).filter(cell => field.stones.covers(cell))
-  var held: StoneSet = 0
+  var borne: StoneSet = 0
   loop {
-    before = held
+    before = borne
     for cell in cells {
       for k in 0..25 {
         row = max(row_of(cell) + k / 5 - 2, 0)
         near = cell_at(column_of(cell) + k % 5 - 2, min(row, rows - 1))
-        if row >= rows or field.stones.covering[near] & held != 0 {
-          held |= field.stones.covering[cell]
+        if row >= rows or field.stones.covering[near] & borne != 0 {
+          borne |= field.stones.covering[cell]
         }
       }
     }
 
-    if held == before { return held }
+    if borne == before { return borne }
   }
 }
 

@@ -141,7 +141,7 @@ pub fn World.point(edit self, pointer: Pointer?, tool: Tool) {
 
   was_open = @hand.grip is :open
   @hand.follow(pointer, tool, @field, @path)
-  if was_open or @hand.grip is not :pouring { @hand.work(edit @field, edit @path, edit @dice) }
+  if was_open or @hand.grip is not :pouring { @hand.act(edit @field, edit @path, edit @dice) }
 }
 
 pub fn World.step(edit self, pace: Pace) {
@@ -184,7 +184,7 @@ pub fn World.step(edit self, pace: Pace) {
   if pace > 0 { @follow_weather() }
   journeys = carving.shine(edit @field, @sun(), edit @dice, haste: haste_at(pace, @overcast()))
   @traces.step(@field, journeys, @sun().power() * (1 - @overcast()))
-  @hand.work(edit @field, edit @path, edit @dice)
+  @hand.act(edit @field, edit @path, edit @dice)
   sliding.step(edit @field, edit @dice, held: @hand.held_stone())
   @stacked_too_high += toppling.step(edit @field, @hand.held_stone(), edit @dice)
   displacing.step(edit @field, @hand.held_stone())

@@ -15,7 +15,7 @@ pub fn rough(at: Vec2) -> F32 {
     + noise(at.rotate(vec2(-4.3, 8.1))) * 0.07
 }
 
-// Patterns that slide with the field have to repeat with it, or they'd jump each time that the pan
+// Patterns that move with the field have to repeat with it, or they'd jump each time that the pan
 // drops a lap.
 pub fn in_first_lap(at: Vec2) -> Vec2 { vec2(modulo(at.x, lap), at.y) }
 

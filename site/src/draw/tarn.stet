@@ -13,7 +13,7 @@ const foreshortening: F32 = 3
 pub fn color_at(scene: Texture, sky: Sky, meltwater: F32, pan: F32, at: Vec2) -> Rgb {
   out = max(at.y - ground, 0)
 
-  // The ground is seen from a low angle, so whatever is nearer looks larger, and slides faster.
+  // The ground is seen from a low angle, so whatever is nearer looks larger, and pans faster.
   nearness = 1 + out / 45
   middle = framing.origin.x
   place = in_first_lap(vec2((at.x - middle) / nearness + middle + pan, shading.ln(nearness) * 150))
