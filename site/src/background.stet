@@ -1,12 +1,11 @@
 // Writing or reading a world can take longer than a frame, so it's done on another core. If the
 // browser can't start a worker, it's done here after all.
 import worker
-import ./saved
+import ./saved { Sculpture }
 import ./thumbnail { Thumbnail }
-import ./world { World }
 
-pub fn text_of(world: World, pan: F32) -> Text {
-  await worker.run(() => saved.write(world, pan)) else saved.write(world, pan)
+pub fn text_of(sculpture: Sculpture) -> Text {
+  await worker.run(() => sculpture.text()) else sculpture.text()
 }
 
 // It's none if the text is damaged.

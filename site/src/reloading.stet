@@ -5,7 +5,7 @@ import page
 import widgets/toasts
 import ./background
 import ./saved { Sculpture }
-import ./world { World }
+import ./studio { Studio }
 
 const key = "world"
 const mark_key = "latest-work"
@@ -45,17 +45,17 @@ pub fn may_save() -> Bool {
   mark is none or mark == @known_mark
 }
 
-pub action save_soon(world: World, pan: F32) {
+pub action save_soon(sculpture: Frozen<Sculpture>) {
   skip if running
 
-  store(await background.text_of(world, pan))
+  store(await background.text_of(sculpture))
 }
 
 // This doesn't wait, so it can be done as the tab closes.
-pub fn save_now(world: World, pan: F32) {
+pub fn save_now(studio: Studio) {
   // An older world mustn't arrive after this one.
   save_soon.stop()
-  store(saved.write(world, pan))
+  store(studio.text())
 }
 
 fn store(text: Str) {

@@ -7,6 +7,7 @@ import ./helpers/browsing {
 import ./helpers/fields { pose_of }
 import ./helpers/looking { color_at, is_brown, look }
 import ./helpers/storing { keep_one, stored }
+import ./world { World }
 
 with test_tabs
 

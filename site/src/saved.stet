@@ -37,6 +37,9 @@ data Saved {
 
 Saved is Json { is_saved = true }
 
+pub fn Sculpture.text(self) -> Text { write(@world, @pan) }
+
+// This takes a sculpture's parts, so that a world that's in use can be written without a copy.
 pub fn write(world: World, pan: F32) -> Text { json.encode(Saved.of(world, pan)) }
 
 pub fn read(text: Str) -> Sculpture? { (try json.try_decode<Saved>(text)).restore() }

@@ -71,12 +71,12 @@ fn play(take studio: Studio) {
     // Orders don't wait through a spell in the background, or old work would pass for new.
     obey_orders(edit studio, camera)
     now = frame else {
-      reloading.save_now(studio.world, studio.panning.pan)
+      reloading.save_now(studio)
       continue
     }
 
     if now - last_save >= milliseconds_between_saves {
-      reloading.save_soon(studio.world, studio.panning.pan)
+      reloading.save_soon(studio.sculpture())
       last_save = now
     }
 
@@ -109,7 +109,7 @@ fn obey_orders(edit studio: Studio, camera: Camera2d) {
   for next in replace(edit @orders, []) {
     if studio.is_work(next, camera) { has_worked = true }
     studio.obey(next, @tool, camera)
-    if next is :keep { shelf.keep(studio.world, studio.panning.pan) }
+    if next is :keep { shelf.keep(studio.sculpture()) }
   }
 
   if has_worked { reloading.note_work() }

@@ -5,7 +5,7 @@ import page
 import widgets/dialog
 import widgets/toasts
 import ./background
-import ./world { World }
+import ./saved { Sculpture }
 
 pub const prefix = "shelf/"
 pub const capacity = 12
@@ -15,10 +15,10 @@ pub var changes = 0
 
 type Outcome = kept | full | refused
 
-pub action keep(world: World, pan: F32) {
+pub action keep(sculpture: Frozen<Sculpture>) {
   queue if running
 
-  text = await background.text_of(world, pan)
+  text = await background.text_of(sculpture)
 
   // Tabs take turns, or two could both take the last place.
   _ = await navigator.locks.request(prefix, _ => tell_of(await store(text))) catch _ {

@@ -66,6 +66,14 @@ pub fn Studio.new(take opening: World, last_saved: Sculpture? = none) -> Studio 
   }
 }
 
+// What's in view, for saving. It's frozen so that the action which saves it needn't copy it again.
+pub fn Studio.sculpture(self) -> Frozen<Sculpture> {
+  Frozen.of(Sculpture { world: @world, pan: @panning.pan })
+}
+
+// The text of that sculpture, for when there's no time to copy it.
+pub fn Studio.text(self) -> Text { saved.write(@world, @panning.pan) }
+
 fn Studio.pace(self) -> Pace {
   if @is_paused { 0 } else if @is_fast { fast_pace } else { 1 }
 }
