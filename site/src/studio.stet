@@ -4,20 +4,20 @@ import shading { Camera2d, Vec2 }
 import ./hand { Tool }
 import ./panning { Panning }
 import ./saved { Sculpture }
+import ./sun { SunPath }
 import ./timeline { Occasion, Moment, Timeline }
 import ./world { Pace, World }
 
 const fast_pace = 4
 
-// `uv` runs from (0, 0) to (1, 1) across the window, and `pan_by` looks further right by a share of
-// its width. The page carries out `keep`, which is an order so that it keeps what the earlier ones
-// have left. `open` has a saved world's text. Orders wait in a var, and if a var could hold a
-// World, the page would use lists that are copied on write, which makes every step half again as
-// slow.
+// What the viewer asks for. Orders wait in one of the page's vars, so none may hold a World: the
+// page would then use lists that are copied on write, which makes every step half again as slow.
 pub type Order =
+  // `uv` runs from (0, 0) to (1, 1) across the window.
   | point(uv: Vec2, is_pressed: Bool)
   | leave
-  | pan_by(F32)
+  // Looks further to the right, by this share of the window's width.
+  | pan_by(share: F32)
   | lean(F32)
   | breadth(F32)
   | toggle_pause
@@ -26,7 +26,8 @@ pub type Order =
   | back
   | forward
   | start_over
-  | open(Text)
+  | open(saved_text: Text)
+  // The page carries this out. It's an order so that it keeps what the earlier ones have left.
   | keep
 
 // A world that's been `brought_back` holds still until the viewer goes on from it. `swaps` counts
@@ -99,9 +100,9 @@ pub fn Studio.is_work(self, order: Order, camera: Camera2d) -> Bool {
 
   match order {
     :point(uv, is_pressed) => {
-      var pan = copy @panning
-      pan.follow(uv, is_pressed, camera)
-      pan.press is :for_tool or pan.press is :for_panning and pan.pan != @panning.pan
+      var next = copy @panning
+      next.follow(uv, is_pressed, camera)
+      next.press is :for_tool or next.press is :for_panning and next.pan != @panning.pan
     }
     :pan_by(_) | :lean(_) | :breadth(_) | :toggle_pause | :toggle_speed => true
     :start_over | :open(_) => true
@@ -112,17 +113,9 @@ pub fn Studio.is_work(self, order: Order, camera: Camera2d) -> Bool {
   }
 }
 
+// The claims here hold of every order. A rule about particular ones is a lemma, further down,
+// beside the method that carries them out.
 pub fn Studio.obey(edit self, order: Order, tool: Tool, camera: Camera2d) {
-  // Panning the picture changes nothing in the world, unless a tool is being pressed meanwhile.
-  claim if order is :point(_, _) | :pan_by(_) and @panning.press is not :for_tool {
-    @world.is_untouched_since(old @world)
-      and @world.hand.grip is :open
-      and identical(@timeline, old @timeline)
-      and @brought_back == old @brought_back
-  }
-
-  claim if order is :keep { identical(self, old self) }
-
   // Whatever changes the world, its pace or the pan counts as work.
   claim old @is_work(order, camera)
     or @world.is_untouched_since(old @world)
@@ -141,94 +134,65 @@ pub fn Studio.obey(edit self, order: Order, tool: Tool, camera: Camera2d) {
     tool is :melt and @panning.press is :for_tool and @has_just_remembered(old @world)
   }
 
-  claim if order is :point(_, false) | :leave { @world.hand.grip is :open }
-
-  // Back and Forward show just what was remembered, unless there's nowhere to go.
-  spec can_go = if order is :back {
-    old @timeline.can_go_back(@world)
-  } else {
-    old @timeline.can_go_forward()
-  }
-
-  claim if order is :back | :forward and not can_go { identical(self, old self) }
-  claim if order is :back | :forward and can_go {
-    @timeline.in_view() is some(moment)
-      and @is_still_at(moment.world)
-      and identical(@timeline.moments, old @timeline.moments)
-      and identical(@panning.pan, old @panning.pan)
-  }
-
-  claim if order is :start_over { @has_swapped_for(old self, @opening) }
-  claim if order is :open(text) {
-    if saved.read(text) is some(sculpture) {
-      @has_swapped_for(old self, sculpture.world) and identical(@panning.pan, sculpture.pan)
-    } else {
-      identical(self, old self)
-    }
-  }
-
   match order {
-    :point(uv, is_pressed) => {
-      @panning.follow(uv, is_pressed, camera)
-      @move_hand(tool, camera)
-    }
-    :pan_by(share) => {
-      @panning.pan_by(share, camera)
-      @move_hand(tool, camera)
-    }
-    :leave => {
-      @panning.leave()
-      @move_hand(tool, camera)
-    }
-    :lean(lean) => {
-      @go_on()
-      @world.path.lean = lean
-    }
-    :breadth(breadth) => {
-      @go_on()
-      @world.path.breadth = breadth
-    }
-    :toggle_pause => if @is_paused { @unpause() } else { @is_paused = true }
-    :toggle_speed => {
-      @unpause()
-      @is_fast = not @is_fast
-    }
-    :storm => {
-      @unpause()
-      if not @world.is_snowing() { @timeline.remember(:storm, @world) }
-      @world.call_storm()
-    }
-    :back => if @timeline.back(@world) is some(moment) { @bring_back(moment, tool, camera) }
-    :forward => if @timeline.forward() is some(moment) { @bring_back(moment, tool, camera) }
-    :start_over => {
-      @timeline.remember(:start_over, @world)
-      @bring_back(Moment { occasion: :opening, world: @opening }, tool, camera)
-    }
-    :open(text) => {
-      sculpture = saved.read(text) else return
-      @timeline.remember(:sculpture, @world)
-      @panning.pan_to(sculpture.pan)
-      @bring_back(Moment { occasion: :kept, world: sculpture.world }, tool, camera)
-    }
+    :point(uv, is_pressed) => @point(uv, is_pressed, tool, camera)
+    :leave => @leave(tool, camera)
+    :pan_by(share) => @pan_by(share, tool, camera)
+    :lean(lean) => @set_path(SunPath { ..@world.path, lean })
+    :breadth(breadth) => @set_path(SunPath { ..@world.path, breadth })
+    :toggle_pause => @toggle_pause()
+    :toggle_speed => @toggle_speed()
+    :storm => @call_storm()
+    :back => @go_back(tool, camera)
+    :forward => @go_forward(tool, camera)
+    :start_over => @start_over(tool, camera)
+    :open(text) => @open(text, tool, camera)
     :keep => {}
   }
 }
 
-// `wanted` is in view and holding still, and any press has ended.
-spec fn Studio.is_still_at(self, wanted: World) -> Bool {
-  @world.is_untouched_since(wanted)
-    and @brought_back is not none
-    and @panning.press is :lifted | :ended
+// A lemma can't change a studio, so it asks for the one that an order would leave.
+fn Studio.after(take self, order: Order, tool: Tool, camera: Camera2d) -> Studio {
+  @obey(order, tool, camera)
+  self
 }
 
-// The world that `wanted` has replaced is the latest moment.
-spec fn Studio.has_swapped_for(self, before: Studio, wanted: World) -> Bool {
-  @is_still_at(wanted) and @has_just_remembered(before.world)
+pub proof fn keeping_changes_nothing(before: Studio, tool: Tool, camera: Camera2d) {
+  claim identical(before.after(:keep, tool, camera), before)
 }
 
-spec fn Studio.has_just_remembered(self, world: World) -> Bool {
-  latest = @timeline.moments[@timeline.moments.size - 1].world
-  identical(latest, world.let_go()) or latest.is_same_as(world)
+fn Studio.point(edit self, uv: Vec2, is_pressed: Bool, tool: Tool, camera: Camera2d) {
+  @panning.follow(uv, is_pressed, camera)
+  @move_hand(tool, camera)
+}
+
+fn Studio.leave(edit self, tool: Tool, camera: Camera2d) {
+  @panning.leave()
+  @move_hand(tool, camera)
+}
+
+pub proof fn letting_go_opens_the_hand(before: Studio, order: Order, tool: Tool, camera: Camera2d) {
+  require order is :point(_, false) | :leave
+
+  claim before.after(order, tool, camera).world.hand.grip is :open
+}
+
+fn Studio.pan_by(edit self, share: F32, tool: Tool, camera: Camera2d) {
+  @panning.pan_by(share, camera)
+  @move_hand(tool, camera)
+}
+
+// The exception is a tool that's being pressed meanwhile.
+pub proof fn panning_changes_no_world(before: Studio, order: Order, tool: Tool, camera: Camera2d) {
+  require order is :point(_, _) | :pan_by(_)
+
+  spec now = before.after(order, tool, camera)
+  claim if now.panning.press is not :for_tool {
+    now.world.is_untouched_since(before.world)
+      and now.world.hand.grip is :open
+      and identical(now.timeline, before.timeline)
+      and now.brought_back == before.brought_back
+  }
 }
 
 fn Studio.move_hand(edit self, tool: Tool, camera: Camera2d) {
@@ -247,6 +211,95 @@ fn Studio.move_hand(edit self, tool: Tool, camera: Camera2d) {
   @world.point(pointer, tool)
 }
 
+fn Studio.set_path(edit self, path: SunPath) {
+  @go_on()
+  @world.path = path
+}
+
+fn Studio.toggle_pause(edit self) {
+  if @is_paused { @unpause() } else { @is_paused = true }
+}
+
+fn Studio.toggle_speed(edit self) {
+  @unpause()
+  @is_fast = not @is_fast
+}
+
+fn Studio.call_storm(edit self) {
+  @unpause()
+  if not @world.is_snowing() { @timeline.remember(:storm, @world) }
+  @world.call_storm()
+}
+
+fn Studio.unpause(edit self) {
+  @go_on()
+  @is_paused = false
+}
+
+fn Studio.go_on(edit self) {
+  @timeline.go_on()
+  @brought_back = none
+}
+
+fn Studio.go_back(edit self, tool: Tool, camera: Camera2d) {
+  if @timeline.back(@world) is some(moment) { @bring_back(moment, tool, camera) }
+}
+
+fn Studio.go_forward(edit self, tool: Tool, camera: Camera2d) {
+  if @timeline.forward() is some(moment) { @bring_back(moment, tool, camera) }
+}
+
+// With nowhere to go, they change nothing.
+pub proof fn back_and_forward_show_just_what_was_remembered(
+  before: Studio,
+  order: Order,
+  tool: Tool,
+  camera: Camera2d,
+) {
+  require order is :back | :forward
+
+  spec now = before.after(order, tool, camera)
+  spec can_go = if order is :back {
+    before.timeline.can_go_back(before.world)
+  } else {
+    before.timeline.can_go_forward()
+  }
+
+  claim if not can_go { identical(now, before) }
+  claim if can_go {
+    now.timeline.in_view() is some(moment)
+      and now.is_still_at(moment.world)
+      and identical(now.timeline.moments, before.timeline.moments)
+      and identical(now.panning.pan, before.panning.pan)
+  }
+}
+
+fn Studio.start_over(edit self, tool: Tool, camera: Camera2d) {
+  @timeline.remember(:start_over, @world)
+  @bring_back(Moment { occasion: :opening, world: @opening }, tool, camera)
+}
+
+pub proof fn starting_over_shows_the_opening(before: Studio, tool: Tool, camera: Camera2d) {
+  claim before.after(:start_over, tool, camera).has_swapped_for(before, before.opening)
+}
+
+fn Studio.open(edit self, text: Str, tool: Tool, camera: Camera2d) {
+  sculpture = saved.read(text) else return
+  @timeline.remember(:sculpture, @world)
+  @panning.pan_to(sculpture.pan)
+  @bring_back(Moment { occasion: :kept, world: sculpture.world }, tool, camera)
+}
+
+// A damaged one changes nothing.
+pub proof fn opening_shows_the_sculpture(before: Studio, text: Text, tool: Tool, camera: Camera2d) {
+  spec now = before.after(:open(text), tool, camera)
+  claim if saved.read(text) is some(sculpture) {
+    now.has_swapped_for(before, sculpture.world) and identical(now.panning.pan, sculpture.pan)
+  } else {
+    identical(now, before)
+  }
+}
+
 fn Studio.bring_back(edit self, take moment: Moment, tool: Tool, camera: Camera2d) {
   Moment { occasion, world } = take moment
   (@world, @brought_back, @is_paused) = (world, occasion, true)
@@ -255,12 +308,19 @@ fn Studio.bring_back(edit self, take moment: Moment, tool: Tool, camera: Camera2
   @world.point(@panning.pointer(camera), tool)
 }
 
-fn Studio.go_on(edit self) {
-  @timeline.go_on()
-  @brought_back = none
+// `wanted` is in view and holding still, and any press has ended.
+spec fn Studio.is_still_at(self, wanted: World) -> Bool {
+  @world.is_untouched_since(wanted)
+    and @brought_back is not none
+    and @panning.press is :lifted | :ended
 }
 
-fn Studio.unpause(edit self) {
-  @go_on()
-  @is_paused = false
+// The world that `wanted` has replaced is the latest moment.
+spec fn Studio.has_swapped_for(self, before: Studio, wanted: World) -> Bool {
+  @is_still_at(wanted) and @has_just_remembered(before.world)
+}
+
+spec fn Studio.has_just_remembered(self, world: World) -> Bool {
+  latest = @timeline.moments[@timeline.moments.size - 1].world
+  identical(latest, world.let_go()) or latest.is_same_as(world)
 }
