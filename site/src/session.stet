@@ -6,6 +6,7 @@ import shading { Camera2d }
 import ./draw/picture
 import ./framing
 import ./hand { Tool }
+import ./metronome { Metronome }
 import ./news
 import ./readout { Readout }
 import ./reloading
@@ -14,7 +15,6 @@ import ./studio { Order, Studio }
 import ./timeline { Occasion }
 import ./world { World }
 
-const step_seconds = 1.0 / 60.0
 const milliseconds_between_saves = 5000.0
 
 pub var has_gpu: Bool? = none
@@ -58,15 +58,12 @@ fn play(take studio: Studio) {
   claim never uses World.new
   claim never uses Studio.new
 
-  var last_frame = await Window.next_frame(), unspent = step_seconds / 4.0
-
-  // The clouds, flakes and ripples go by this, which stops while the world holds still.
-  var milliseconds = last_frame, last_save = last_frame
+  first_frame = await Window.next_frame()
+  var metronome = Metronome(first_frame), last_save = first_frame
   loop {
     frame = await next_frame()
     canvas = @screen else continue
-    graphics.resize_to_display(canvas, most_pixels: 2_200_000)
-    camera = framing.camera(F32(max(canvas.width, 1)) / F32(max(canvas.height, 1)))
+    camera = fit_to_window(canvas)
 
     // Orders don't wait through a spell in the background, or old work would pass for new.
     obey_orders(edit studio, camera)
@@ -80,26 +77,32 @@ fn play(take studio: Studio) {
       last_save = now
     }
 
-    // Steps are all the same length. A hidden tab gets no frames, so the gap is limited.
-    unspent = min(unspent + (now - last_frame) / 1000.0, 4.25 * step_seconds)
-    if studio.brought_back is none { milliseconds += now - last_frame }
-    last_frame = now
+    metronome.note_frame(now, studio.brought_back is not none)
     publish(studio)
     if @has_gpu != true { continue }
+    take_steps(edit studio, metronome.spend())
+    picture.draw(
+      studio.world,
+      canvas,
+      camera,
+      studio.panning.pan,
+      @tool,
+      metronome.animation_time(),
+    )
+  }
+}
 
-    announced = studio.world.stacked_too_high
-    while unspent >= step_seconds {
-      studio.step()
-      unspent -= step_seconds
-    }
+// Sizes the canvas, and returns the part of the world that it then shows.
+fn fit_to_window(canvas: HTMLCanvasElement) -> Camera2d {
+  graphics.resize_to_display(canvas, most_pixels: 2_200_000)
+  framing.camera(F32(max(canvas.width, 1)) / F32(max(canvas.height, 1)))
+}
 
-    if studio.world.stacked_too_high > announced {
-      news.tell_of_stones(studio.world.stacked_too_high - announced)
-    }
-
-    // The time starts again each hour, since shaders can't count finely for longer.
-    time = F32((milliseconds / 1000.0).floor_mod(3600))
-    picture.draw(studio.world, canvas, camera, studio.panning.pan, @tool, time)
+fn take_steps(edit studio: Studio, count: Int) {
+  announced = studio.world.stacked_too_high
+  for _ in 0..count { studio.step() }
+  if studio.world.stacked_too_high > announced {
+    news.tell_of_stones(studio.world.stacked_too_high - announced)
   }
 }
 
