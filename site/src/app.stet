@@ -17,7 +17,7 @@ claim before Storage.set_file(_, file) { file is not none or dialog.confirm retu
 claim never uses Storage.set_file except [shelf.keep, shelf.ask_to_delete]
 
 // The reload's copy is written only after a look for newer work in another tab.
-claim before Storage.set(_, key, _) { key != "world" or reloading.may_save returned true }
+claim before Storage.set(_, key, _) { key != reloading.key or reloading.may_save returned true }
 
 type Action = choose(Tool) | order(Order)
 

@@ -1,26 +1,50 @@
-// The copy of the world that a reload brings back. Every tab writes over the same one, so each
-// piece of work leaves a new mark beside it, and a tab that finds a mark it doesn't know stops
-// saving.
+// The copy of the world that a reload brings back, and when a tab may write it.
+//
+// Every tab writes over the same copy. So a tab may save only if no other has been worked in since
+// this one was last opened or worked in. `Studio.is_work` says which orders are work.
+//
+// To tell, each piece of work leaves a new mark beside the copy, and a tab that finds a mark it
+// doesn't know stops saving.
 import page
 import widgets/toasts
 import ./background
 import ./saved { Sculpture }
 import ./studio { Studio }
 
-const key = "world"
+pub const key = "world"
 const mark_key = "latest-work"
+const milliseconds_between_saves = 5000.0
 
+// The mark that was there when this tab was last opened or worked in. If the browser wouldn't store
+// the one for that work, a new one `is_owed`, and is left with the next save.
+data Known { mark: Text? = none, is_owed: Bool = false }
+
+var known = Known {}
 var has_warned = false
 
-// The mark that was there when this tab was last opened or worked in.
-var known_mark: Text? = none
+// There's no mark before the first work, or once the browser's data has been cleared.
+pub fn may_save() -> Bool {
+  mark = Storage.get(:local, mark_key)
+  mark is none or mark == @known.mark
+}
 
-// The browser wouldn't store the mark for this tab's latest work.
-var is_mark_owed = false
+pub fn note_work() {
+  mark = page.uuid()
+  @known = if Storage.set(:local, mark_key, mark) {
+    Known { mark }
+  } else {
+    Known { mark: Storage.get(:local, mark_key), is_owed: true }
+  }
+}
 
-// It's none on a first visit, and if the copy is damaged.
+// A tool that's held still goes on working, but doesn't outrank later work in another tab.
+pub fn note_tool_held_still() {
+  if may_save() { note_work() }
+}
+
+// This is read as the tab opens. It's none on a first visit, and if the copy is damaged.
 pub fn last_saved() -> Sculpture? {
-  @known_mark = Storage.get(:local, mark_key)
+  @known.mark = Storage.get(:local, mark_key)
   found = saved.read(try Storage.get(:local, key))
   if found is none {
     toasts.show(
@@ -33,19 +57,18 @@ pub fn last_saved() -> Sculpture? {
   found
 }
 
-pub fn note_work() {
-  mark = page.uuid()
-  @is_mark_owed = not Storage.set(:local, mark_key, mark)
-  @known_mark = if @is_mark_owed { Storage.get(:local, mark_key) } else { mark }
+// Saves every few seconds, going by the times of the page's frames.
+pub type Autosave { last_save: F64 }
+
+pub fn Autosave.new(first_frame: F64) -> Autosave { Autosave { last_save: first_frame } }
+
+pub fn Autosave.save_if_due(edit self, studio: Studio, now: F64) {
+  if now - @last_save < milliseconds_between_saves { return }
+  save_soon(studio.sculpture())
+  @last_save = now
 }
 
-// There's no mark before the first work, or once the browser's data has been cleared.
-pub fn may_save() -> Bool {
-  mark = Storage.get(:local, mark_key)
-  mark is none or mark == @known_mark
-}
-
-pub action save_soon(sculpture: Frozen<Sculpture>) {
+action save_soon(sculpture: Frozen<Sculpture>) {
   skip if running
 
   store(await background.text_of(sculpture))
@@ -60,7 +83,7 @@ pub fn save_now(studio: Studio) {
 
 fn store(text: Str) {
   if not may_save() { return }
-  if @is_mark_owed { note_work() }
+  if @known.is_owed { note_work() }
   if Storage.set(:local, key, text) or @has_warned { return }
 
   // It's said only once, so it waits for someone to be looking.

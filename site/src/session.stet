@@ -9,13 +9,11 @@ import ./hand { Tool }
 import ./metronome { Metronome }
 import ./news
 import ./readout { Readout }
-import ./reloading
+import ./reloading { Autosave }
 import ./shelf
 import ./studio { Order, Studio }
 import ./timeline { Occasion }
 import ./world { World }
-
-const milliseconds_between_saves = 5000.0
 
 pub var has_gpu: Bool? = none
 pub var tool = Tool.dust
@@ -59,7 +57,7 @@ fn play(take studio: Studio) {
   claim never uses Studio.new
 
   first_frame = await Window.next_frame()
-  var metronome = Metronome(first_frame), last_save = first_frame
+  var metronome = Metronome(first_frame), autosave = Autosave(first_frame)
   loop {
     frame = await next_frame()
     canvas = @screen else continue
@@ -72,11 +70,7 @@ fn play(take studio: Studio) {
       continue
     }
 
-    if now - last_save >= milliseconds_between_saves {
-      reloading.save_soon(studio.sculpture())
-      last_save = now
-    }
-
+    autosave.save_if_due(studio, now)
     metronome.note_frame(now, studio.brought_back is not none)
     publish(studio)
     if @has_gpu != true { continue }
@@ -107,15 +101,19 @@ fn take_steps(edit studio: Studio, count: Int) {
 }
 
 fn obey_orders(edit studio: Studio, camera: Camera2d) {
-  // A tool that's held still goes on working, but doesn't outrank later work in another tab.
-  var has_worked = studio.panning.press is :for_tool and reloading.may_save()
+  was_using_a_tool = studio.panning.press is :for_tool
+  var has_worked = false
   for next in replace(edit @orders, []) {
     if studio.is_work(next, camera) { has_worked = true }
     studio.obey(next, @tool, camera)
     if next is :keep { shelf.keep(studio.sculpture()) }
   }
 
-  if has_worked { reloading.note_work() }
+  if has_worked {
+    reloading.note_work()
+  } else if was_using_a_tool {
+    reloading.note_tool_held_still()
+  }
 }
 
 // The time of the next frame, or none if the tab is hidden, closed or shown first.
