@@ -2,6 +2,7 @@
 import ./dust
 import ./field { Field }
 import ./grid { Cell, above, below, beside, cell_count, column_of, columns, row_of }
+import ./room { admits_lying_grain, is_hiding_place }
 import ./stones { StoneId }
 
 // Only dust that's hidden in a stone moves, and only to the open air.
@@ -32,7 +33,7 @@ pub fn step(edit field: Field, held: StoneId?) {
 fn hidden_dust(field: Field, held: StoneId?) -> List<Cell> {
   field.stones.all.flat_map(
     stone => stone.footprint.filter(
-      cell => field.dust.cells[cell] > 0 and field.is_hiding_place(cell, held)
+      cell => field.dust.cells[cell] > 0 and is_hiding_place(field, cell, held)
     )
   )
 }
@@ -43,7 +44,7 @@ data Cluster { cells: List<Cell>, rim: List<Cell> }
 
 // Stones meet by their outlines, which can leave a cell of air or dust between two that touch.
 fn cluster_at(field: Field, start: Cell, held: StoneId?) -> Cluster {
-  claim every cell in result.cells { field.is_hiding_place(cell, held) }
+  claim every cell in result.cells { is_hiding_place(field, cell, held) }
 
   var cells = List<Cell>(), rim = List<Cell>()
   var seen = Set<Cell>(), next: List<Cell> = [start]
@@ -51,12 +52,12 @@ fn cluster_at(field: Field, start: Cell, held: StoneId?) -> Cluster {
     if seen.has(cell) { continue }
     seen.add(cell)
     around = [beside(cell, -1), beside(cell, 1), above(cell) else cell, below(cell) else cell]
-    if field.is_hiding_place(cell, held) {
+    if is_hiding_place(field, cell, held) {
       cells.push(cell)
       next.extend(around)
     } else if not field.is_solid(cell) {
       if is_beside_or_on_a_stone(field, cell) { rim.push(cell) }
-      next.extend(around.filter(near => field.is_hiding_place(near, held)))
+      next.extend(around.filter(near => is_hiding_place(field, near, held)))
     }
   }
 
@@ -74,7 +75,7 @@ fn is_beside_or_on_a_stone(field: Field, cell: Cell) -> Bool {
 // The grains fill the rim first. Once that's full, they push it up and aside, a layer at a time, so
 // a stone that's deep in a heap is emptied too.
 fn empty(edit field: Field, cluster: Cluster, held: StoneId?) {
-  proved require every cell in cluster.cells { field.is_hiding_place(cell, held) }
+  proved require every cell in cluster.cells { is_hiding_place(field, cell, held) }
   claim is_pushed_out(old field, field, held)
 
   var layer = cluster.rim, seen = Set.of(cluster.rim)
@@ -92,9 +93,9 @@ fn empty(edit field: Field, cluster: Cluster, held: StoneId?) {
 }
 
 fn nearest_room(field: Field, from: Cell, layer: [Cell]) -> Cell? {
-  claim if result is some(cell) { field.has_room(cell) }
+  claim if result is some(cell) { admits_lying_grain(field, cell) }
 
-  layer.filter(cell => field.has_room(cell)).min_by(cell => distance_squared(from, cell))
+  layer.filter(cell => admits_lying_grain(field, cell)).min_by(cell => distance_squared(from, cell))
 }
 
 fn distance_squared(from: Cell, to: Cell) -> Int {

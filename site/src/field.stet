@@ -3,7 +3,7 @@ import ./cover { Cover }
 import ./dust { Dust }
 import ./grid { Cell, above, below, cell_at, column_of, row_of, rows }
 import ./snow { Snowpack }
-import ./stones { StoneId, Stones }
+import ./stones { Stones }
 
 // With this many grains, a cell of loose dust stops a ray. With fewer it's only a stain.
 pub const opaque_grains = dust.capacity / 2
@@ -14,14 +14,6 @@ pub fn Field.is_solid(self, cell: Cell) -> Bool {
   claim result == (@snow.cells[cell] > 0 or @stones.covering[cell] != 0)
 
   @snow.has(cell) or @stones.covers(cell)
-}
-
-// Whether a loose grain could come to a cell.
-pub fn Field.has_room(self, cell: Cell) -> Bool { not @is_solid(cell) and @dust.room_in(cell) > 0 }
-
-// A cell in a stone that's been let go, where there's no snow for dust to be frozen into.
-pub fn Field.is_hiding_place(self, cell: Cell, held: StoneId?) -> Bool {
-  @stones.covers_without(cell, held) and not @snow.has(cell)
 }
 
 pub fn Field.casts_shade(self, cell: Cell) -> Bool {

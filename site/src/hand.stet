@@ -6,8 +6,8 @@ import ./field { Field }
 import ./framing
 import ./grid { Row, cell_at, whole }
 import ./melting
+import ./room
 import ./slab { Pose }
-import ./sliding
 import ./snow { Snowpack }
 import ./stones { StoneId }
 import ./sun { SunPath }
@@ -115,7 +115,7 @@ fn pour(edit field: Field, at: Vec2, edit dice: Dice) {
     // A grain that started inside a wall would come out at the top of it.
     nearby = at + vec2(dice.around(2.5), dice.around(2))
     field.dust.throw(Mote {
-      at: if sliding.is_open(field, nearby) { nearby } else { at },
+      at: if room.admits_mote_at(field, nearby, none) { nearby } else { at },
       velocity: vec2(dice.around(0.3) + dice.around(0.3), dice.roll() * 0.5),
     })
   }

@@ -1,6 +1,8 @@
+import ./flying
 import ./grid { Cell, below, beside, cell_count, rows }
 import ./helpers/fields { add_block, box, grains_in }
 import ./helpers/viewer { Viewer, middle_of }
+import ./sliding
 import ./snow
 
 // Walls, thin blades that lean either way, and stones that hang over them, across the join.
@@ -50,7 +52,10 @@ test "dust that's poured in the open air lands, without going up or through anyt
     if field.is_solid(cell_at(whole(at.x), whole(at.y))) { continue }
     hand.follow(Pointer { at, is_pressed: true }, :dust, field, path)
     for _ in 0..2 { hand.act(edit field, edit path, edit dice) }
-    for _ in 0..110 { sliding.step(edit field, edit dice) }
+    for _ in 0..110 {
+      flying.step(edit field, none, edit dice)
+      sliding.step(edit field, edit dice)
+    }
 
     expect field.dust.cells.sum() == 2 * grains_per_step
     is_reached = downhill_from(field, at)

@@ -3,14 +3,8 @@
 // stones, and only when there's none does it go up through the snow.
 import ./field { Field }
 import ./grid { Cell, above, below, beside }
+import ./room { admits_mote }
 import ./stones { StoneId }
-
-// Dust in the air passes a stone that's held, as if it weren't there.
-pub fn admits_mote(field: Field, cell: Cell, held: StoneId?) -> Bool {
-  not field.snow.has(cell)
-    and not field.stones.covers_without(cell, held)
-    and field.dust.room_in(cell) > 0
-}
 
 // The cells that are still to be looked at. Going down, or into a stone, is a detour that's left
 // until there's no other way.

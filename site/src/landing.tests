@@ -3,6 +3,7 @@ import shading { Vec2, vec2 }
 import ./dice { Dice }
 import ./displacing
 import ./dust { Mote }
+import ./flying
 import ./grid { Row, cell_at, rows }
 import ./helpers/fields { add_block, box, grains_in, hidden_grains, hollow_at, open_cells }
 import ./helpers/viewer { Viewer, middle_of }
@@ -64,10 +65,11 @@ test "wherever it's poured, dust lands at once, and leaves a hollow only when th
       }
 
       // Only a grain that's in the open air may still be flying after a step.
-      flying = field.dust.motes.count(mote => sliding.is_open(field, mote.at))
+      in_the_open = field.dust.motes.count(mote => room.admits_mote_at(field, mote.at, none))
+      flying.step(edit field, none, edit dice)
       sliding.step(edit field, edit dice)
       displacing.step(edit field, none)
-      expect field.dust.motes.size <= flying
+      expect field.dust.motes.size <= in_the_open
       if field.dust.motes.is_empty() and k >= 25 { break }
     }
 
@@ -75,7 +77,7 @@ test "wherever it's poured, dust lands at once, and leaves a hollow only when th
     expect hidden_grains(field) <= hidden and frozen_grains(field) == frozen
     gained = grains_in(field, hollow) - before
     expect gained == pouch - field.dust.pouch
-      or gained >= 0 and not hollow.any(cell => field.has_room(cell))
+      or gained >= 0 and not hollow.any(cell => room.admits_lying_grain(field, cell))
   }
 }
 

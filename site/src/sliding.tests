@@ -1,3 +1,7 @@
+import shading { vec2 }
+import ./dust { Mote }
+import ./flying
+import ./grid { cell_at, rows, whole }
 import ./helpers/fields { add_block, box, grains_in, level_field }
 import ./slab { Pose }
 
@@ -10,6 +14,7 @@ fn pour(edit field: Field, column: F32, grains: Int) {
       }
     }
 
+    flying.step(edit field, none, edit dice)
     step(edit field, edit dice)
   }
 }

@@ -3,6 +3,7 @@ import ./carving
 import ./dice { Dice }
 import ./displacing
 import ./field { Field }
+import ./flying
 import ./grid { cell_count }
 import ./hand { Grip, Hand, Pointer, Tool }
 import ./opening
@@ -185,7 +186,8 @@ pub fn World.step(edit self, pace: Pace) {
   journeys = carving.shine(edit @field, @sun(), edit @dice, haste: haste_at(pace, @overcast()))
   @traces.step(@field, journeys, @sun().power() * (1 - @overcast()))
   @hand.act(edit @field, edit @path, edit @dice)
-  sliding.step(edit @field, edit @dice, held: @hand.held_stone())
+  flying.step(edit @field, @hand.held_stone(), edit @dice)
+  sliding.step(edit @field, edit @dice)
   @stacked_too_high += toppling.step(edit @field, @hand.held_stone(), edit @dice)
   displacing.step(edit @field, @hand.held_stone())
 }
