@@ -1,9 +1,17 @@
 // A stone that's been let go pushes the loose dust out of the cells that it covers.
+//
+// It never pushes any through snow, or setting down a stone could carry dust across a blade. These
+// grains have cells, where they can wait for a way out. Grains in the air can't (landing.stet).
 import ./dust
 import ./field { Field }
-import ./grid { Cell, above, below, beside, cell_count, column_of, columns, row_of }
+import ./grid { Cell, Way, cell_count, column_of, columns, neighbor, row_of }
 import ./room { admits_lying_grain, is_hiding_place }
 import ./stones { StoneId }
+
+// These orders decide between rooms that are equally near, so changing them changes where grains
+// go.
+const all_ways: [Way; 4] = [:left, :right, :up, :down]
+const aside_and_up: [Way; 3] = [:left, :right, :up]
 
 // Only dust that's hidden in a stone moves, and only to the open air.
 spec fn is_pushed_out(before: Field, after: Field, held: StoneId?) -> Bool {
@@ -51,7 +59,7 @@ fn cluster_at(field: Field, start: Cell, held: StoneId?) -> Cluster {
   while next.pop() is some(cell) {
     if seen.has(cell) { continue }
     seen.add(cell)
-    around = [beside(cell, -1), beside(cell, 1), above(cell) else cell, below(cell) else cell]
+    around = all_ways.map(way => neighbor(cell, way))
     if is_hiding_place(field, cell, held) {
       cells.push(cell)
       next.extend(around)
@@ -67,9 +75,10 @@ fn cluster_at(field: Field, start: Cell, held: StoneId?) -> Cluster {
 // A cell that's tucked under a stone's edge isn't beside it.
 fn is_beside_or_on_a_stone(field: Field, cell: Cell) -> Bool {
   covering = field.stones.covering
-  touching =
-    covering[beside(cell, -1)] | covering[beside(cell, 1)] | covering[below(cell) else cell]
-  touching & ~covering[above(cell) else cell] != 0
+  touching = covering[neighbor(cell, :left)]
+    | covering[neighbor(cell, :right)]
+    | covering[neighbor(cell, :down)]
+  touching & ~covering[neighbor(cell, :up)] != 0
 }
 
 // The grains fill the rim first. Once that's full, they push it up and aside, a layer at a time, so
@@ -107,7 +116,8 @@ fn distance_squared(from: Cell, to: Cell) -> Int {
 fn next_layer(field: Field, layer: [Cell], edit seen: Set<Cell>) -> List<Cell> {
   var outer = List<Cell>()
   for cell in layer {
-    for near in [beside(cell, -1), beside(cell, 1), above(cell) else cell] {
+    for way in aside_and_up {
+      near = neighbor(cell, way)
       if field.is_solid(near) or seen.has(near) { continue }
       seen.add(near)
       outer.push(near)

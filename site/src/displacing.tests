@@ -1,6 +1,6 @@
 import shading { vec2 }
 import ./dice { Dice }
-import ./grid { cell_at, rows }
+import ./grid { beside, cell_at, rows }
 import ./helpers/fields { add_block, hidden_grains, pose_of }
 import ./slab { Pose }
 import ./toppling

@@ -49,6 +49,18 @@ pub fn below(cell: Cell) -> Cell? {
   Cell.of(cell + columns)
 }
 
+pub type Way = up | down | left | right
+
+// The next cell that a search comes to. At the top or the bottom of the grid it stays where it is.
+pub fn neighbor(cell: Cell, way: Way) -> Cell {
+  match way {
+    :up => above(cell) else cell
+    :down => below(cell) else cell
+    :left => beside(cell, -1)
+    :right => beside(cell, 1)
+  }
+}
+
 // The column or row that a coordinate falls in.
 pub fn whole(coordinate: F32) -> Column { coordinate.floor().to_int_clamped(-50_000, 50_000) }
 
@@ -56,3 +68,6 @@ expect whole(-0.5) == -1
 expect cell_at(-1, 2) == cell_at(columns - 1, 2)
 expect beside(cell_at(columns - 1, 7), 1) == cell_at(0, 7)
 expect above(cell_at(5, 0)) is none and below(cell_at(5, rows - 1)) is none
+
+expect Way.all.map(way => neighbor(0, way)) == [0, columns, columns - 1, 1]
+expect neighbor(cell_count - 1, :down) == cell_count - 1

@@ -1,10 +1,16 @@
 // Finds room for a grain that has come down, or that was poured inside something. It goes straight
 // up if no snow is in the way. Otherwise it takes the nearest room in its hollow, through heaps and
 // stones, and only when there's none does it go up through the snow.
+//
+// It may cross snow because it has no cell to wait in, and each grain that's left in the air costs
+// time in every step. A grain that has a cell never does that (displacing.stet).
 import ./field { Field }
-import ./grid { Cell, above, below, beside }
+import ./grid { Cell, Way, above, below, neighbor }
 import ./room { admits_mote }
 import ./stones { StoneId }
+
+// This order decides between rooms that are equally near, so changing it changes where grains land.
+const ways: [Way; 4] = [:up, :left, :right, :down]
 
 // The cells that are still to be looked at. Going down, or into a stone, is a detour that's left
 // until there's no other way.
@@ -51,7 +57,8 @@ fn Searches.begin(edit self, field: Field, start: Cell, held: StoneId?) -> Size 
 
 fn Searches.spread(edit self, id: Size, field: Field, from: Cell, held: StoneId?) {
   is_in_stone = field.stones.covers_without(from, held)
-  for near in [above(from) else from, beside(from, -1), beside(from, 1), below(from) else from] {
+  for way in ways {
+    near = neighbor(from, way)
     if field.snow.has(near) { continue }
     is_into_stone = not is_in_stone and field.stones.covers_without(near, held)
     @reach(id, near, is_detour: is_into_stone or near == below(from))
