@@ -1,6 +1,6 @@
 // The count of the snow, the buttons and sliders along the bottom, and the buttons in the corner.
 import icons { Icon }
-import ./gallery
+import ./commands { Command }
 import ./hand { Tool }
 import ./readout { Readout }
 import ./session
@@ -53,104 +53,47 @@ pub view Ledger() {
 pub view Dock() {
   <div class="dock">
     <div role="group" aria-label="Tool" class="tools">
-      <ToolButton
-        tool={:dust}
-        label="Dust"
-        keys="1"
-        icon={icons.grip}
-        left="{session.readout.dust_left}%"
-      />
-      <ToolButton
-        tool={:stone}
-        label="Stone"
-        keys="2"
-        icon={icons.stone}
-        left="{session.readout.stones_left}"
-      />
-      <ToolButton tool={:brush} label="Brush" keys="3" icon={icons.brush_cleaning} left=""/>
-      <ToolButton tool={:melt} label="Melt" keys="4" icon={icons.flame} left=""/>
+      <Button command={:dust} is_on={session.tool is :dust} left="{session.readout.dust_left}%"/>
+      <Button command={:stone} is_on={session.tool is :stone} left="{session.readout.stones_left}"/>
+      <Button command={:brush} is_on={session.tool is :brush}/>
+      <Button command={:melt} is_on={session.tool is :melt}/>
     </div>
     <SunSliders/>
     <div role="group" aria-label="Time">
-      <Toggle
-        label="Pause"
-        keys="P"
-        icon={icons.pause}
-        is_on={session.is_paused}
-        on.press={session.order(:toggle_pause)}
-      />
-      <Toggle
-        label="Hurry the days"
-        keys="F"
-        icon={icons.fast_forward}
-        is_on={session.is_fast}
-        on.press={session.order(:toggle_speed)}
-      />
-      <Toggle
-        label="Bring fresh snow"
-        keys="S"
-        icon={icons.cloud_snow}
-        is_on={session.readout.is_snowing}
-        on.press={session.order(:storm)}
-      />
+      <Button command={:pause} is_on={session.is_paused}/>
+      <Button command={:hurry} is_on={session.is_fast}/>
+      <Button command={:storm} is_on={session.readout.is_snowing}/>
     </div>
   </div>
 }
 
 pub view Toolbar() {
   <div class="toolbar" role="group" aria-label="Going back and keeping">
-    <Button
-      label="Back"
-      keys="Z"
-      icon={icons.undo_2}
-      is_disabled={not session.can_go_back}
-      on.press={session.order(:back)}
-    />
-    <Button
-      label="Forward"
-      keys="X"
-      icon={icons.redo_2}
-      is_disabled={not session.can_go_forward}
-      on.press={session.order(:forward)}
-    />
-    <Button label="Keep" keys="K" icon={icons.bookmark_plus} on.press={session.order(:keep)}/>
-    <Button label="Shelf" icon={icons.images} on.press={gallery.show()}/>
-    <Button label="Start over" icon={icons.refresh_ccw} on.press={session.order(:start_over)}/>
+    <Button command={:back} is_disabled={not session.can_go_back}/>
+    <Button command={:forward} is_disabled={not session.can_go_forward}/>
+    <Button command={:keep}/>
+    <Button command={:shelf}/>
+    <Button command={:start_over}/>
   </div>
 }
 
-// One that has nowhere to go keeps the focus, so that someone who uses keys doesn't lose their
-// place.
-view Button(
-  label: Str,
-  keys: Str? = none,
-  icon: icons.Drawing,
-  is_disabled: Bool = false,
-  on.press,
-) {
-  <button
-    class="ghost icon"
-    aria-label={label}
-    data-tip={label}
-    data-tip-keys={keys}
-    aria-disabled={is_disabled}
-    on.click={on.press()}
-  >
-    <Icon name={icon}/>
-  </button>
-}
+// `left` says how much of a tool remains. A button that isn't a switch can be disabled, and then
+// keeps the focus, so that someone who uses keys doesn't lose their place.
+view Button(command: Command, is_on: Bool? = none, is_disabled: Bool = false, left: Str = "") {
+  is_tool = command.effect is :choose(_)
 
-view ToolButton(tool: Tool, label: Str, keys: Str, icon: icons.Drawing, left: Str) {
   <button
     class="ghost"
-    aria-label={label}
-    data-tip={label}
-    data-tip-keys={keys}
-    aria-pressed={session.tool == tool}
-    on.click={session.choose(tool)}
+    class.icon={not is_tool}
+    aria-label={command.label}
+    data-tip={command.label}
+    data-tip-keys={command.key}
+    aria-pressed={is_on}
+    aria-disabled={if is_on is none { is_disabled } else { none }}
+    on.click={commands.run(command)}
   >
-    <Icon name={icon}/>
-    <span>{label}</span>
+    <Icon name={command.icon}/>
+    if is_tool { <span>{command.label}</span> }
     if not left.is_empty() { <small>{left}</small> }
   </button>
 }
@@ -202,17 +145,4 @@ view Slider(label: Str, tip: Str, least: Int, hundredths: Int, on.adjust: F32) {
       on.pointercancel={@is_dragged = false}
     />
   </label>
-}
-
-view Toggle(label: Str, keys: Str, icon: icons.Drawing, is_on: Bool, on.press) {
-  <button
-    class="ghost icon"
-    aria-label={label}
-    data-tip={label}
-    data-tip-keys={keys}
-    aria-pressed={is_on}
-    on.click={on.press()}
-  >
-    <Icon name={icon}/>
-  </button>
 }
