@@ -2,9 +2,9 @@
 import icons { Icon }
 import storage
 import widgets/dialog
-import widgets/toasts
 import ./background
 import ./grid
+import ./notices
 import ./session
 import ./shelf { Trouble }
 import ./thumbnail { Thumbnail }
@@ -17,7 +17,7 @@ var is_open = false
 
 // The notice about the last Keep would cover the shelf.
 pub fn show() {
-  shelf.dismiss_notice()
+  notices.forget_keep()
   @is_open = true
 }
 
@@ -77,12 +77,6 @@ fn face_of(key: Str) -> Face {
   :sound(await background.thumbnail_of(text) else return :unsound(:damaged))
 }
 
-table words_for(trouble: Trouble) -> Str {
-  :damaged    => "This sculpture is damaged, and can't be opened."
-  :missing    => "This sculpture has been deleted."
-  :unreadable => "This browser couldn't read this sculpture."
-}
-
 view TileView(tile: Tile) {
   <li>
     match tile.face {
@@ -99,7 +93,7 @@ view TileView(tile: Tile) {
         <Delete key_to_delete={tile.key} name={name}/>
       }
       :unsound(trouble) => {
-        <p class="unsound">{words_for(trouble)}</p>
+        <p class="unsound">{notices.words_for_trouble(trouble)}</p>
         <Delete key_to_delete={tile.key} name="One that can't be opened"/>
       }
     }
@@ -118,10 +112,8 @@ view Delete(key_to_delete: Str, name: Str) {
 
 // It's read afresh, since it may have been damaged or deleted since it was listed.
 fn open(key: Str) {
-  text = await shelf.read(key) catch Trouble(trouble) { return warn(trouble) }
-  if await background.thumbnail_of(text) is none { return warn(:damaged) }
+  text = await shelf.read(key) catch Trouble(trouble) { return notices.warn_of_trouble(trouble) }
+  if await background.thumbnail_of(text) is none { return notices.warn_of_trouble(:damaged) }
   session.order(:open(text))
   @is_open = false
 }
-
-fn warn(trouble: Trouble) { toasts.show(words_for(trouble), kind: :warning) }

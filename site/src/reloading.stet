@@ -6,8 +6,8 @@
 // To tell, each piece of work leaves a new mark beside the copy, and a tab that finds a mark it
 // doesn't know stops saving.
 import page
-import widgets/toasts
 import ./background
+import ./notices
 import ./saved { Sculpture }
 import ./studio { Studio }
 
@@ -20,7 +20,6 @@ const milliseconds_between_saves = 5000.0
 data Known { mark: Text? = none, is_owed: Bool = false }
 
 var known = Known {}
-var has_warned = false
 
 // There's no mark before the first work, or once the browser's data has been cleared.
 pub fn may_save() -> Bool {
@@ -46,14 +45,7 @@ pub fn note_tool_held_still() {
 pub fn last_saved() -> Sculpture? {
   @known.mark = Storage.get(:local, mark_key)
   found = saved.read(try Storage.get(:local, key))
-  if found is none {
-    toasts.show(
-      "The world that was saved is damaged, so here's the opening field.",
-      kind: :warning,
-      duration: 10s,
-    )
-  }
-
+  if found is none { notices.warn_of_damaged_copy() }
   found
 }
 
@@ -84,14 +76,5 @@ pub fn save_now(studio: Studio) {
 fn store(text: Str) {
   if not may_save() { return }
   if @known.is_owed { note_work() }
-  if Storage.set(:local, key, text) or @has_warned { return }
-
-  // It's said only once, so it waits for someone to be looking.
-  if not Window.is_visible() { return }
-  @has_warned = true
-  toasts.show(
-    "This browser won't store the world, so a reload won't bring it back as it is.",
-    kind: :warning,
-    duration: 10s,
-  )
+  if not Storage.set(:local, key, text) { notices.warn_of_failed_save() }
 }

@@ -7,7 +7,7 @@ import ./draw/picture
 import ./framing
 import ./hand { Tool }
 import ./metronome { Metronome }
-import ./news
+import ./notices
 import ./readout { Readout }
 import ./reloading { Autosave }
 import ./shelf
@@ -96,7 +96,7 @@ fn take_steps(edit studio: Studio, count: Int) {
   announced = studio.world.stacked_too_high
   for _ in 0..count { studio.step() }
   if studio.world.stacked_too_high > announced {
-    news.tell_of_stones(studio.world.stacked_too_high - announced)
+    notices.tell_of_stones(studio.world.stacked_too_high - announced)
   }
 }
 
@@ -128,7 +128,7 @@ fn next_frame() -> F64? {
 }
 
 fn publish(studio: Studio) {
-  if studio.swaps != @swaps { news.forget_stones() }
+  if studio.swaps != @swaps { notices.forget_stones() }
   @readout = Readout.of(studio.world)
   (@is_paused, @is_fast) = (studio.is_paused, studio.is_fast)
   (@brought_back, @swaps) = (studio.brought_back, studio.swaps)

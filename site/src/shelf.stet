@@ -3,8 +3,8 @@
 import browser
 import page
 import widgets/dialog
-import widgets/toasts
 import ./background
+import ./notices
 import ./saved { Sculpture }
 
 pub const prefix = "shelf/"
@@ -13,7 +13,7 @@ pub const capacity = 12
 // How many times this tab has changed the shelf.
 pub var changes = 0
 
-type Outcome = kept | full | refused
+pub type Outcome = kept | full | refused
 
 pub action keep(sculpture: Frozen<Sculpture>) {
   queue if running
@@ -21,8 +21,8 @@ pub action keep(sculpture: Frozen<Sculpture>) {
   text = await background.text_of(sculpture)
 
   // Tabs take turns, or two could both take the last place.
-  _ = await navigator.locks.request(prefix, _ => tell_of(await store(text))) catch _ {
-    tell_of(:refused)
+  _ = await navigator.locks.request(prefix, _ => notices.tell_of_keep(await store(text))) catch _ {
+    notices.tell_of_keep(:refused)
   }
 
   @changes += 1
@@ -53,20 +53,6 @@ expect next_key([], "a") == "shelf/0000000001-a"
 expect next_key(["shelf/0000000002-z", "shelf/0000000009-y", "shelf/x"], "a")
   == "shelf/0000000010-a"
 
-table words_for(outcome: Outcome) -> Str {
-  :kept    => "Kept on the shelf."
-  :full    => "The shelf is full, with twelve sculptures. Delete one to keep another."
-  :refused => "This browser couldn't store the sculpture, so it isn't on the shelf."
-}
-
-action tell_of(outcome: Outcome) {
-  restart if running
-
-  _ = await toasts.show_with_button(words_for(outcome), "OK", duration: 6s)
-}
-
-pub fn dismiss_notice() { tell_of.stop() }
-
 // It's none if the browser refuses.
 pub fn newest_first() -> List<Text>? {
   (try await Storage.files(prefix)).map(file => file.0).reversed()
@@ -96,9 +82,6 @@ pub action ask_to_delete(key: Text, name: Text) {
   )
 
   if not is_sure { return }
-  if not await Storage.set_file(key, none) {
-    toasts.show("This browser couldn't delete the sculpture.", kind: :warning)
-  }
-
+  if not await Storage.set_file(key, none) { notices.warn_of_failed_delete() }
   @changes += 1
 }
