@@ -26,20 +26,14 @@ pub fn trace(field: Field, sunbeam: Ray, energy: Heat, edit dice: Dice) -> Journ
       and every earlier in 1..direct.steps { not sunbeam.is_stopped(field, earlier) }
   }
 
-  // A reflection carries just what the hit before it gave back, and all of the energy is accounted
-  // for.
-  claim every k in 1..result.hits.size {
-    result.hits[k].energy == result.hits[k - 1].split.reflected
-  }
+  // A hit warms only what it strikes, and a reflection carries just what that hit gave back.
+  claim result.hits.size <= most_hits and is_path_through(field, result.hits)
 
+  // All of the energy is accounted for.
   claim every hit in result.hits { hit.split.reflected + absorbed(hit) == hit.energy }
   claim result.hits.sum(absorbed) + result.escaped == energy
 
-  // A hit's heat goes nowhere but to the place that it struck.
-  claim every hit in result.hits { warms_only_where_it_strikes(field, hit) }
-
-  // The path is a true one, and no hit's heat gets through a blanket of dust.
-  claim result.hits.size <= most_hits and is_path_through(field, result.hits)
+  // No hit's heat gets through a blanket of dust.
   claim every hit in result.hits {
     if hit.warms is some(cell) and field.cover_on(cell) == cover.blanket {
       hit.split.into_snow == 0
@@ -57,7 +51,6 @@ pub fn trace(field: Field, sunbeam: Ray, energy: Heat, edit dice: Dice) -> Journ
     }
 
     invariant every hit in hits { hit.ray.cast(field) == hit.steps }
-    invariant every hit in hits { warms_only_where_it_strikes(field, hit) }
     invariant every hit in hits { fits_what_it_strikes(field, hit) }
     invariant if hits.last() is some(latest) {
       starts_at(ray, latest) and carried == latest.split.reflected
@@ -83,19 +76,6 @@ pub spec fn is_path_through(field: Field, hits: [Hit]) -> Bool {
     }
 }
 
-// The snow that's warmed is in the cell that was struck, or straight below it if that's loose dust.
-spec fn warms_only_where_it_strikes(field: Field, hit: Hit) -> Bool {
-  (column, row) = (hit.ray.column_after(hit.steps), hit.ray.row_after(hit.steps))
-  if hit.warms is some(cell) {
-    0 <= row < grid.rows
-      and grid.column_of(cell) == column.floor_mod(grid.columns)
-      and grid.row_of(cell) >= row
-      and (grid.row_of(cell) == row or not field.is_solid(cell_at(column, row)))
-  } else {
-    true
-  }
-}
-
 // A reflection starts in the last cell that the beam crossed, which is next to the one it struck.
 spec fn starts_at(ray: Ray, hit: Hit) -> Bool {
   hit.steps >= 1
@@ -103,7 +83,7 @@ spec fn starts_at(ray: Ray, hit: Hit) -> Bool {
     and ray.row == hit.ray.row_after(hit.steps - 1)
 }
 
-// Snow is warmed whenever it's struck, or the heap that lies on it is, unless it's inside a stone.
+// Snow is warmed just when it's struck, or the heap that lies on it is, unless it's inside a stone.
 // Its share is the one for the grains that are in it and on it.
 spec fn fits_what_it_strikes(field: Field, hit: Hit) -> Bool {
   warms_nothing = hit.warms is none and hit.split == cover.split(hit.energy, cover.blanket)
@@ -118,7 +98,7 @@ pub fn absorbed(hit: Hit) -> Int { hit.split.into_snow + hit.split.shed }
 // Stone and bedrock treat light as a blanket of dust does.
 fn strike(field: Field, ray: Ray, steps: Steps, energy: Heat) -> Hit {
   claim result.split.reflected + absorbed(result) == energy
-  claim warms_only_where_it_strikes(field, result) and fits_what_it_strikes(field, result)
+  claim fits_what_it_strikes(field, result)
 
   warms = snow_struck(field, ray, steps)
   thickness = if warms is some(cell) { field.cover_on(cell) } else { cover.blanket }
