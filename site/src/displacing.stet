@@ -59,13 +59,18 @@ fn cluster_at(field: Field, start: Cell, held: StoneId?) -> Cluster {
   while next.pop() is some(cell) {
     if seen.has(cell) { continue }
     seen.add(cell)
-    around = all_ways.map(way => neighbor(cell, way))
-    if is_hiding_place(field, cell, held) {
+    is_inside = is_hiding_place(field, cell, held)
+    if is_inside {
       cells.push(cell)
-      next.extend(around)
-    } else if not field.is_solid(cell) {
-      if is_beside_or_on_a_stone(field, cell) { rim.push(cell) }
-      next.extend(around.filter(near => is_hiding_place(field, near, held)))
+    } else if field.is_solid(cell) {
+      continue
+    } else if is_beside_or_on_a_stone(field, cell) {
+      rim.push(cell)
+    }
+
+    for way in all_ways {
+      near = neighbor(cell, way)
+      if is_inside or is_hiding_place(field, near, held) { next.push(near) }
     }
   }
 
